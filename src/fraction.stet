@@ -1,0 +1,118 @@
+// Exact fractions of any size.
+
+import big { Integer }
+import decimal
+import system
+
+// A few characters such as 1e-999999999 would otherwise ask for a number that fills the memory.
+const max_exponent = 9_999
+
+// A fraction is always in lowest terms, so `==` compares values.
+pub type Fraction { pub readonly numerator: Integer, pub readonly denominator: Integer }
+  where denominator.sign() > 0
+
+Fraction is Equal
+
+pub type Probability = Fraction where it.is_probability()
+
+Fraction is Shown {
+  fn text(self) -> Text {
+    if @denominator.to_int() == 1 { "{@numerator}" } else { "{@numerator}/{@denominator}" }
+  }
+}
+
+pub fn Fraction.new(numerator: Int, denominator: Int = 1) -> Fraction {
+  require denominator != 0
+
+  Fraction.ratio(Integer.from_int(numerator), Integer.from_int(denominator))
+}
+
+pub fn Fraction.ratio(numerator: Integer, denominator: Integer) -> Fraction {
+  require not denominator.is_zero()
+
+  // Reducing a fraction doesn't change its value.
+  claim result.numerator.value() * denominator.value()
+    == numerator.value() * result.denominator.value()
+
+  common = Integer.from_sign_and_magnitude(
+    denominator.negative,
+    numerator.magnitude.gcd(denominator.magnitude),
+  )
+
+  Fraction {
+    numerator: exact_quotient(numerator, common),
+    denominator: exact_quotient(denominator, common),
+  }
+}
+
+// Reads a fraction such as 1/3, a decimal such as 0.25 or 2.5e-6, or a percentage such as 12.5%.
+// Returns none for anything else, or for an exponent beyond 9,999.
+pub fn Fraction.parse(text: Str) -> Fraction? {
+  if text.strip_suffix("%") is some(percent) {
+    return (try parse_decimal(percent)).mul(Fraction(1, 100))
+  }
+
+  (above, rest) = text.cut('/')
+  below = rest else return parse_decimal(text)
+  (try parse_decimal(above)).div(try parse_decimal(below))
+}
+
+fn parse_decimal(text: Str) -> Fraction? {
+  written = try decimal.split(text)
+  if not (-max_exponent <= written.exponent <= max_exponent) { return none }
+
+  magnitude = try big.Nat.parse_decimal(written.digits(), system.no_limit)
+  digits = Integer.from_sign_and_magnitude(written.is_negative, magnitude)
+  ten = Integer.from_int(10)
+  scale = written.scale()
+  Fraction.ratio(digits.mul(ten.pow(max(scale, 0))), ten.pow(max(-scale, 0)))
+}
+
+pub fn Fraction.add(self, other: Fraction) -> Fraction {
+  Fraction.ratio(
+    @numerator.mul(other.denominator).add(other.numerator.mul(@denominator)),
+    @denominator.mul(other.denominator),
+  )
+}
+
+pub fn Fraction.sub(self, other: Fraction) -> Fraction { @add(other.neg()) }
+
+pub fn Fraction.neg(self) -> Fraction {
+  Fraction { numerator: @numerator.neg(), denominator: @denominator }
+}
+
+pub fn Fraction.mul(self, other: Fraction) -> Fraction {
+  Fraction.ratio(@numerator.mul(other.numerator), @denominator.mul(other.denominator))
+}
+
+// Returns none if the divisor is 0.
+pub fn Fraction.div(self, divisor: Fraction) -> Fraction? {
+  if divisor.numerator.is_zero() { return none }
+  Fraction.ratio(@numerator.mul(divisor.denominator), @denominator.mul(divisor.numerator))
+}
+
+// Returns one minus this fraction.
+pub fn Fraction.complement(self) -> Fraction {
+  Fraction { numerator: @denominator.sub(@numerator), denominator: @denominator }
+}
+
+// Returns -1, 0 or 1, as this fraction is less than, equal to or greater than the other.
+pub fn Fraction.compare(self, other: Fraction) -> Int {
+  @numerator.mul(other.denominator).compare(other.numerator.mul(@denominator))
+}
+
+pub fn Fraction.is_probability(self) -> Bool {
+  @numerator.sign() >= 0 and @numerator.compare(@denominator) <= 0
+}
+
+// Returns the nearest float, for display, or none if the fraction is too large for one.
+pub fn Fraction.to_float(self) -> F64? { @numerator.divide_to_float(@denominator) }
+
+// Divides a number by one of its factors.
+internal fn exact_quotient(number: Integer, factor: Integer) -> Integer {
+  claim factor.value() != 0 and result.value() * factor.value() == number.value()
+
+  division = number.div_rem_truncated(factor) else panic("a factor is never 0")
+  if not division.remainder.is_zero() { panic("a factor leaves no remainder") }
+  division.quotient
+}

@@ -1,0 +1,40 @@
+test "numbers are read exactly" {
+  expect Fraction.parse("0.1") == Fraction(1, 10)
+  expect Fraction.parse(".25") == Fraction(1, 4)
+  expect Fraction.parse("2/6") == Fraction(1, 3)
+  expect Fraction.parse("12.5%") == Fraction(1, 8)
+  expect Fraction.parse("2.5e-6") == Fraction(1, 400_000)
+  expect Fraction.parse("1/1e3") == Fraction(1, 1000)
+  expect Fraction.parse("-3") == Fraction(-3)
+  expect Fraction.parse("-0") == Fraction(0)
+  expect Fraction.parse("0.3333333333333333333333333333").map(third => "{third}")
+    == "3333333333333333333333333333/10000000000000000000000000000"
+}
+
+test "what isn't a number is refused" {
+  text = each("", "%", "1/0", "1/", "/2", "1/2/3", "1/2%", "0.1.2", " 1", "nan", "1e-999999999999")
+  expect Fraction.parse(text) is none
+}
+
+test "a fraction is kept in lowest terms, with its sign on top" {
+  expect "{Fraction(6, -8)} {Fraction(-6, -3)} {Fraction(0, -5)}" == "-3/4 2 0"
+}
+
+test "a probability is between 0 and 1" {
+  expect Fraction(each(0..=3), 3).is_probability()
+  expect not Fraction(each(-1, 4), 3).is_probability()
+}
+
+type Denominator = i16 where it > 0
+
+test "arithmetic follows the school rules" (a: i16, b: Denominator, c: i16, d: Denominator) {
+  (left, right) = (Fraction(a, b), Fraction(c, d))
+  expect left.add(right) == Fraction(Int(a) * d + Int(c) * b, Int(b) * d)
+  expect left.sub(right) == Fraction(Int(a) * d - Int(c) * b, Int(b) * d)
+  expect left.mul(right) == Fraction(Int(a) * c, Int(b) * d)
+  expect left.div(right) == if c == 0 { none } else { Fraction(Int(a) * d, Int(b) * c) }
+  expect left.complement() == Fraction(Int(b) - a, b)
+  expect left.compare(right) == (Int(a) * d - Int(c) * b).sign()
+  expect left.to_float() == F64(a) / F64(b)
+  expect Fraction.parse("{left}") == left
+}
