@@ -1,0 +1,103 @@
+// Probability distributions over possible worlds.
+
+import big { Integer }
+import ./event { Event, World, happens }
+import ./fraction { Fraction, Probability }
+import ./statement { Question, Statement }
+
+// A world, with a weight in proportion to its probability.
+internal data Share { world: World, weight: Integer } where weight.sign() > 0
+
+// Each world's probability is its weight divided by the total, so they always add up to one.
+pub type Distribution { shares: List<Share>, total: Integer }
+  claim @total.value() > 0 and @total.value() == @shares.sum(share => share.weight.value())
+
+Distribution is Equal
+
+pub data Outcome { world: World, probability: Probability }
+
+// Prints a line for each world, such as "3/10: flood, storm".
+Distribution is Shown {
+  fn text(self) -> Text {
+    lines = @outcomes().map(outcome => {
+      names = outcome.world.keys().sorted()
+      "{outcome.probability}: {if names.is_empty() { "(nothing)" } else { names.join(", ") }}"
+    })
+
+    lines.join("\n")
+  }
+}
+
+internal fn Distribution.of(take shares: List<Share>) -> Distribution {
+  require shares.size > 0
+
+  var total = Integer.from_int(0)
+  for share in shares { total = total.add(share.weight) }
+  Distribution { shares, total }
+}
+
+// Lists the worlds that have some probability.
+pub fn Distribution.outcomes(self) -> List<Outcome> {
+  @shares.map(share => Outcome {
+    world: share.world,
+    probability: Fraction.ratio(share.weight, @total),
+  })
+}
+
+// Returns none if the question's condition has probability 0.
+pub fn Distribution.probability(self, question: Question) -> Probability? {
+  claim (result is none) == (@weight_given(question) == 0)
+  claim if result is some(answer) { @excess(question, answer) == 0 }
+
+  (both, given) = @weigh(question)
+  if given.is_zero() { none } else { Fraction.ratio(both, given) }
+}
+
+pub fn Distribution.meets(self, statement: Statement) -> Bool {
+  claim result == @satisfies(statement)
+
+  (both, given) = @weigh(statement.question)
+  (low, high) = (statement.low, statement.high)
+  both.mul(low.denominator).compare(given.mul(low.numerator)) >= 0
+    and both.mul(high.denominator).compare(given.mul(high.numerator)) <= 0
+}
+
+// Returns the weight of the worlds that have both the event and its condition, and the weight of
+// all that have the condition.
+fn Distribution.weigh(self, question: Question) -> (Integer, Integer) {
+  claim result.0.value() == @weight_of_both(question)
+  claim result.1.value() == @weight_given(question)
+
+  var both = Integer.from_int(0), given = Integer.from_int(0)
+  for share in @shares {
+    if not question.given.happens_in(share.world) { continue }
+    given = given.add(share.weight)
+    if question.event.happens_in(share.world) { both = both.add(share.weight) }
+  }
+
+  (both, given)
+}
+
+// The package's claims are written in terms of these definitions.
+
+pub spec fn Distribution.weight_given(self, question: Question) -> Int {
+  @shares.sum(share => if happens(question.given, share.world) { share.weight.value() } else { 0 })
+}
+
+pub spec fn Distribution.weight_of_both(self, question: Question) -> Int {
+  @shares.sum(share => {
+    has_both = happens(question.given, share.world) and happens(question.event, share.world)
+    if has_both { share.weight.value() } else { 0 }
+  })
+}
+
+// This has the sign of P(event | given) - limit, or is 0 if the condition has probability 0.
+pub spec fn Distribution.excess(self, question: Question, limit: Fraction) -> Int {
+  limit.denominator.value() * @weight_of_both(question)
+    - limit.numerator.value() * @weight_given(question)
+}
+
+pub spec fn Distribution.satisfies(self, statement: Statement) -> Bool {
+  @excess(statement.question, statement.low) >= 0
+    and @excess(statement.question, statement.high) <= 0
+}

@@ -1,0 +1,36 @@
+fn weather() -> Distribution {
+  Distribution.of([
+    Share { world: Set.of(["storm", "flood"]), weight: Integer.from_int(2) },
+    Share { world: Set.of(["storm"]), weight: Integer.from_int(4) },
+    Share { world: Set(), weight: Integer.from_int(14) },
+  ])
+}
+
+fn flood_given(name: Str) -> Question { Question { event: :named("flood"), given: :named(name) } }
+
+test "a distribution lists its worlds with exact probabilities" {
+  expect "{weather()}" == "1/10: flood, storm\n1/5: storm\n7/10: (nothing)"
+}
+
+test "a distribution answers plain and conditional questions" {
+  expect weather().probability(Question { event: :named("storm") }) == Fraction(3, 10)
+  expect weather().probability(flood_given("storm")) == Fraction(1, 3)
+  expect weather().probability(flood_given("storm").opposite()) == Fraction(2, 3)
+  expect weather().probability(flood_given("quake")) is none
+}
+
+test "a statement is met from one end of its range to the other, and nowhere else" {
+  (low, high) = (each(0..=6), each(0..=6))
+  if low > high { return }
+  statement = Statement {
+    question: flood_given("storm"),
+    low: Fraction(low, 6),
+    high: Fraction(high, 6),
+  }
+
+  expect weather().meets(statement) == (low <= 2 <= high)
+}
+
+test "a statement whose condition never happens is met" {
+  expect weather().meets(Statement.exact(flood_given("quake"), Fraction(9, 10)))
+}

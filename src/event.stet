@@ -1,0 +1,53 @@
+// Events, which are logical combinations of named things that may happen.
+
+// One way that things could turn out: the names of what happens. Nothing else does.
+pub type World = Set<Text>
+
+pub type Event =
+  | named(Text)
+  | opposite(Event)
+  | all_of(List<Event>)
+  | any_of(List<Event>)
+  | at_least(Size, List<Event>)
+  | at_most(Size, List<Event>)
+  | exactly(Size, List<Event>)
+
+pub fn Event.always() -> Event { :all_of([]) }
+
+// What an event means. Every claim about a probability is in terms of this.
+pub spec fn happens(event: Event, world: World) -> Bool {
+  match event {
+    :named(name) => world.has(name)
+    :opposite(inner) => not happens(inner, world)
+    :all_of(parts) => parts.count(part => happens(part, world)) == parts.size
+    :any_of(parts) => parts.count(part => happens(part, world)) >= 1
+    :at_least(count, parts) => parts.count(part => happens(part, world)) >= count
+    :at_most(count, parts) => parts.count(part => happens(part, world)) <= count
+    :exactly(count, parts) => parts.count(part => happens(part, world)) == count
+  }
+}
+
+pub fn Event.happens_in(self, world: World) -> Bool {
+  claim result == happens(self, world)
+
+  match self {
+    :named(name) => world.has(name)
+    :opposite(inner) => not inner.happens_in(world)
+    :all_of(parts) => count_happening(parts, world) == parts.size
+    :any_of(parts) => count_happening(parts, world) >= 1
+    :at_least(count, parts) => count_happening(parts, world) >= count
+    :at_most(count, parts) => count_happening(parts, world) <= count
+    :exactly(count, parts) => count_happening(parts, world) == count
+  }
+}
+
+fn count_happening(parts: [Event], world: World) -> Int {
+  claim result == parts.count(part => happens(part, world))
+
+  var count = 0
+  for part in parts {
+    if part.happens_in(world) { count += 1 }
+  }
+
+  count
+}

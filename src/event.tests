@@ -1,0 +1,16 @@
+test "each kind of event happens in the worlds that it should" {
+  (a, b, c) = (each(false, true), each(false, true), each(false, true))
+  var world = Set<Text>()
+  if a { world.add("a") }
+  if b { world.add("b") }
+  if c { world.add("c") }
+  parts: List<Event> = [:named("a"), :named("b"), :named("c")]
+
+  expect Event.opposite(:named("a")).happens_in(world) == not a
+  expect Event.all_of(parts).happens_in(world) == (a and b and c)
+  expect Event.any_of(parts).happens_in(world) == (a or b or c)
+  expect Event.at_least(2, parts).happens_in(world) == ((a and b) or (a and c) or (b and c))
+  expect Event.at_most(2, parts).happens_in(world) == not (a and b and c)
+  expect Event.exactly(0, parts).happens_in(world) == not (a or b or c)
+  expect Event.always().happens_in(world) and not Event.any_of([]).happens_in(world)
+}
