@@ -3,9 +3,11 @@
 
 pub module
 
+import scan
 import ./src/distribution
 import ./src/event
 import ./src/fraction
+import ./src/parse
 import ./src/statement
 
 pub type Fraction = fraction.Fraction
@@ -18,3 +20,18 @@ pub type Statement = statement.Statement
 
 pub type Distribution = distribution.Distribution
 pub type Outcome = distribution.Outcome
+
+// Says what's wrong with some text, and on which line and column.
+pub type ParseError = scan.ParseError
+
+// Reads an event such as "storm and not (flood or fire)".
+pub fn parse_event(text: Str) -> Event fails ParseError { parse.event(text) }
+
+// Reads a question such as "P(flood)" or "P(flood | storm)".
+pub fn parse_question(text: Str) -> Question fails ParseError { parse.question(text) }
+
+// Reads a statement such as "P(storm) = 0.3" or "P(flood | storm) in [1/4, 40%]".
+pub fn parse_statement(text: Str) -> Statement fails ParseError { parse.statement(text) }
+
+// Reads any number of statements, usually one to a line. A # begins a comment.
+pub fn parse_statements(text: Str) -> List<Statement> fails ParseError { parse.statements(text) }

@@ -3,6 +3,7 @@
 import big { Integer }
 import ./event { Event, World, happens }
 import ./fraction { Fraction, Probability }
+import ./names
 import ./statement { Question, Statement }
 
 // A world, with a weight in proportion to its probability.
@@ -20,8 +21,8 @@ pub data Outcome { world: World, probability: Probability }
 Distribution is Shown {
   fn text(self) -> Text {
     lines = @outcomes().map(outcome => {
-      names = outcome.world.keys().sorted()
-      "{outcome.probability}: {if names.is_empty() { "(nothing)" } else { names.join(", ") }}"
+      listed = outcome.world.keys().sorted().map(name => names.written(name)).join(", ")
+      "{outcome.probability}: {if listed.is_empty() { "(nothing)" } else { listed }}"
     })
 
     lines.join("\n")

@@ -1,5 +1,7 @@
 // Events, which are logical combinations of named things that may happen.
 
+import ./names
+
 // One way that things could turn out: the names of what happens. Nothing else does.
 pub type World = Set<Text>
 
@@ -51,3 +53,26 @@ fn count_happening(parts: [Event], world: World) -> Int {
 
   count
 }
+
+// Prints an event in the notation that the package reads.
+Event is Shown {
+  fn text(self) -> Text {
+    match self {
+      :named(name) => names.written(name)
+      :opposite(inner) => "not {operand_text(inner)}"
+      :all_of([]) => "always"
+      :any_of([]) => "never"
+      :all_of(parts) => parts.map(operand_text).join(" and ")
+      :any_of(parts) => parts.map(operand_text).join(" or ")
+      :at_least(count, parts) => "at least {count} of ({list_text(parts)})"
+      :at_most(count, parts) => "at most {count} of ({list_text(parts)})"
+      :exactly(count, parts) => "exactly {count} of ({list_text(parts)})"
+    }
+  }
+}
+
+fn operand_text(event: Event) -> Text {
+  if event is :all_of([_, ..]) | :any_of([_, ..]) { "({event})" } else { "{event}" }
+}
+
+fn list_text(parts: [Event]) -> Text { parts.map(part => "{part}").join(", ") }

@@ -1,10 +1,18 @@
 // What a user asks, and what they know.
 
 import ./event { Event }
-import ./fraction { Probability }
+import ./fraction { Fraction, Probability }
 
 // The probability of an event given a condition, P(event | given).
 pub data Question { event: Event, given: Event = Event.always() }
+
+Question is Shown {
+  fn text(self) -> Text {
+    if @is_conditional() { "P({@event} | {@given})" } else { "P({@event})" }
+  }
+}
+
+pub fn Question.is_conditional(self) -> Bool { @given is not :all_of([]) }
 
 // Asks about the opposite event, under the same condition.
 pub fn Question.opposite(self) -> Question { Question { event: :opposite(@event), given: @given } }
@@ -12,6 +20,15 @@ pub fn Question.opposite(self) -> Question { Question { event: :opposite(@event)
 // Says that low ≤ P(event | given) ≤ high. It says nothing if the condition has probability 0.
 pub data Statement { question: Question, low: Probability, high: Probability }
   where low.compare(high) <= 0
+
+Statement is Shown {
+  fn text(self) -> Text {
+    if @low == @high { return "{@question} = {@low}" }
+    if @low == Fraction(0) { return "{@question} <= {@high}" }
+    if @high == Fraction(1) { return "{@question} >= {@low}" }
+    "{@question} in [{@low}, {@high}]"
+  }
+}
 
 pub fn Statement.exact(question: Question, probability: Probability) -> Statement {
   Statement { question, low: probability, high: probability }

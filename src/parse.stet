@@ -1,0 +1,178 @@
+// Reads events, questions and statements from text.
+//
+//     statement   = question ("=" number | "<=" number | ">=" number | "in [" number "," number "]")
+//     question    = "P(" event ["|" event] ")"
+//     event       = disjunction ["implies" event]
+//     disjunction = conjunction {"or" conjunction}
+//     conjunction = factor {"and" factor}
+//     factor      = "not" factor | "(" event ")" | "always" | "never" | name
+//                 | ("at least" | "at most" | "exactly") count "of (" [event {"," event}] ")"
+
+import scan { ParseError, Scanner }
+import ./event { Event }
+import ./fraction { Fraction, Probability }
+import ./names
+import ./statement { Question, Statement }
+
+const max_nesting = 200
+const number_chars = ascii_set("0123456789.eE+-/%")
+
+pub fn event(text: Str) -> Event fails ParseError { read_whole(text, read_outer_event) }
+
+pub fn question(text: Str) -> Question fails ParseError { read_whole(text, read_question) }
+
+pub fn statement(text: Str) -> Statement fails ParseError { read_whole(text, read_statement) }
+
+pub fn statements(text: Str) -> List<Statement> fails ParseError {
+  read_whole(text, (edit input) => {
+    var all = List<Statement>()
+    while input.skip_to_token() is not none { all.push(read_statement(edit input)) }
+    all
+  })
+}
+
+fn read_whole<T: Owned>(text: Str, read_part: fn(edit Scanner) -> T fails ParseError) -> T {
+  var input = scan.new(text, scan.Comments { line: "#" })
+  part = read_part(edit input)
+  input.expect_end()
+  part
+}
+
+fn read_statement(edit input: Scanner) -> Statement {
+  asked = read_question(edit input)
+  if input.eat_token("=") { return Statement.exact(asked, read_probability(edit input)) }
+  if input.eat_token("<=") {
+    return Statement { question: asked, low: Fraction(0), high: read_probability(edit input) }
+  }
+
+  if input.eat_token(">=") {
+    return Statement { question: asked, low: read_probability(edit input), high: Fraction(1) }
+  }
+
+  if not eat_keyword(edit input, "in") { fail input.error("expected =, <=, >= or in [low, high]") }
+  input.expect_token("[")
+  start = input.offset()
+  low = read_probability(edit input)
+  input.expect_token(",")
+  high = read_probability(edit input)
+  input.expect_token("]")
+  if low.compare(high) > 0 {
+    fail input.error_at(start, "a range's lower end has to come first")
+  }
+
+  Statement { question: asked, low, high }
+}
+
+fn read_probability(edit input: Scanner) -> Probability {
+  _ = input.skip_to_token()
+  start = input.offset()
+  number = Fraction.parse(input.eat_while(number_chars))
+    else fail input.error_at(start, "expected a number such as 0.25, 1/4, 25% or 2.5e-6")
+
+  Probability.of(number) else fail input.error_at(start, "a probability has to be from 0 to 1")
+}
+
+fn read_question(edit input: Scanner) -> Question {
+  if not eat_keyword(edit input, "P") { fail input.error("expected P(…)") }
+  input.expect_token("(")
+  asked = read_outer_event(edit input)
+  given = if input.eat_token("|") { read_outer_event(edit input) } else { Event.always() }
+  input.expect_token(")")
+  Question { event: asked, given }
+}
+
+fn read_outer_event(edit input: Scanner) -> Event { read_event(edit input, 0) }
+
+fn read_event(edit input: Scanner, depth: Size) -> Event {
+  premise = read_disjunction(edit input, depth)
+  if not eat_keyword(edit input, "implies") { return premise }
+  :any_of([:opposite(premise), read_event(edit input, depth + 1)])
+}
+
+fn read_disjunction(edit input: Scanner, depth: Size) -> Event {
+  var parts: List<Event> = [read_conjunction(edit input, depth)]
+  while eat_keyword(edit input, "or") { parts.push(read_conjunction(edit input, depth)) }
+  if parts.size == 1 { parts.remove(0) } else { :any_of(parts) }
+}
+
+fn read_conjunction(edit input: Scanner, depth: Size) -> Event {
+  var parts: List<Event> = [read_factor(edit input, depth)]
+  while eat_keyword(edit input, "and") { parts.push(read_factor(edit input, depth)) }
+  if parts.size == 1 { parts.remove(0) } else { :all_of(parts) }
+}
+
+fn read_factor(edit input: Scanner, depth: Size) -> Event {
+  // Deeper text could overflow the stack.
+  if depth > max_nesting {
+    fail input.error("an event can be nested at most {max_nesting} deep")
+  }
+
+  if input.eat_token("(") {
+    inner = read_event(edit input, depth + 1)
+    input.expect_token(")")
+    return inner
+  }
+
+  start = input.offset()
+  if input.eat("\"") { return :named(read_quoted(edit input, start)) }
+
+  match read_word(edit input) {
+    "always" => Event.always()
+    "never" => :any_of([])
+    "not" => :opposite(read_factor(edit input, depth + 1))
+    "exactly" => :exactly(read_count(edit input), read_parts(edit input, depth + 1))
+    "at" => match read_word(edit input) {
+      "least" => :at_least(read_count(edit input), read_parts(edit input, depth + 1))
+      "most" => :at_most(read_count(edit input), read_parts(edit input, depth + 1))
+      else => fail input.error_at(start, "expected at least or at most")
+    }
+    word if names.is_plain(word) => :named(word)
+    else => fail input.error_at(start, "expected an event")
+  }
+}
+
+fn read_count(edit input: Scanner) -> Size {
+  _ = input.skip_to_token()
+  start = input.offset()
+  if read_word(edit input).to_int() is some(number) and Size.of(number) is some(count) {
+    return count
+  }
+
+  fail input.error_at(start, "expected a count")
+}
+
+fn read_parts(edit input: Scanner, depth: Size) -> List<Event> {
+  if not eat_keyword(edit input, "of") { fail input.error("expected of (…)") }
+  input.expect_token("(")
+  if input.eat_token(")") { return [] }
+
+  var parts: List<Event> = [read_event(edit input, depth)]
+  while input.eat_token(",") { parts.push(read_event(edit input, depth)) }
+  input.expect_token(")")
+  parts
+}
+
+// Reads the rest of a name whose opening quote is at `start`. Two quotes in a row stand for one.
+fn read_quoted(edit input: Scanner, start: Size) -> Text {
+  var name = ""
+  loop {
+    name.add(input.eat_until('"'))
+    if not input.eat("\"") { fail input.error_at(start, "this quote is never closed") }
+    if not input.eat("\"") { return name }
+    name.push('"')
+  }
+}
+
+fn read_word(edit input: Scanner) -> Text {
+  _ = input.skip_to_token()
+  input.eat_chars_while(names.is_word_char)
+}
+
+// Scanner's own `eat_keyword` only knows ASCII, so it would find "or" at the start of "orçamento".
+fn eat_keyword(edit input: Scanner, keyword: Str) -> Bool {
+  _ = input.skip_to_token()
+  var ahead = copy input
+  if read_word(edit ahead) != keyword { return false }
+  input = ahead
+  true
+}

@@ -1,0 +1,61 @@
+fn reprinted(text: Str) -> Text { "{statement(text)}" }
+
+test reprinted {
+  "P(a)=0.25"                                 => "P(a) = 1/4"
+  " P ( a | b ) <= 5% "                       => "P(a | b) <= 1/20"
+  "P(a) >= 1e-6"                              => "P(a) >= 1/1000000"
+  "P(a) in [1/3, .5]"                         => "P(a) in [1/3, 1/2]"
+  "P(a or not b and c) = 1"                   => "P(a or (not b and c)) = 1"
+  "P(not (a or b) | always) = 0"              => "P(not (a or b)) = 0"
+  "P(a or b implies c implies d) = 1"         => "P(not (a or b) or (not c or d)) = 1"
+  "P(at least 2 of (a, b or c, never)) = 1"   => "P(at least 2 of (a, b or c, never)) = 1"
+  "P(at most 1 of (a) | exactly 0 of ()) = 1" => "P(at most 1 of (a) | exactly 0 of ()) = 1"
+  "P(nothing or orçamento or P) = 1"          => "P(nothing or orçamento or P) = 1"
+  `P("pump #2" and "not" and "6"" pipe") = 1` => `P("pump #2" and "not" and "6"" pipe") = 1`
+}
+
+fn complaint(text: Str) -> Text {
+  _ = statements(text) catch e { return "{e.line}:{e.column} {e.message}" }
+  "accepted"
+}
+
+test complaint {
+  "P(a) = 1.01"               => "1:8 a probability has to be from 0 to 1"
+  "P(a) = -0.1"               => "1:8 a probability has to be from 0 to 1"
+  "P(a) = 1/0"                => "1:8 expected a number such as 0.25, 1/4, 25% or 2.5e-6"
+  "P(a) in [0.3, 0.2]"        => "1:10 a range's lower end has to come first"
+  "P(a) < 0.3"                => "1:6 expected =, <=, >= or in [low, high]"
+  "P(a) = 1\nP(a and or) = 1" => "2:9 expected an event"
+  "P(a) = 0,5"                => "1:9 expected P(…)"
+  "P(at 2 of (a)) = 1"        => "1:3 expected at least or at most"
+  "P(exactly two of (a)) = 1" => "1:11 expected a count"
+  "P(exactly 2 (a)) = 1"      => "1:13 expected of (…)"
+  `P("a) = 1`                 => "1:3 this quote is never closed"
+}
+
+test "a bar is only read as a condition, and never as or" {
+  expect question(each("P(a | b | c)", "P((a | b))", "P(a || b)")) fails ParseError { .. }
+  expect event(each("a | b", "a orçamento")) fails ParseError { .. }
+}
+
+test "statements can have comments and blank lines between them" {
+  text = "# Weather\nP(storm) = 0.3  # from records\n\r\nP(flood | storm) in [0.1, 0.2]\n"
+  expect "{statements(text)}" == "[P(storm) = 3/10, P(flood | storm) in [1/10, 1/5]]"
+  expect statements("").is_empty()
+}
+
+test "nesting that's too deep is refused" {
+  (open, close) = each(("(", ")"), ("not ", ""), ("a implies ", ""), ("exactly 1 of (", ")"))
+  expect event("{open.repeat(200)}a{close.repeat(200)}") succeeds
+  expect complaint("P({open.repeat(50_000)}").ends_with("can be nested at most 200 deep")
+}
+
+test "a printed event reads back with the same meaning" (
+  original: Event,
+  names_in_world: List<Text>,
+) {
+  world = Set.of(names_in_world)
+  expect event("{original}").happens_in(world) == original.happens_in(world)
+}
+
+test "any name can be written" (name: Text) { expect event("{Event.named(name)}") == :named(name) }
