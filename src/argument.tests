@@ -1,0 +1,38 @@
+import ./parse
+
+fn argue(limit: Fraction, scale: Int, multiples: [Int]) -> Argument {
+  premises = List.filled_by(multiples.size, at => Premise {
+    statement: at,
+    multiple: Integer.from_int(multiples[at]),
+  })
+
+  Argument { limit, scale: Integer.from_int(scale), premises }
+}
+
+test "Fréchet's bound can't be refuted, and a higher one can" {
+  critic = Critic(parse.statements("P(a) = 0.7  P(b) = 0.9"), parse.question("P(a and b)"))
+  sound = argue(Fraction(3, 5), 2, [1, 1])
+  expect critic.refute(sound) is none
+  expect "{sound.combination(critic.statements)}" == "1 × [P(a) >= 7/10] + 1 × [P(b) >= 9/10]"
+  expect critic.refute(argue(Fraction(7, 10), 1, [1, 1])) is not none
+  expect critic.refute(argue(Fraction(3, 5), 2, [1, 0])) == Set.of(["a"])
+}
+
+test "a negative multiple uses a statement's upper limit" {
+  critic = Critic(parse.statements("P(a) in [0.1, 0.3]"), parse.question("P(not a)"))
+  sound = argue(Fraction(7, 10), 1, [-1])
+  expect critic.refute(sound) is none
+  expect "{sound.combination(critic.statements)}" == "1 × [P(a) <= 3/10]"
+  expect critic.refute(argue(Fraction(9, 10), 1, [-1])) is not none
+}
+
+test "a conditional bet is off where its condition doesn't happen" {
+  critic = Critic(parse.statements("P(a | b) = 0.5  P(b) = 0.4"), parse.question("P(a)"))
+  sound = argue(Fraction(1, 5), 2, [5, 1])
+  expect critic.refute(sound) is none
+
+  combination = sound.combination(critic.statements)
+  expect combination.payoff(Set.of(["a", "b"])) == Fraction(4, 5)
+  expect combination.payoff(Set.of(["b"])) == Fraction(-1, 5)
+  expect combination.payoff(Set.of(["a"])) == Fraction(-1, 5)
+}
