@@ -4,6 +4,8 @@
 pub module
 
 import scan
+import ./src/combination
+import ./src/model
 import ./src/distribution
 import ./src/event
 import ./src/fraction
@@ -17,6 +19,16 @@ pub type World = event.World
 pub type Event = event.Event
 pub type Question = statement.Question
 pub type Statement = statement.Statement
+
+pub type Model = model.Model
+pub type Range = model.Range
+pub type Bound = model.Bound
+pub type Conflict = model.Conflict
+pub type ImpossibleCondition = model.ImpossibleCondition
+
+pub type Combination = combination.Combination
+pub type Term = combination.Term
+pub type Side = combination.Side
 
 pub type Distribution = distribution.Distribution
 pub type Outcome = distribution.Outcome

@@ -108,6 +108,16 @@ pub fn Fraction.is_probability(self) -> Bool {
 // Returns the nearest float, for display, or none if the fraction is too large for one.
 pub fn Fraction.to_float(self) -> F64? { @numerator.divide_to_float(@denominator) }
 
+// Returns the least number that makes each of the fractions whole.
+internal fn common_denominator(fractions: [Fraction]) -> Integer {
+  var common = Integer.from_int(1)
+  for fraction in fractions {
+    common = common.mul(Fraction.ratio(common, fraction.denominator).denominator)
+  }
+
+  common
+}
+
 // Divides a number by one of its factors.
 internal fn exact_quotient(number: Integer, factor: Integer) -> Integer {
   claim factor.value() != 0 and result.value() * factor.value() == number.value()

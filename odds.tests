@@ -1,0 +1,62 @@
+fn model_of(statements: Str) -> Model { Model(parse_statements(statements)) }
+
+fn range_text(statements: Str, question: Str) -> Text {
+  "{model_of(statements).range(parse_question(question))}"
+}
+
+test "two events have Fréchet's bounds, and not the product" {
+  known = "P(a) = 0.7  P(b) = 0.6"
+  expect range_text(known, "P(a and b)") == "[3/10, 3/5]"
+  expect range_text(known, "P(a or b)") == "[7/10, 1]"
+  expect range_text(known, "P(a | b)") == "[1/2, 1]"
+  expect range_text(known, "P(a)") == "[7/10, 7/10]"
+}
+
+test range_text {
+  // Nilsson's modus ponens, with an implication and with a conditional probability.
+  "P(a) = 0.8  P(a implies b) = 0.9", "P(b)"     => "[7/10, 9/10]"
+  "P(a) = 0.8  P(b | a) = 0.9", "P(b)"           => "[18/25, 23/25]"
+  // Bayes's rule, with exact numbers and with ranges.
+  "P(ill) = 1%  P(flag | ill) = 90%  P(flag | not ill) = 5%", "P(ill | flag)" => "[2/13, 2/13]"
+  "P(ill) in [1%, 2%]  P(flag | ill) >= 90%  P(flag | not ill) in [2%, 5%]", "P(ill | flag)" => "[2/13, 50/99]"
+  // Markov's inequality is tight for a count.
+  "P(a) = 0.1  P(b) = 0.1  P(c) = 0.1", "P(at least 2 of (a, b, c))" => "[0, 3/20]"
+  // Conditionals don't chain.
+  "P(b | a) = 0.99  P(c | b) = 0.99", "P(c | a)" => "[0, 1]"
+  "P(a) <= 1e-30  P(b) <= 1/3", "P(a or b)"      => "[0, 1000000000000000000000000000003/3000000000000000000000000000000]"
+  "", "P(a)"                                     => "[0, 1]"
+  "", "P(a or not a)"                            => "[1, 1]"
+  "", "P(never)"                                 => "[0, 0]"
+  "P(a) = 1/2  P(a) = 1/2  P(not a) = 1/2  P(b) in [0, 1]", "P(a and b)" => "[0, 1/2]"
+}
+
+test "each end has an example and a reason" {
+  range = model_of("P(a) = 0.7  P(b) = 0.6").range(parse_question("P(a and b)"))
+  expect "{range.low.example}".lines().sorted() == ["2/5: a", "3/10: a, b", "3/10: b"]
+  expect "{range.high.example}".lines().sorted() == ["1/10: a", "3/10: (nothing)", "3/5: a, b"]
+  expect "{range.low.reason}" == "1 × [P(a) >= 7/10] + 1 × [P(b) >= 3/5]"
+  expect "{range.high.reason}" == "1 × [P(b) <= 3/5]"
+}
+
+test "statements that conflict are refused" {
+  known = each(
+    "P(a) = 0.7  P(b) = 0.6  P(a and b) <= 0.29",
+    "P(a) = 0.5  P(a) = 0.50000000000000000000000001",
+    "P(a and not a) >= 1e-40",
+    "P(always) <= 0.9",
+    "P(a | b) = 0.9  P(a | b) = 0.1  P(b) >= 0.01",
+  )
+
+  expect model_of(known) fails Conflict { .. }
+}
+
+test "conditional statements that disagree rule out their condition" {
+  known = "P(a | b) = 0.9  P(a | b) = 0.1"
+  expect range_text(known, "P(b)") == "[0, 0]"
+  expect range_text(known, "P(a | b)") fails ImpossibleCondition { .. }
+  expect range_text("", "P(a | b and not b)") fails ImpossibleCondition { .. }
+}
+
+test "a condition that's possible but needn't happen can be asked about" {
+  expect range_text("P(b) <= 0.1  P(a | b) in [0.2, 0.3]", "P(not a | b)") == "[7/10, 4/5]"
+}

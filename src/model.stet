@@ -1,0 +1,95 @@
+// Answers questions from a set of statements.
+
+import ./argument { Critic }
+import ./combination { Combination }
+import ./distribution { Distribution }
+import ./event { Event }
+import ./fraction { Fraction, Probability }
+import ./program { Program }
+import ./statement { Question, Statement }
+
+// Statements that are known to be consistent.
+pub type Model { pub readonly statements: List<Statement>, program: Program }
+
+// No distribution meets the statements. If one did, the reason's payoff would average at least 0,
+// but it loses at least `loss` in every world.
+pub data Conflict { reason: Combination, loss: Fraction }
+
+Conflict is Shown {
+  fn text(self) -> Text {
+    "the statements conflict: {@reason} loses at least {@loss} in every world"
+  }
+}
+
+// The statements force a question's condition to have probability 0. The reason's payoff is at most
+// 0 in every world, and at most -1 in those where the condition happens.
+pub data ImpossibleCondition { condition: Event, reason: Combination }
+
+ImpossibleCondition is Shown {
+  fn text(self) -> Text { "the condition {@condition} has probability 0, by {@reason}" }
+}
+
+// One end of a range. The example meets every statement, and gives the question just this
+// probability. The reason shows that nothing beyond it is possible: in every world, it pays no more
+// than a bet of weight 1 that the question is at least (or, at the high end, at most) this.
+pub data Bound { probability: Probability, example: Distribution, reason: Combination }
+
+pub data Range { low: Bound, high: Bound }
+
+Range is Shown {
+  fn text(self) -> Text { "[{@low.probability}, {@high.probability}]" }
+}
+
+pub fn Model.new(take statements: List<Statement>) -> Model fails Conflict {
+  var program = Program(statements)
+  critic = Critic(statements, Question { event: :any_of([]) })
+  if program.meet_statements(critic) is some(argument) {
+    fail Conflict { reason: argument.combination(statements), loss: Fraction(1) }
+  }
+
+  Model { statements, program }
+}
+
+// Returns some distribution that meets every statement.
+pub fn Model.example(self) -> Distribution { checked_example(@program, @statements) }
+
+// Returns the least and the greatest probability that the statements allow. For a conditional
+// question, that's among the distributions in which the condition can happen.
+pub fn Model.range(self, question: Question) -> Range fails ImpossibleCondition {
+  start = @program_where_possible(question.given)
+  low = lower_bound(start, @statements, question)
+  opposite = lower_bound(start, @statements, question.opposite())
+  Range { low, high: Bound { ..opposite, probability: opposite.probability.complement() } }
+}
+
+// Returns the program at a distribution that gives the condition some probability.
+fn Model.program_where_possible(self, condition: Event) -> Program {
+  var program = copy @program
+  if program.distribution().probability(Question { event: condition }) != Fraction(0) {
+    return program
+  }
+
+  argument = program.minimize(Critic(@statements, Question { event: :opposite(condition) }))
+  if argument.limit == Fraction(1) {
+    fail ImpossibleCondition { condition, reason: argument.combination(@statements) }
+  }
+
+  program
+}
+
+fn lower_bound(take program: Program, statements: [Statement], question: Question) -> Bound {
+  argument = program.minimize(Critic(statements, question))
+  example = checked_example(program, statements)
+  if example.probability(question) != argument.limit { panic("the example is at the bound") }
+  Bound { probability: argument.limit, example, reason: argument.combination(statements) }
+}
+
+// The simplex method isn't proved, so what it finds is checked against the statements themselves.
+fn checked_example(program: Program, statements: [Statement]) -> Distribution {
+  example = program.distribution()
+  for statement in statements {
+    if not example.meets(statement) { panic("the example meets every statement") }
+  }
+
+  example
+}

@@ -1,0 +1,153 @@
+// The linear program. Its variables are the probabilities of the worlds, and it only ever holds the
+// few worlds that are in use, asking a Critic for each new one.
+
+import big { Integer }
+import ./argument { Argument, Critic, Premise }
+import ./distribution { Distribution, Share }
+import ./event { World }
+import ./fraction { Fraction, Probability, common_denominator, exact_quotient }
+import ./simplex { Column, Constraint, Tableau }
+import ./statement { Question, Statement }
+
+// What one constraint says. With a sign of 1, a statement's probability is at least the limit, or
+// equal to it if the statement is exact. With -1, it's at most the limit.
+data Limit { statement: Size, question: Question, value: Probability, sign: Int, is_exact: Bool }
+
+// The tableau has a constraint for each limit, and a last one that makes the amounts add up to
+// `total`. That's a common denominator, so that plain statements have whole targets, and entries of
+// only 0 and ±1, which keeps the determinant small.
+pub type Program { limits: List<Limit>, total: Integer, tableau: Tableau<World> }
+
+pub fn Program.new(statements: [Statement]) -> Program {
+  var limits = List<Limit>()
+  for at, statement in statements {
+    is_exact = statement.low == statement.high
+    lower = Limit {
+      statement: at,
+      question: statement.question,
+      value: statement.low,
+      sign: 1,
+      is_exact,
+    }
+
+    if is_exact or statement.low != Fraction(0) { limits.push(lower) }
+    if not is_exact and statement.high != Fraction(1) {
+      limits.push(Limit { ..lower, value: statement.high, sign: -1 })
+    }
+  }
+
+  plain = limits.filter(limit => not limit.question.is_conditional())
+  total = common_denominator(plain.map(limit => limit.value))
+  var constraints = limits.map(limit => limit.constraint(total))
+  constraints.push(Constraint { target: total, is_exact: true })
+  Program { limits, total, tableau: Tableau<World>.new(constraints) }
+}
+
+// Finds a distribution that meets the statements, or else returns a sound argument that the
+// critic's question, which has to be P(never), is 1.
+pub fn Program.meet_statements(edit self, critic: Critic) -> Argument? {
+  loop {
+    shortfall = @tableau.prices(0)
+    if shortfall.value.is_zero() { return none }
+    if @tableau.loosen(shortfall.by_constraint) { continue }
+
+    argument = Argument {
+      limit: Fraction(1),
+      scale: shortfall.value,
+      premises: @premises(shortfall.by_constraint),
+    }
+
+    world = critic.refute(argument) else return argument
+    @enter(world, [false])
+  }
+}
+
+// Moves to a distribution in which the critic's question has its least probability, and returns a
+// sound argument for that. The present distribution has to meet the statements, and give the
+// question's condition some probability.
+//
+// The probability is a ratio, both / given. If it's now r, then any step that lowers
+// both - r × given also lowers the ratio, and can't bring `given` to 0.
+pub fn Program.minimize(edit self, critic: Critic) -> Argument {
+  question = critic.question
+  @tableau.clear_objectives()
+  @tableau.add_objective(
+    world => question.given.happens_in(world) and question.event.happens_in(world)
+  )
+  @tableau.add_objective(world => question.given.happens_in(world))
+
+  loop {
+    (both, given) = (@tableau.prices(0), @tableau.prices(1))
+    ratio = Fraction.ratio(both.value, given.value)
+
+    // A probability of 0 is the least whatever the statements say, so it needs no prices.
+    prices = List.filled_by(@limits.size + 1, at => {
+      if both.value.is_zero() { return Integer.from_int(0) }
+      both.by_constraint[at].mul(ratio.denominator)
+        .sub(given.by_constraint[at].mul(ratio.numerator))
+    })
+
+    if @tableau.loosen(prices) { continue }
+
+    argument = Argument {
+      limit: ratio,
+      scale: @tableau.determinant.mul(@total),
+      premises: @premises(prices),
+    }
+
+    world = critic.refute(argument) else return argument
+    is_given = question.given.happens_in(world)
+    @enter(world, [is_given and question.event.happens_in(world), is_given])
+  }
+}
+
+pub fn Program.distribution(self) -> Distribution {
+  Distribution.of(@tableau.amounts().map(((world, weight)) => Share { world, weight }))
+}
+
+fn Program.enter(edit self, world: World, is_counted: [Bool]) {
+  var entries = @limits.map(limit => limit.entry(world))
+  entries.push(Integer.from_int(1))
+  @tableau.enter(world, Column {
+    entries,
+    costs: is_counted.map(counts => Integer.from_int(Int(counts))),
+  })
+}
+
+// Turns the constraints' prices into multiples of the statements' margins, all times `total`.
+fn Program.premises(self, prices: [Integer]) -> List<Premise> {
+  var premises = List<Premise>()
+  for at, limit in @limits {
+    if prices[at].is_zero() { continue }
+    unit = if limit.question.is_conditional() {
+      @total
+    } else {
+      exact_quotient(@total, limit.value.denominator)
+    }
+
+    premises.push(Premise {
+      statement: limit.statement,
+      multiple: prices[at].mul(unit).mul_int(limit.sign),
+    })
+  }
+
+  premises
+}
+
+// A conditional statement says that its margin averages at least 0.
+fn Limit.constraint(self, total: Integer) -> Constraint {
+  target = if @question.is_conditional() {
+    Integer.from_int(0)
+  } else {
+    exact_quotient(total, @value.denominator).mul(@value.numerator).mul_int(@sign)
+  }
+
+  Constraint { target, is_exact: @is_exact }
+}
+
+fn Limit.entry(self, world: World) -> Integer {
+  if not @question.given.happens_in(world) { return Integer.from_int(0) }
+  hit = Int(@question.event.happens_in(world))
+  if not @question.is_conditional() { return Integer.from_int(hit * @sign) }
+  @value.denominator.mul_int(hit).sub(@value.numerator).mul_int(@sign)
+}
