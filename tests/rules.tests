@@ -1,0 +1,186 @@
+// Tries the rules in NOTES.md on random problems that are small enough to list every world.
+//
+// The evidence is judged here from its public fields alone, without the package's own checks. An
+// example that reaches a bound, and a reason that holds in every world, together leave only one
+// right answer.
+
+import odds {
+  Bound, Combination, Conflict, Distribution, Event, Fraction, ImpossibleCondition, Model, Outcome,
+  Question, Statement, World,
+}
+import random { Rng }
+import ../src/samples
+
+fn occurs(event: Event, world: World) -> Bool {
+  match event {
+    :named(name) => world.has(name)
+    :opposite(inner) => not occurs(inner, world)
+    :all_of(parts) => parts.all(part => occurs(part, world))
+    :any_of(parts) => parts.any(part => occurs(part, world))
+    :at_least(count, parts) => parts.filter(part => occurs(part, world)).size >= count
+    :at_most(count, parts) => parts.filter(part => occurs(part, world)).size <= count
+    :exactly(count, parts) => parts.filter(part => occurs(part, world)).size == count
+  }
+}
+
+fn chance(outcomes: [Outcome], question: Question) -> Fraction? {
+  var both = Fraction(0), given = Fraction(0)
+  for outcome in outcomes {
+    if not occurs(question.given, outcome.world) { continue }
+    given = given.add(outcome.probability)
+    if occurs(question.event, outcome.world) { both = both.add(outcome.probability) }
+  }
+
+  both.div(given)
+}
+
+fn is_between(low: Fraction, value: Fraction, high: Fraction) -> Bool {
+  low.compare(value) <= 0 and value.compare(high) <= 0
+}
+
+// What a bet of weight 1 that the question is at least the limit pays.
+fn bet(question: Question, limit: Fraction, world: World) -> Fraction {
+  if not occurs(question.given, world) { return Fraction(0) }
+  if occurs(question.event, world) { Fraction(1).sub(limit) } else { limit.neg() }
+}
+
+// Each term has to quote one of the caller's statements.
+fn payoff(reason: Combination, statements: [Statement], world: World) -> Fraction {
+  var sum = Fraction(0)
+  for term in reason.terms {
+    statement = statements[term.statement]
+    expect term.weight.compare(Fraction(0)) > 0 and term.question == statement.question
+    expect term.limit == if term.side == :at_least { statement.low } else { statement.high }
+    gain = bet(term.question, term.limit, world).mul(term.weight)
+    sum = if term.side == :at_least { sum.add(gain) } else { sum.sub(gain) }
+  }
+
+  expect reason.payoff(world) == sum
+  sum
+}
+
+fn expect_example(example: Distribution, statements: [Statement]) {
+  outcomes = example.outcomes()
+  var total = Fraction(0)
+  for outcome in outcomes {
+    expect outcome.probability.compare(Fraction(0)) > 0
+    total = total.add(outcome.probability)
+  }
+
+  expect total == Fraction(1)
+  for statement in statements {
+    if chance(outcomes, statement.question) is some(value) {
+      expect is_between(statement.low, value, statement.high)
+    }
+  }
+}
+
+// The direction is 1 at the low end, and -1 at the high end.
+fn expect_bound(
+  bound: Bound,
+  direction: Int,
+  statements: [Statement],
+  question: Question,
+  worlds: [World],
+) {
+  expect_example(bound.example, statements)
+  expect chance(bound.example.outcomes(), question) == bound.probability
+  for world in worlds {
+    own_bet = bet(question, bound.probability, world).mul(Fraction(direction))
+    expect payoff(bound.reason, statements, world).compare(own_bet) <= 0
+  }
+}
+
+fn expect_evidence(statements: [Statement], question: Question, worlds: [World]) {
+  model = Model(statements) catch Conflict(conflict) {
+    expect conflict.loss.compare(Fraction(0)) > 0
+    for world in worlds {
+      expect payoff(conflict.reason, statements, world).compare(conflict.loss.neg()) <= 0
+    }
+
+    return
+  }
+
+  expect_example(model.example(), statements)
+  range = model.range(question) catch ImpossibleCondition(impossible) {
+    for world in worlds {
+      most = Fraction(if occurs(question.given, world) { -1 } else { 0 })
+      expect payoff(impossible.reason, statements, world).compare(most) <= 0
+    }
+
+    return
+  }
+
+  expect_bound(range.low, 1, statements, question, worlds)
+  expect_bound(range.high, -1, statements, question, worlds)
+
+  opposite = model.range(Question { event: :opposite(question.event), given: question.given })
+  expect range.low.probability == Fraction(1).sub(opposite.high.probability)
+  expect range.high.probability == Fraction(1).sub(opposite.low.probability)
+}
+
+fn random_question(edit rng: Rng, names: [Text]) -> Question {
+  event = samples.random_event(edit rng, names, 2)
+  if rng.below(3) > 0 { return Question { event } }
+  Question { event, given: samples.random_event(edit rng, names, 1) }
+}
+
+fn random_fraction(edit rng: Rng) -> Fraction {
+  denominator = [1, 2, 3, 4, 10, 97][rng.below(6)]
+  Fraction(rng.below(denominator + 1), denominator)
+}
+
+test "every answer to arbitrary statements comes with evidence that holds" (seed: u64) {
+  var rng = random.new(seed), names = samples.numbered_names(1 + rng.below(5))
+  var statements = List<Statement>()
+  for _ in 0..rng.below(6) {
+    var low = random_fraction(edit rng), high = random_fraction(edit rng)
+    if rng.below(4) == 0 { high = low }
+    if low.compare(high) > 0 { swap(edit low, edit high) }
+    statements.push(Statement { question: random_question(edit rng, names), low, high })
+  }
+
+  expect_evidence(statements, random_question(edit rng, names), samples.all_worlds(names))
+}
+
+// A few worlds have all of the probability, so the events are far from independent.
+fn random_truth(edit rng: Rng, worlds: [World]) -> List<Outcome> {
+  var weights = List<Int>(), outcomes = List<Outcome>()
+  for _ in 0..1 + rng.below(12) { weights.push(1 + rng.below(9)) }
+  for weight in weights {
+    world = worlds[rng.below(worlds.size)]
+    outcomes.push(Outcome { world, probability: Fraction(weight, weights.sum()) })
+  }
+
+  outcomes
+}
+
+test "true statements never conflict, and their range has the truth in it" (seed: u64) {
+  var rng = random.new(seed), names = samples.numbered_names(2 + rng.below(4))
+  worlds = samples.all_worlds(names)
+  truth = random_truth(edit rng, worlds)
+
+  var statements = List<Statement>()
+  for _ in 0..rng.below(12) {
+    question = random_question(edit rng, names)
+    value = chance(truth, question) else random_fraction(edit rng)
+    statements.push(
+      if rng.below(2) == 0 {
+        Statement.exact(question, value)
+      } else {
+        low = value.mul(random_fraction(edit rng))
+        high = value.complement().mul(random_fraction(edit rng)).complement()
+        Statement { question, low, high }
+      }
+    )
+  }
+
+  model = Model(statements)
+  question = random_question(edit rng, names)
+  if chance(truth, question) is some(value) {
+    range = model.range(question)
+    expect is_between(range.low.probability, value, range.high.probability)
+  }
+
+  expect_evidence(statements, question, worlds)
+}
