@@ -11,11 +11,12 @@
 
 import big { Integer }
 import ./combination { Combination, Term }
-import ./diagram { Diagram, NodeId, always_node, never_node }
+import ./diagram { Diagram, NodeId, never_node }
 import ./event { World }
 import ./fraction { Fraction, Probability }
 import ./order
 import ./search { Penalty }
+import ./split { Split }
 import ./statement { Question, Statement }
 
 // A positive multiple uses the statement's lower limit, and a negative one its upper limit.
@@ -25,52 +26,38 @@ pub data Premise { statement: Size, multiple: Integer }
 pub data Argument { limit: Probability, scale: Integer, premises: List<Premise> }
   where scale.sign() > 0
 
-// The three ways in which a world can answer a question.
-data Split { hit: NodeId, miss: NodeId, off: NodeId }
-
 // Tests arguments about one question. It has a split for each statement, and one for the question.
 pub type Critic {
   pub readonly statements: List<Statement>,
   pub readonly question: Question,
-  diagram: Diagram,
-  splits: List<Split>,
-  goal: Split,
+  pub readonly diagram: Diagram,
+  pub readonly splits: List<Split>,
+  pub readonly goal: Split,
 }
 
 pub fn Critic.new(take statements: List<Statement>, take question: Question) -> Critic {
   var diagram =
     Diagram(order.order_names(statements.map(statement => statement.question) + [question]))
   var splits = List<Split>()
-  for statement in statements { splits.push(split(edit diagram, statement.question)) }
-  goal = split(edit diagram, question)
+  for statement in statements { splits.push(Split(edit diagram, statement.question)) }
+  goal = Split(edit diagram, question)
   Critic { statements, question, diagram, splits, goal }
 }
 
-fn split(edit diagram: Diagram, question: Question) -> Split {
-  given = diagram.add(question.given)
-  event = diagram.add(question.event)
-  Split {
-    hit: diagram.choose(event, given, never_node),
-    miss: diagram.choose(event, never_node, given),
-    off: diagram.choose(given, never_node, always_node),
-  }
-}
-
-// Returns a world in which the argument is false, or none if it's sound.
-pub fn Critic.refute(self, argument: Argument) -> World? {
+// Returns a world in which the argument is false, or none if it's sound. A guess, which says
+// whether the name at each level happens, is tried before the full search.
+pub fn Critic.refute(self, argument: Argument, guess: List<Bool>? = none) -> World? {
   var slack = Slack { penalties: [], budget: Integer.from_int(0) }
   slack.add_margin(@goal, argument.limit, argument.scale)
   for premise in argument.premises {
     slack.add_margin(@splits[premise.statement], premise.limit(@statements), premise.multiple.neg())
   }
 
-  is_present = try search.cheapest_world(@diagram, slack.penalties, slack.budget)
-  var world = Set<Text>()
-  for level, name in @diagram.names {
-    if is_present[level] { world.add(name) }
+  if guess is some(is_present) and slack.is_negative(@diagram, is_present) {
+    return @diagram.world(is_present)
   }
 
-  world
+  @diagram.world(try search.cheapest_world(@diagram, slack.penalties, slack.budget))
 }
 
 fn Premise.limit(self, statements: [Statement]) -> Probability {
@@ -96,6 +83,15 @@ fn Slack.add_margin(edit self, split: Split, limit: Probability, multiple: Integ
 
 fn Slack.add_penalty(edit self, node: NodeId, cost: search.Cost) {
   if node != never_node and not cost.is_zero() { @penalties.push(Penalty { node, cost }) }
+}
+
+fn Slack.is_negative(self, diagram: Diagram, is_present: [Bool]) -> Bool {
+  var paid = Integer.from_int(0)
+  for penalty in @penalties {
+    if diagram.follow(penalty.node, is_present) { paid = paid.add(penalty.cost) }
+  }
+
+  paid.compare(@budget) < 0
 }
 
 // Restates the premises with the weights that make their sum comparable to a probability.

@@ -36,3 +36,10 @@ test "a conditional bet is off where its condition doesn't happen" {
   expect combination.payoff(Set.of(["b"])) == Fraction(-1, 5)
   expect combination.payoff(Set.of(["a"])) == Fraction(-1, 5)
 }
+
+test "a guess is only taken if it refutes the argument" {
+  critic = Critic(parse.statements("P(a) = 0.7  P(b) = 0.9"), parse.question("P(a and b)"))
+  guess = List.filled_by(2, _ => each(false, true))
+  expect critic.refute(argue(Fraction(3, 5), 2, [1, 1]), guess) is none
+  expect critic.refute(argue(Fraction(3, 5), 2, [1, 0]), guess) == Set.of(["a"])
+}

@@ -2,7 +2,7 @@
 // fixed order, until the answer is known. Events that mean the same get the same node, which lets
 // the search see that two partly chosen worlds have left it with the same problem.
 
-import ./event { Event }
+import ./event { Event, World }
 
 pub type NodeId = Size
 
@@ -109,4 +109,26 @@ pub fn Diagram.follow(self, start: NodeId, is_present: [Bool]) -> Bool {
   }
 
   id == always_node
+}
+
+pub fn Diagram.world(self, is_present: [Bool]) -> World {
+  var world = Set<Text>()
+  for level, name in @names {
+    if is_present[level] { world.add(name) }
+  }
+
+  world
+}
+
+// Returns the levels of the names that these nodes depend on.
+pub fn Diagram.levels_under(self, roots: [NodeId]) -> Set<Size> {
+  var levels = Set<Size>(), visited = Set.of([never_node, always_node]), waiting = copy roots
+  while waiting.pop() is some(id) {
+    if not visited.add(id) { continue }
+    node = @nodes[id]
+    levels.add(node.level)
+    waiting.extend([node.if_absent, node.if_present])
+  }
+
+  levels
 }

@@ -108,6 +108,24 @@ pub fn Fraction.is_probability(self) -> Bool {
 // Returns the nearest float, for display, or none if the fraction is too large for one.
 pub fn Fraction.to_float(self) -> F64? { @numerator.divide_to_float(@denominator) }
 
+// Divides using only the leading digits, which is much quicker than an exact division. The result
+// is infinite if it's too large for a float.
+internal fn rough_quotient(number: Integer, divisor: Integer) -> F64 {
+  require divisor.sign() > 0
+
+  (above, below) = (number.magnitude.limbs, divisor.magnitude.limbs)
+  if above.is_empty() { return 0.0 }
+  size = leading_digits(above) / leading_digits(below) * limb_base.powi(above.size - below.size)
+  if number.negative { -size } else { size }
+}
+
+const limb_base = 18_446_744_073_709_551_616.0
+
+fn leading_digits(limbs: [u64]) -> F64 {
+  top = F64(limbs[limbs.size - 1])
+  if limbs.size == 1 { top } else { top + F64(limbs[limbs.size - 2]) / limb_base }
+}
+
 // Returns the least number that makes each of the fractions whole.
 internal fn common_denominator(fractions: [Fraction]) -> Integer {
   var common = Integer.from_int(1)

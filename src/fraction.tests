@@ -38,3 +38,9 @@ test "arithmetic follows the school rules" (a: i16, b: Denominator, c: i16, d: D
   expect left.to_float() == F64(a) / F64(b)
   expect Fraction.parse("{left}") == left
 }
+
+test "a rough quotient is close, however long the numbers are" (a: Int, b: Denominator, power: u8) {
+  common = Integer.from_int(7).pow(power)
+  rough = rough_quotient(common.mul_int(a), common.mul_int(b))
+  expect (rough - F64(a) / F64(b)).abs() <= rough.abs() * 1e-14
+}

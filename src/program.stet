@@ -5,8 +5,10 @@ import big { Integer }
 import ./argument { Argument, Critic, Premise }
 import ./distribution { Distribution, Share }
 import ./event { World }
-import ./fraction { Fraction, Probability, common_denominator, exact_quotient }
+import ./fraction { Fraction, Probability, common_denominator, exact_quotient, rough_quotient }
 import ./simplex { Column, Constraint, Tableau }
+import ./scout { Feature, Scout }
+import ./split { Split, always_hit }
 import ./statement { Question, Statement }
 
 // What one constraint says. With a sign of 1, a statement's probability is at least the limit, or
@@ -46,6 +48,7 @@ pub fn Program.new(statements: [Statement]) -> Program {
 // Finds a distribution that meets the statements, or else returns a sound argument that the
 // critic's question, which has to be P(never), is 1.
 pub fn Program.meet_statements(edit self, critic: Critic) -> Argument? {
+  var scout = @scout(critic)
   loop {
     shortfall = @tableau.prices(0)
     if shortfall.value.is_zero() { return none }
@@ -57,7 +60,13 @@ pub fn Program.meet_statements(edit self, critic: Critic) -> Argument? {
       premises: @premises(shortfall.by_constraint),
     }
 
-    world = critic.refute(argument) else return argument
+    features = @features(critic, shortfall.by_constraint, Fraction(0))
+
+    // Climbing from the empty world adds only the names that are short. Those worlds are nested,
+    // which meets a list of single probabilities in one pivot each.
+    guess = scout.guess(critic.diagram, features, [Set<Text>()])
+      else scout.guess(critic.diagram, features, @tableau.labels())
+    world = critic.refute(argument, guess) else return argument
     @enter(world, [false])
   }
 }
@@ -76,6 +85,7 @@ pub fn Program.minimize(edit self, critic: Critic) -> Argument {
   )
   @tableau.add_objective(world => question.given.happens_in(world))
 
+  var scout = @scout(critic)
   loop {
     (both, given) = (@tableau.prices(0), @tableau.prices(1))
     ratio = Fraction.ratio(both.value, given.value)
@@ -95,7 +105,8 @@ pub fn Program.minimize(edit self, critic: Critic) -> Argument {
       premises: @premises(prices),
     }
 
-    world = critic.refute(argument) else return argument
+    guess = scout.guess(critic.diagram, @features(critic, prices, ratio), @tableau.labels())
+    world = critic.refute(argument, guess) else return argument
     is_given = question.given.happens_in(world)
     @enter(world, [is_given and question.event.happens_in(world), is_given])
   }
@@ -134,6 +145,42 @@ fn Program.premises(self, prices: [Integer]) -> List<Premise> {
   premises
 }
 
+// The features are the limits, the total and the critic's question.
+fn Program.scout(self, critic: Critic) -> Scout {
+  Scout(
+    critic.diagram,
+    @limits.map(limit => critic.splits[limit.statement]) + [always_hit, critic.goal],
+  )
+}
+
+// The prices are over the determinant times the ratio's denominator.
+fn Program.features(self, critic: Critic, prices: [Integer], ratio: Fraction) -> List<Feature> {
+  denominator = @tableau.determinant.mul(ratio.denominator)
+  one = Integer.from_int(1)
+  var features = List<Feature>()
+  for at, price in prices {
+    limit = @limits.get(at)
+    features.push(Feature {
+      split: if limit is some(found) { critic.splits[found.statement] } else { always_hit },
+      on_hit: if limit is some(found) { rough_quotient(found.entry_if(true), one) } else { 1.0 },
+      on_miss: if limit is some(found) { rough_quotient(found.entry_if(false), one) } else { 0.0 },
+      price: rough_quotient(price, denominator),
+      direction: @tableau.direction(at),
+    })
+  }
+
+  rough = rough_quotient(ratio.numerator, ratio.denominator)
+  features.push(Feature {
+    split: critic.goal,
+    on_hit: 1.0 - rough,
+    on_miss: -rough,
+    price: -1.0,
+    direction: List.filled(features[0].direction.size, 0.0),
+  })
+
+  features
+}
+
 // A conditional statement says that its margin averages at least 0.
 fn Limit.constraint(self, total: Integer) -> Constraint {
   target = if @question.is_conditional() {
@@ -147,7 +194,12 @@ fn Limit.constraint(self, total: Integer) -> Constraint {
 
 fn Limit.entry(self, world: World) -> Integer {
   if not @question.given.happens_in(world) { return Integer.from_int(0) }
-  hit = Int(@question.event.happens_in(world))
+  @entry_if(@question.event.happens_in(world))
+}
+
+// Returns the entry of a world in which the condition happens.
+fn Limit.entry_if(self, is_hit: Bool) -> Integer {
+  hit = Int(is_hit)
   if not @question.is_conditional() { return Integer.from_int(hit * @sign) }
   @value.denominator.mul_int(hit).sub(@value.numerator).mul_int(@sign)
 }

@@ -6,7 +6,7 @@
 
 import big { Integer }
 import random { Rng }
-import ./fraction { exact_quotient }
+import ./fraction { exact_quotient, rough_quotient }
 
 // The columns' entries, times their amounts, have to add up to at least the target, or if it's
 // exact, to just that.
@@ -105,6 +105,23 @@ pub fn Tableau.amounts<Label: Owned + Copy>(self) -> List<(Label, Integer)> {
   }
 
   amounts
+}
+
+// Returns the columns in the basis, including any whose amount is 0.
+pub fn Tableau.labels<Label: Owned + Copy>(self) -> List<Label> {
+  @basis.filter_map(variable => if variable is :column(label) { some(label) } else { none })
+}
+
+// Returns roughly how fast each of those columns is displaced by an entry of 1 for a constraint.
+pub fn Tableau.direction(self, constraint: Size) -> List<F64> {
+  var rates = List<F64>()
+  for at, row in @rows {
+    if @basis[at] is :column(_) {
+      rates.push(rough_quotient(row.entries[constraint], row.denominator))
+    }
+  }
+
+  rates
 }
 
 // Lets go of the inequality whose price is furthest below 0. Returns false if there isn't one.
