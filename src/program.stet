@@ -156,17 +156,23 @@ fn Program.scout(self, critic: Critic) -> Scout {
 // The prices are over the determinant times the ratio's denominator.
 fn Program.features(self, critic: Critic, prices: [Integer], ratio: Fraction) -> List<Feature> {
   denominator = @tableau.determinant.mul(ratio.denominator)
-  one = Integer.from_int(1)
   var features = List<Feature>()
   for at, price in prices {
-    limit = @limits.get(at)
-    features.push(Feature {
-      split: if limit is some(found) { critic.splits[found.statement] } else { always_hit },
-      on_hit: if limit is some(found) { rough_quotient(found.entry_if(true), one) } else { 1.0 },
-      on_miss: if limit is some(found) { rough_quotient(found.entry_if(false), one) } else { 0.0 },
+    var feature = Feature {
+      split: always_hit,
+      on_hit: 1.0,
+      on_miss: 0.0,
       price: rough_quotient(price, denominator),
       direction: @tableau.direction(at),
-    })
+    }
+
+    if @limits.get(at) is some(limit) {
+      feature.split = critic.splits[limit.statement]
+      feature.on_hit = rough_quotient(limit.entry_if(true), Integer.from_int(1))
+      feature.on_miss = rough_quotient(limit.entry_if(false), Integer.from_int(1))
+    }
+
+    features.push(feature)
   }
 
   rough = rough_quotient(ratio.numerator, ratio.denominator)

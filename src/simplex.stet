@@ -221,6 +221,7 @@ fn Row.times(self, column: [Integer]) -> Integer {
 
 // Returns the same row over a later determinant.
 fn Row.over(self, determinant: Integer) -> Row {
+  if determinant == @denominator { return self }
   Row {
     entries: @entries.map(entry => exact_quotient(entry.mul(determinant), @denominator)),
     value: exact_quotient(@value.mul(determinant), @denominator),
@@ -239,15 +240,35 @@ fn Row.negate(edit self) {
 // Subtracts the pivot row, times the rate over this row's denominator.
 fn Row.eliminate(edit self, rate: Integer, pivot: Row) {
   if rate.is_zero() { return }
-  step = Elimination { scale: pivot.denominator, rate, divisor: @denominator }
-  for at, other in pivot.entries { @entries[at] = step.apply(@entries[at], other) }
-  @value = step.apply(@value, pivot.value)
-  @nudge = step.apply(@nudge, pivot.nudge)
+  step = Elimination(pivot.denominator, rate, @denominator)
+  for at, other in pivot.entries { step.apply(edit @entries[at], other) }
+  step.apply(edit @value, pivot.value)
+  step.apply(edit @nudge, pivot.nudge)
   @denominator = pivot.denominator
 }
 
-data Elimination { scale: Integer, rate: Integer, divisor: Integer }
+// Turns an entry into (entry × scale - pivot's entry × rate) / divisor. Nearly all of the time goes
+// here, so `small` has the same three numbers as Ints, if they fit.
+data Elimination { scale: Integer, rate: Integer, divisor: Integer, small: (Int, Int, Int)? }
 
-fn Elimination.apply(self, entry: Integer, pivot_entry: Integer) -> Integer {
-  exact_quotient(entry.mul(@scale).sub(pivot_entry.mul(@rate)), @divisor)
+fn Elimination.new(scale: Integer, rate: Integer, divisor: Integer) -> Elimination {
+  small = if (scale.to_int(), rate.to_int(), divisor.to_int()) is (some(a), some(b), some(c)) {
+    some((a, b, c))
+  } else {
+    none
+  }
+
+  Elimination { scale, rate, divisor, small }
+}
+
+fn Elimination.apply(self, edit entry: Integer, pivot_entry: Integer) {
+  if pivot_entry.is_zero() and (entry.is_zero() or @scale == @divisor) { return }
+
+  if @small is some((scale, rate, divisor))
+      and entry.to_int() is some(own)
+      and pivot_entry.to_int() is some(other) {
+    entry = Integer.from_i128((i128(own) * scale - i128(other) * rate) / divisor)
+  } else {
+    entry = exact_quotient(entry.mul(@scale).sub(pivot_entry.mul(@rate)), @divisor)
+  }
 }

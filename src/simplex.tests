@@ -109,3 +109,21 @@ fn solve_tied_program(seed: u64) {
   least = Program { constraints, columns, is_counted: List.filled_by(21, at => at == 0) }.solve()
   expect least == Fraction(0) or least == Fraction(1)
 }
+
+test "an elimination is exact on both sides of the size of an Int" {
+  (most, least) = (Integer.from_int(Int.max_value()), Integer.from_int(Int.min_value()))
+  edges = [
+    Integer.from_int(0),
+    Integer.from_int(-1),
+    most,
+    most.add_int(1),
+    least,
+    least.sub_int(1),
+  ]
+  (own, other, rate) = (edges[each(0..6)], edges[each(0..6)], edges[each(1..6)])
+  scale = each(Integer.from_int(1), most, most.add_int(1))
+
+  var entry = copy own
+  Elimination(scale, rate, Integer.from_int(1)).apply(edit entry, other)
+  expect entry == own.mul(scale).sub(other.mul(rate))
+}
