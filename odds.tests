@@ -50,9 +50,30 @@ test "statements that conflict are refused" {
   expect model_of(known) fails Conflict { .. }
 }
 
+fn conflict_of(statements: Str) -> Conflict {
+  _ = model_of(statements) catch Conflict(conflict) { return conflict }
+  panic("the statements should conflict")
+}
+
+test "a conflict has whole weights, and says how much it loses" {
+  expect "{conflict_of("P(a) = 0.7  P(c) = 0.5  P(b) = 0.6  P(a and b) <= 0.2")}"
+    == "the statements conflict: 1 × [P(a) >= 7/10] + 1 × [P(b) >= 3/5] + 1 × [P(a and b) <= 1/5]"
+      + " loses at least 1/10 in every world"
+}
+
+test "two conflicts that were found together can be narrowed to one" {
+  both = conflict_of("P(a) = 0.7  P(b) = 0.6  P(a and b) <= 0.2  P(u) = 0.1  P(u and v) = 0.2")
+  expect both.reason.terms.size == 5
+  expect both.minimal().reason.terms.map(term => term.statement) == [3, 4]
+}
+
 test "conditional statements that disagree rule out their condition" {
   known = "P(a | b) = 0.9  P(a | b) = 0.1"
   expect range_text(known, "P(b)") == "[0, 0]"
+  expect model_of("{known}  P(c) <= 0.1  P(a | c) = 1")
+      .impossible_conditions()
+      .map(found => "{found}")
+    == ["the condition b has probability 0, by 5/4 × [P(a | b) >= 9/10] + 5/4 × [P(a | b) <= 1/10]"]
   expect range_text(known, "P(a | b)") fails ImpossibleCondition { .. }
   expect range_text("", "P(a | b and not b)") fails ImpossibleCondition { .. }
 }

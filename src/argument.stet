@@ -110,5 +110,6 @@ pub fn Argument.combination(self, statements: [Statement]) -> Combination {
     }
   })
 
-  Combination { terms }
+  // A term such as P(a) ≥ 0 never pays less than 0, so the argument holds without it.
+  Combination { terms: terms.filter(term => term.limit != Fraction(if term.side == :at_least { 0 } else { 1 })) }
 }

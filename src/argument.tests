@@ -43,3 +43,8 @@ test "a guess is only taken if it refutes the argument" {
   expect critic.refute(argue(Fraction(3, 5), 2, [1, 1]), guess) is none
   expect critic.refute(argue(Fraction(3, 5), 2, [1, 0]), guess) == Set.of(["a"])
 }
+
+test "a combination leaves out what's true of every probability" {
+  statements = parse.statements("P(a) = 0  P(b) = 1  P(c) = 1")
+  expect "{argue(Fraction(1), 1, [1, -1, 1]).combination(statements)}" == "1 × [P(c) >= 1]"
+}

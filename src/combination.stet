@@ -2,7 +2,7 @@
 
 import ./event { World }
 import ./fraction { Fraction, Probability }
-import ./statement { Question }
+import ./statement { Question, Statement }
 
 pub table Side | symbol: Str {
   at_least     | ">="
@@ -20,6 +20,13 @@ pub data Term {
 
 Term is Shown {
   fn text(self) -> Text { "{@weight} × [{@question} {@side.symbol} {@limit}]" }
+}
+
+internal fn Term.as_statement(self) -> Statement {
+  match @side {
+    :at_least => Statement.at_least(@question, @limit)
+    :at_most => Statement.at_most(@question, @limit)
+  }
 }
 
 // Think of a term as a bet, which its statement says doesn't lose on average. For P(e | g) ≥ p, it

@@ -4,7 +4,7 @@ import ./argument { Critic }
 import ./combination { Combination }
 import ./distribution { Distribution }
 import ./event { Event }
-import ./fraction { Fraction, Probability }
+import ./fraction { Fraction, Probability, common_denominator }
 import ./program { Program }
 import ./statement { Question, Statement }
 
@@ -44,10 +44,38 @@ pub fn Model.new(take statements: List<Statement>) -> Model fails Conflict {
   var program = Program(statements)
   critic = Critic(statements, Question { event: :any_of([]) })
   if program.meet_statements(critic) is some(argument) {
-    fail Conflict { reason: argument.combination(statements), loss: Fraction(1) }
+    fail in_whole_numbers(argument.combination(statements))
   }
 
   Model { statements, program }
+}
+
+// Rescales a combination that loses at least 1, so that its weights are the least whole numbers.
+fn in_whole_numbers(take reason: Combination) -> Conflict {
+  first = reason.terms[0].weight
+  shares = reason.terms.map(term => term.weight.div(first) else panic("a weight is above 0"))
+  factor = Fraction.ratio(common_denominator(shares).mul(first.denominator), first.numerator)
+  for edit term in reason.terms { term.weight = term.weight.mul(factor) }
+  Conflict { reason, loss: factor }
+}
+
+// Returns a conflict that needs every one of its terms, since the first that's found may mix
+// several. This solves a problem for each term, so it takes longer than finding the conflict did.
+pub fn Conflict.minimal(self) -> Conflict {
+  var smallest = copy self
+  for suspect in @reason.terms {
+    others = smallest.reason.terms.filter(
+      term => (term.statement, term.side) != (suspect.statement, suspect.side)
+    )
+    if others.size == smallest.reason.terms.size { continue }
+
+    _ = Model(others.map(term => term.as_statement())) catch Conflict(found) {
+      smallest = found
+      for edit term in smallest.reason.terms { term.statement = others[term.statement].statement }
+    }
+  }
+
+  smallest
 }
 
 // Returns some distribution that meets every statement.
@@ -60,6 +88,19 @@ pub fn Model.range(self, question: Question) -> Range fails ImpossibleCondition 
   low = lower_bound(start, @statements, question)
   opposite = lower_bound(start, @statements, question.opposite())
   Range { low, high: Bound { ..opposite, probability: opposite.probability.complement() } }
+}
+
+// Lists the statements' conditions that the statements force to have probability 0. That's how
+// conditional statements that disagree are reconciled, so it's often a sign of a mistake in them.
+pub fn Model.impossible_conditions(self) -> List<ImpossibleCondition> {
+  var found = List<ImpossibleCondition>()
+  for condition in Set.of(@statements.map(statement => statement.question.given)) {
+    _ = @program_where_possible(condition) catch ImpossibleCondition(impossible) {
+      found.push(impossible)
+    }
+  }
+
+  found
 }
 
 // Returns the program at a distribution that gives the condition some probability.

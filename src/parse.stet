@@ -42,11 +42,11 @@ fn read_statement(edit input: Scanner) -> Statement {
   asked = read_question(edit input)
   if input.eat_token("=") { return Statement.exact(asked, read_probability(edit input)) }
   if input.eat_token("<=") {
-    return Statement { question: asked, low: Fraction(0), high: read_probability(edit input) }
+    return Statement.at_most(asked, read_probability(edit input))
   }
 
   if input.eat_token(">=") {
-    return Statement { question: asked, low: read_probability(edit input), high: Fraction(1) }
+    return Statement.at_least(asked, read_probability(edit input))
   }
 
   if not eat_keyword(edit input, "in") { fail input.error("expected =, <=, >= or in [low, high]") }

@@ -33,3 +33,11 @@ Statement is Shown {
 pub fn Statement.exact(question: Question, probability: Probability) -> Statement {
   Statement { question, low: probability, high: probability }
 }
+
+pub fn Statement.at_least(question: Question, low: Probability) -> Statement {
+  Statement { question, low, high: Fraction(1) }
+}
+
+pub fn Statement.at_most(question: Question, high: Probability) -> Statement {
+  Statement { question, low: Fraction(0), high }
+}

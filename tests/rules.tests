@@ -91,13 +91,30 @@ fn expect_bound(
   }
 }
 
+fn expect_conflict(conflict: Conflict, statements: [Statement], worlds: [World]) {
+  expect conflict.loss.compare(Fraction(0)) > 0
+  for world in worlds {
+    expect payoff(conflict.reason, statements, world).compare(conflict.loss.neg()) <= 0
+  }
+}
+
+fn expect_minimal(conflict: Conflict, statements: [Statement], worlds: [World]) {
+  expect_conflict(conflict, statements, worlds)
+  for left_out in 0..conflict.reason.terms.size {
+    var others = conflict.reason.terms.map(term => match term.side {
+      :at_least => Statement.at_least(term.question, term.limit)
+      :at_most => Statement.at_most(term.question, term.limit)
+    })
+
+    others.remove(left_out)
+    expect_example(Model(others).example(), others)
+  }
+}
+
 fn expect_evidence(statements: [Statement], question: Question, worlds: [World]) {
   model = Model(statements) catch Conflict(conflict) {
-    expect conflict.loss.compare(Fraction(0)) > 0
-    for world in worlds {
-      expect payoff(conflict.reason, statements, world).compare(conflict.loss.neg()) <= 0
-    }
-
+    expect_conflict(conflict, statements, worlds)
+    expect_minimal(conflict.minimal(), statements, worlds)
     return
   }
 
