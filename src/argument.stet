@@ -111,5 +111,7 @@ pub fn Argument.combination(self, statements: [Statement]) -> Combination {
   })
 
   // A term such as P(a) ≥ 0 never pays less than 0, so the argument holds without it.
-  Combination { terms: terms.filter(term => term.limit != Fraction(if term.side == :at_least { 0 } else { 1 })) }
+  Combination {
+    terms: terms.filter(term => term.limit != Fraction(if term.side == :at_least { 0 } else { 1 })),
+  }
 }

@@ -2,7 +2,7 @@
 // fixed order, until the answer is known. Events that mean the same get the same node, which lets
 // the search see that two partly chosen worlds have left it with the same problem.
 
-import ./event { Event, World }
+import ./event { Event, World, happens }
 
 pub type NodeId = Size
 
@@ -19,6 +19,23 @@ pub type Diagram {
   ids: Map<Node, NodeId>,
   choices: Map<(NodeId, NodeId, NodeId), NodeId>,
 }
+  claim is_well_formed(@nodes)
+  claim every name, level in @levels { level < @names.size and @names[level] == name }
+  claim every node, id in @ids { always_node < id < @nodes.size and @nodes[id] == node }
+  claim every (test, yes, no), id in @choices {
+    test < @nodes.size
+      and yes < @nodes.size
+      and no < @nodes.size
+      and id < @nodes.size
+      and every world: World {
+        holds(@nodes, @names, id, world)
+          == if holds(@nodes, @names, test, world) {
+            holds(@nodes, @names, yes, world)
+          } else {
+            holds(@nodes, @names, no, world)
+          }
+      }
+  }
 
 // The diagram can hold events that use only these names, and asks about them in this order.
 pub fn Diagram.new(take names: List<Text>) -> Diagram {
@@ -34,6 +51,9 @@ pub fn Diagram.new(take names: List<Text>) -> Diagram {
 }
 
 pub fn Diagram.add(edit self, event: Event) -> NodeId {
+  claim @keeps(old self) and result < @nodes.size
+  claim every world: World { @holds(result, world) == happens(event, world) }
+
   match event {
     :named(name) => {
       level = @levels.get(name) else panic("the diagram was made with every name")
@@ -53,24 +73,98 @@ pub fn Diagram.add(edit self, event: Event) -> NodeId {
 
 // Returns the node for "from `low` to `high` of these happen".
 fn Diagram.add_count(edit self, parts: [Event], low: Size, high: Size) -> NodeId {
-  var part_nodes = List<NodeId>()
-  for part in parts { part_nodes.push(@add(part)) }
+  claim @keeps(old self) and result < @nodes.size
+  claim every world: World {
+    @holds(result, world) == (low <= parts.count(part => happens(part, world)) <= high)
+  }
+
+  var part_nodes = @add_each(parts)
 
   // In this order, each part goes on top of what's built from the later ones, without copying it.
   part_nodes.sort_by(node => @nodes[node].level)
+  @count(part_nodes, low, high)
+}
+
+fn Diagram.add_each(edit self, events: [Event]) -> List<NodeId> {
+  claim @keeps(old self) and result.size == events.size
+  claim every at, id in result {
+    id < @nodes.size and every world: World { @holds(id, world) == happens(events[at], world) }
+  }
+
+  var ids = List<NodeId>()
+  for at, event in events {
+    invariant @keeps(old self) and ids.size == at
+    invariant every i, id in ids {
+      id < @nodes.size and every world: World { @holds(id, world) == happens(events[i], world) }
+    }
+
+    ids.push(@add(event))
+  }
+
+  ids
+}
+
+fn Diagram.count(edit self, parts: [NodeId], low: Size, high: Size) -> NodeId {
+  proved require every part in parts { part < @nodes.size }
+  claim @keeps(old self) and result < @nodes.size
+  claim every world: World {
+    @holds(result, world) == (low <= (old self).holding(parts, world) <= high)
+  }
 
   // Item n is the node for the rest of the parts, if n of those before them happened.
   var rest =
     List.filled_by(parts.size + 1, n => if low <= n <= high { always_node } else { never_node })
-  for at, part in reverse part_nodes {
-    for n in 0..=at { rest[n] = @choose(part, rest[n + 1], rest[n]) }
+  for at, part in reverse parts {
+    invariant @keeps(old self) and rest.size == at + 1
+    invariant every n, id in rest {
+      id < @nodes.size and every world: World {
+        @holds(id, world) == (low <= n + (old self).holding(parts[at..], world) <= high)
+      }
+    }
+
+    rest = @count_one_more(part, rest)
+    prove every world: World {
+      (old self).holding(parts[at..], world)
+        == (old self).holding(parts[at + 1..], world)
+          + if (old self).holds(part, world) { 1 } else { 0 }
+    }
   }
 
   rest[0]
 }
 
+fn Diagram.count_one_more(edit self, part: NodeId, rest: [NodeId]) -> List<NodeId> {
+  proved require rest.size > 0 and part < @nodes.size and every id in rest { id < @nodes.size }
+  claim @keeps(old self) and result.size == rest.size - 1
+  claim every n, id in result {
+    id < @nodes.size and every world: World {
+      @holds(id, world) == (old self).chosen(part, rest[n + 1], rest[n], world)
+    }
+  }
+
+  var ids = List<NodeId>()
+  for n in 0..rest.size - 1 {
+    invariant @keeps(old self) and ids.size == n
+    invariant every i, id in ids {
+      id < @nodes.size and every world: World {
+        @holds(id, world) == (old self).chosen(part, rest[i + 1], rest[i], world)
+      }
+    }
+
+    ids.push(@choose(part, rest[n + 1], rest[n]))
+  }
+
+  ids
+}
+
 // Returns the node that agrees with `yes` wherever `test` holds, and with `no` elsewhere.
 pub fn Diagram.choose(edit self, test: NodeId, yes: NodeId, no: NodeId) -> NodeId {
+  proved require test < @nodes.size and yes < @nodes.size and no < @nodes.size
+  claim @keeps(old self) and result < @nodes.size
+  claim every world: World {
+    @holds(result, world) == (old self).chosen(test, yes, no, world)
+  }
+
   if test == always_node or yes == no { return yes }
   if test == never_node { return no }
   if yes == always_node and no == never_node { return test }
@@ -85,10 +179,27 @@ pub fn Diagram.choose(edit self, test: NodeId, yes: NodeId, no: NodeId) -> NodeI
 }
 
 fn Diagram.intern(edit self, node: Node) -> NodeId {
+  proved require node.if_absent < @nodes.size and node.if_present < @nodes.size
+  claim @keeps(old self) and result < @nodes.size
+  claim every world: World {
+    @holds(result, world) == (old self).holds(
+      if has_level(@names, node.level, world) { node.if_present } else { node.if_absent },
+      world,
+    )
+  }
+
   if node.if_absent == node.if_present { return node.if_absent }
   if @ids.get(node) is some(id) { return id }
 
   id = @nodes.size
+  prove every other in 0..id {
+    every world: World {
+      holds(@nodes + [node], @names, other, world) == holds(@nodes, @names, other, world)
+    }
+  } by {
+    new_node_changes_no_other(@nodes, @names, node, other, world)
+  }
+
   @nodes.push(node)
   @ids[node] = id
   id
@@ -96,6 +207,11 @@ fn Diagram.intern(edit self, node: Node) -> NodeId {
 
 // Returns what's left of a node once the name at `level` is known.
 pub fn Diagram.step(self, id: NodeId, level: Size, is_present: Bool) -> NodeId {
+  claim id < @nodes.size and result < @nodes.size
+  claim every world: World {
+    if has_level(@names, level, world) == is_present { @holds(result, world) == @holds(id, world) }
+  }
+
   node = @nodes[id]
   if node.level != level { id } else if is_present { node.if_present } else { node.if_absent }
 }
@@ -131,4 +247,60 @@ pub fn Diagram.levels_under(self, roots: [NodeId]) -> Set<Size> {
   }
 
   levels
+}
+
+// What a node means, for the claims above.
+
+pub spec fn Diagram.holds(self, id: Int, world: World) -> Bool { holds(@nodes, @names, id, world) }
+
+spec fn holds(nodes: [Node], names: [Text], id: Int, world: World) -> Bool {
+  decreases max(id, 0)
+
+  if id <= always_node or id >= nodes.size { return id == always_node }
+  node = nodes[id]
+  next = if has_level(names, node.level, world) { node.if_present } else { node.if_absent }
+  next < id and holds(nodes, names, next, world)
+}
+
+pub spec fn has_level(names: [Text], level: Int, world: World) -> Bool {
+  0 <= level < names.size and world.has(names[level])
+}
+
+pub spec fn Diagram.chosen(self, test: Int, yes: Int, no: Int, world: World) -> Bool {
+  if @holds(test, world) { @holds(yes, world) } else { @holds(no, world) }
+}
+
+spec fn Diagram.holding(self, ids: [NodeId], world: World) -> Int {
+  ids.count(id => @holds(id, world))
+}
+
+// Every node of the earlier diagram still means the same.
+pub spec fn Diagram.keeps(self, earlier: Diagram) -> Bool {
+  @names == earlier.names
+    and @nodes.size >= earlier.nodes.size
+    and every id in 0..earlier.nodes.size {
+      every world: World { @holds(id, world) == earlier.holds(id, world) }
+    }
+}
+
+// The constants lead to themselves, and every other node leads to earlier ones.
+spec fn is_well_formed(nodes: [Node]) -> Bool {
+  nodes.size > always_node and every id, node in nodes {
+    if id <= always_node {
+      node.if_absent == id and node.if_present == id
+    } else {
+      node.if_absent < id and node.if_present < id
+    }
+  }
+}
+
+proof fn new_node_changes_no_other(
+  nodes: [Node],
+  names: [Text],
+  node: Node,
+  id: Int,
+  world: World,
+) {
+  require id < nodes.size
+  claim holds(nodes + [node], names, id, world) == holds(nodes, names, id, world)
 }
