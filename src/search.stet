@@ -6,7 +6,8 @@
 // above. And choices that leave the same penalties open at the same nodes are only explored once.
 
 import big { Integer }
-import ./diagram { Diagram, NodeId, always_node, never_node }
+import ./diagram { Diagram, NodeId, always_node, never_node, has_level }
+import ./event { World }
 
 // A hard search would fill the memory with what it remembers, so it forgets it all when it holds
 // about this many words. That only costs time.
@@ -45,8 +46,15 @@ pub fn cheapest_world(
   budget: Integer,
   words: Size = memory_words,
 ) -> List<Bool>? {
+  claim if result is none {
+    every world: World { total_paid(diagram, penalties, world) >= budget.value() }
+  }
+
   var search = Search(diagram, penalties, words)
+  spec started = search
   for level in reverse 1..=diagram.names.size {
+    invariant search.is_sound(diagram) and search.has_penalties_of(started)
+
     search.floors[level] = search.explore(diagram, level, [], budget).floor
   }
 
@@ -61,13 +69,26 @@ pub fn cheapest_world(
 }
 
 fn Search.new(diagram: Diagram, penalties: [Penalty], words: Size) -> Search {
+  claim result.is_sound(diagram)
+  claim every world: World {
+    owed_from(diagram, result.costs, result.starting, 0, world)
+      == total_paid(diagram, penalties, world)
+  }
+
+  costs = penalties.map(penalty => penalty.cost)
   var starting = List.filled(diagram.names.size + 1, List<Open>())
   for at, penalty in penalties {
+    invariant starting.size == diagram.names.size + 1
+    invariant every world: World {
+      starting.sum(open => owed(diagram, costs, open, world))
+        == total_paid(diagram, penalties[..at], world)
+    }
+
     starting[diagram.nodes[penalty.node].level].push(Open { penalty: at, node: penalty.node })
   }
 
   Search {
-    costs: penalties.map(penalty => penalty.cost),
+    costs,
     starting,
     floors: List.filled(starting.size, Integer.from_int(0)),
     words_left: words,
@@ -84,6 +105,10 @@ fn Search.explore(
   take open: List<Open>,
   budget: Integer?,
 ) -> Verdict {
+  proved require @is_sound(diagram) and level <= diagram.names.size
+  claim @is_sound(diagram) and @has_penalties_of(old self)
+  claim is_floor(diagram, @costs, @starting, level, old open, result.floor)
+
   if level == diagram.names.size {
     return Verdict { floor: @branch(diagram, level, open, false).paid, present: [] }
   }
@@ -117,8 +142,24 @@ fn reaches(cost: Integer, budget: Integer?) -> Bool {
 }
 
 fn Search.branch(self, diagram: Diagram, level: Size, open: [Open], is_present: Bool) -> Branch {
+  claim result.is_present == is_present
+  claim every world: World {
+    if has_level(diagram.names, level, world) == is_present {
+      result.paid.value() + owed(diagram, @costs, result.open, world)
+        == owed(diagram, @costs, open, world) + owed(diagram, @costs, @starting[level], world)
+    }
+  }
+
+  items = open + @starting[level]
   var paid = Integer.from_int(0), still_open = List<Open>()
-  for item in open + @starting[level] {
+  for at, item in items {
+    invariant every world: World {
+      if has_level(diagram.names, level, world) == is_present {
+        paid.value() + owed(diagram, @costs, still_open, world)
+          == owed(diagram, @costs, items[..at], world)
+      }
+    }
+
     node = diagram.step(item.node, level, is_present)
     if node == always_node {
       paid = paid.add(@costs[item.penalty])
@@ -137,6 +178,15 @@ fn Search.follow(
   take branch: Branch,
   budget: Integer?,
 ) -> Verdict {
+  proved require @is_sound(diagram) and level < diagram.names.size
+  claim @is_sound(diagram) and @has_penalties_of(old self)
+  claim every world: World {
+    result.floor.value()
+      <= (old branch).paid.value()
+        + owed(diagram, @costs, (old branch).open, world)
+        + owed_from(diagram, @costs, @starting, level + 1, world)
+  }
+
   Branch { is_present, paid, open } = take branch
   var verdict = @explore(diagram, level + 1, open, budget.map(limit => limit.sub(paid)))
   verdict.floor = verdict.floor.add(paid)
@@ -153,4 +203,69 @@ fn Search.remember(edit self, take state: (Size, List<Open>), verdict: Verdict) 
   overhead = 24
   @words_left -= overhead + 2 * state.1.size + (verdict.present?.size else 0)
   @seen[state] = verdict
+}
+
+pub spec fn total_paid(diagram: Diagram, penalties: [Penalty], world: World) -> Int {
+  penalties.sum(penalty => if diagram.holds(penalty.node, world) {
+    penalty.cost.value()
+  } else {
+    0
+  })
+}
+
+// What a world pays for some open penalties.
+spec fn owed(diagram: Diagram, costs: [Cost], open: [Open], world: World) -> Int {
+  claim result >= 0
+
+  open.sum(item => if diagram.holds(item.node, world) and item.penalty < costs.size {
+    costs[item.penalty].value()
+  } else {
+    0
+  })
+}
+
+// What a world pays for the penalties that start at a level or below.
+spec fn owed_from(
+  diagram: Diagram,
+  costs: [Cost],
+  starting: [List<Open>],
+  level: Int,
+  world: World,
+) -> Int {
+  decreases max(starting.size - level, 0)
+  claim result >= 0
+  claim if 0 <= level <= starting.size {
+    result == starting[level..].sum(open => owed(diagram, costs, open, world))
+  }
+
+  if level < 0 or level >= starting.size { return 0 }
+  owed(diagram, costs, starting[level], world)
+    + owed_from(diagram, costs, starting, level + 1, world)
+}
+
+spec fn is_floor(
+  diagram: Diagram,
+  costs: [Cost],
+  starting: [List<Open>],
+  level: Int,
+  open: [Open],
+  floor: Integer,
+) -> Bool {
+  every world: World {
+    floor.value()
+      <= owed(diagram, costs, open, world) + owed_from(diagram, costs, starting, level, world)
+  }
+}
+
+// No world pays less than a floor that the search has kept.
+spec fn Search.is_sound(self, diagram: Diagram) -> Bool {
+  @starting.size == diagram.names.size + 1
+    and (every level, floor in @floors { is_floor(diagram, @costs, @starting, level, [], floor) })
+    and every (level, open), verdict in @seen {
+      is_floor(diagram, @costs, @starting, level, open, verdict.floor)
+    }
+}
+
+spec fn Search.has_penalties_of(self, other: Search) -> Bool {
+  @costs == other.costs and @starting == other.starting
 }
