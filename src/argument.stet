@@ -9,10 +9,13 @@
 // The simplex method's prices are such an argument. A world that refutes it is a column that's
 // worth adding, and if there's none, the argument is sound and the bound has been found.
 
+part proofs/argument
+
 import big { Integer }
 import ./combination { Combination, Term }
 import ./diagram { Diagram, NodeId, never_node }
-import ./event { World }
+import ./distribution { Distribution, Share, is_lower_bound }
+import ./event { World, happens }
 import ./fraction { Fraction, Probability }
 import ./order
 import ./search { Penalty }
@@ -34,12 +37,22 @@ pub type Critic {
   pub readonly splits: List<Split>,
   pub readonly goal: Split,
 }
+  claim @goal.stands_for(@question, @diagram) and @splits.size == @statements.size
+  claim every at, split in @splits { split.stands_for(@statements[at].question, @diagram) }
 
 pub fn Critic.new(take statements: List<Statement>, take question: Question) -> Critic {
+  claim result.statements == old statements and result.question == old question
+
   var diagram =
     Diagram(order.order_names(statements.map(statement => statement.question) + [question]))
   var splits = List<Split>()
-  for statement in statements { splits.push(Split(edit diagram, statement.question)) }
+  for done, statement in statements {
+    invariant splits.size == done
+    invariant every at, split in splits { split.stands_for(statements[at].question, diagram) }
+
+    splits.push(Split(edit diagram, statement.question))
+  }
+
   goal = Split(edit diagram, question)
   Critic { statements, question, diagram, splits, goal }
 }
@@ -47,17 +60,48 @@ pub fn Critic.new(take statements: List<Statement>, take question: Question) -> 
 // Returns a world in which the argument is false, or none if it's sound. A guess, which says
 // whether the name at each level happens, is tried before the full search.
 pub fn Critic.refute(self, argument: Argument, guess: List<Bool>? = none) -> World? {
-  var slack = Slack { penalties: [], budget: Integer.from_int(0) }
-  slack.add_margin(@goal, argument.limit, argument.scale)
-  for premise in argument.premises {
-    slack.add_margin(@splits[premise.statement], premise.limit(@statements), premise.multiple.neg())
-  }
+  claim if result is none { is_lower_bound(argument.limit, @question, @statements) }
 
+  slack = @slack(argument)
   if guess is some(is_present) and slack.is_negative(@diagram, is_present) {
     return @diagram.world(is_present)
   }
 
-  @diagram.world(try search.cheapest_world(@diagram, slack.penalties, slack.budget))
+  is_present = search.cheapest_world(@diagram, slack.penalties, slack.budget) else {
+    proof sound_argument_is_bound(argument, @question, @statements)
+    return none
+  }
+
+  @diagram.world(is_present)
+}
+
+fn Critic.slack(self, argument: Argument) -> Slack {
+  claim every premise in argument.premises { premise.statement < @statements.size }
+  claim every world: World {
+    result.value(@diagram, world)
+      == argument.scale.value() * margin(@question, argument.limit, world)
+        - premises_sum(argument.premises, @statements, world)
+  }
+
+  var slack = Slack { penalties: [], budget: Integer.from_int(0) }
+  slack.add_margin(@goal, argument.limit, argument.scale, proof_only((@diagram, @question)))
+  for done, premise in argument.premises {
+    invariant every earlier in argument.premises[..done] { earlier.statement < @statements.size }
+    invariant every world: World {
+      slack.value(@diagram, world)
+        == argument.scale.value() * margin(@question, argument.limit, world)
+          - premises_sum(argument.premises[..done], @statements, world)
+    }
+
+    slack.add_margin(
+      @splits[premise.statement],
+      premise.limit(@statements),
+      premise.multiple.neg(),
+      proof_only((@diagram, @statements[premise.statement].question)),
+    )
+  }
+
+  slack
 }
 
 fn Premise.limit(self, statements: [Statement]) -> Probability {
@@ -67,7 +111,19 @@ fn Premise.limit(self, statements: [Statement]) -> Probability {
 // How much an argument has to spare in a world, written as that world's penalties minus the budget.
 type Slack { penalties: List<Penalty>, budget: Integer }
 
-fn Slack.add_margin(edit self, split: Split, limit: Probability, multiple: Integer) {
+fn Slack.add_margin(
+  edit self,
+  split: Split,
+  limit: Probability,
+  multiple: Integer,
+  meaning: ProofOnly<(Diagram, Question)>,
+) {
+  proved require split.stands_for(meaning.1, meaning.0)
+  claim every world: World {
+    @value(meaning.0, world)
+      == (old self).value(meaning.0, world) + multiple.value() * margin(meaning.1, limit, world)
+  }
+
   on_miss = multiple.mul(limit.numerator).neg()
   spread = multiple.mul(limit.denominator)
   (worst, best_node) = if multiple.sign() > 0 {
@@ -77,11 +133,17 @@ fn Slack.add_margin(edit self, split: Split, limit: Probability, multiple: Integ
   }
 
   @budget = @budget.sub(worst)
-  @add_penalty(best_node, spread.abs())
-  @add_penalty(split.off, worst.neg())
+  @add_penalty(best_node, spread.abs(), proof_only(meaning.0))
+  @add_penalty(split.off, worst.neg(), proof_only(meaning.0))
 }
 
-fn Slack.add_penalty(edit self, node: NodeId, cost: search.Cost) {
+fn Slack.add_penalty(edit self, node: NodeId, cost: search.Cost, diagram: ProofOnly<Diagram>) {
+  claim every world: World {
+    @value(diagram, world)
+      == (old self).value(diagram, world)
+        + if diagram.holds(node, world) { cost.value() } else { 0 }
+  }
+
   if node != never_node and not cost.is_zero() { @penalties.push(Penalty { node, cost }) }
 }
 

@@ -10,7 +10,7 @@ import ./statement { Question, Statement }
 internal data Share { world: World, weight: Integer } where weight.sign() > 0
 
 // Each world's probability is its weight divided by the total, so they always add up to one.
-pub type Distribution { shares: List<Share>, total: Integer }
+pub type Distribution { internal readonly shares: List<Share>, total: Integer }
   claim @total.value() > 0 and @total.value() == @shares.sum(share => share.weight.value())
 
 Distribution is Equal
@@ -101,4 +101,21 @@ pub spec fn Distribution.excess(self, question: Question, limit: Fraction) -> In
 pub spec fn Distribution.satisfies(self, statement: Statement) -> Bool {
   @excess(statement.question, statement.low) >= 0
     and @excess(statement.question, statement.high) <= 0
+}
+
+pub spec fn Distribution.satisfies_all(self, statements: [Statement]) -> Bool {
+  every statement in statements { @satisfies(statement) }
+}
+
+// No distribution that meets the statements gives the question a probability below the limit.
+pub spec fn is_lower_bound(limit: Fraction, question: Question, statements: [Statement]) -> Bool {
+  every other: Distribution {
+    if other.satisfies_all(statements) { other.excess(question, limit) >= 0 }
+  }
+}
+
+pub spec fn is_upper_bound(limit: Fraction, question: Question, statements: [Statement]) -> Bool {
+  every other: Distribution {
+    if other.satisfies_all(statements) { other.excess(question, limit) <= 0 }
+  }
 }

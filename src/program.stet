@@ -3,7 +3,7 @@
 
 import big { Integer }
 import ./argument { Argument, Critic, Premise }
-import ./distribution { Distribution, Share }
+import ./distribution { Distribution, Share, is_lower_bound }
 import ./event { World }
 import ./fraction { Fraction, Probability, common_denominator, exact_quotient, rough_quotient }
 import ./simplex { Column, Constraint, Tableau }
@@ -48,6 +48,11 @@ pub fn Program.new(statements: [Statement]) -> Program {
 // Finds a distribution that meets the statements, or else returns a sound argument that the
 // critic's question, which has to be P(never), is 1.
 pub fn Program.meet_statements(edit self, critic: Critic) -> Argument? {
+  claim if result is some(argument) {
+    argument.limit == Fraction(1)
+      and is_lower_bound(argument.limit, critic.question, critic.statements)
+  }
+
   var scout = @scout(critic)
   loop {
     shortfall = @tableau.prices(0)
@@ -78,6 +83,8 @@ pub fn Program.meet_statements(edit self, critic: Critic) -> Argument? {
 // The probability is a ratio, both / given. If it's now r, then any step that lowers
 // both - r × given also lowers the ratio, and can't bring `given` to 0.
 pub fn Program.minimize(edit self, critic: Critic) -> Argument {
+  claim is_lower_bound(result.limit, critic.question, critic.statements)
+
   question = critic.question
   @tableau.clear_objectives()
   @tableau.add_objective(
