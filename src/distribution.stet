@@ -39,6 +39,14 @@ internal fn Distribution.of(take shares: List<Share>) -> Distribution {
 
 // Lists the worlds that have some probability.
 pub fn Distribution.outcomes(self) -> List<Outcome> {
+  claim result.size == @shares.size
+  claim every at, outcome in result {
+    (share, probability) = (@shares[at], outcome.probability)
+    identical(outcome.world, share.world)
+      and probability.numerator.value() * @total.value()
+        == share.weight.value() * probability.denominator.value()
+  }
+
   @shares.map(share => Outcome {
     world: share.world,
     probability: Fraction.ratio(share.weight, @total),

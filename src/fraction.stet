@@ -93,6 +93,9 @@ pub fn Fraction.div(self, divisor: Fraction) -> Fraction? {
 
 // Returns one minus this fraction.
 pub fn Fraction.complement(self) -> Fraction {
+  claim result.denominator == @denominator
+  claim result.numerator.value() == @denominator.value() - @numerator.value()
+
   Fraction { numerator: @denominator.sub(@numerator), denominator: @denominator }
 }
 

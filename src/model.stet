@@ -1,15 +1,22 @@
 // Answers questions from a set of statements.
 
+part proofs/model
+
 import ./argument { Critic }
 import ./combination { Combination }
-import ./distribution { Distribution }
-import ./event { Event }
+import ./distribution { Distribution, is_lower_bound, is_upper_bound }
+import ./event { Event, happens }
 import ./fraction { Fraction, Probability, common_denominator }
 import ./program { Program }
 import ./statement { Question, Statement }
 
-// Statements that are known to be consistent.
-pub type Model { pub readonly statements: List<Statement>, program: Program }
+// Statements that are known to be consistent, with a distribution that shows it.
+pub type Model {
+  pub readonly statements: List<Statement>,
+  pub readonly example: Distribution,
+  program: Program,
+}
+  claim @example.satisfies_all(@statements)
 
 // No distribution meets the statements. If one did, the reason's payoff would average at least 0,
 // but it loses at least `loss` in every world.
@@ -41,13 +48,22 @@ Range is Shown {
 }
 
 pub fn Model.new(take statements: List<Statement>) -> Model fails Conflict {
+  claim if succeeds { result.statements == old statements }
+  claim if fails {
+    every other: Distribution { not other.satisfies_all(old statements) }
+  }
+
   var program = Program(statements)
   critic = Critic(statements, Question { event: :any_of([]) })
   if program.meet_statements(critic) is some(argument) {
+    prove every other: Distribution { not other.satisfies_all(statements) } by {
+      never_is_not_certain(other, argument.limit)
+    }
+
     fail in_whole_numbers(argument.combination(statements))
   }
 
-  Model { statements, program }
+  Model { example: checked_example(program, statements), statements, program }
 }
 
 // Rescales a combination that loses at least 1, so that its weights are the least whole numbers.
@@ -78,16 +94,34 @@ pub fn Conflict.minimal(self) -> Conflict {
   smallest
 }
 
-// Returns some distribution that meets every statement.
-pub fn Model.example(self) -> Distribution { checked_example(@program, @statements) }
-
 // Returns the least and the greatest probability that the statements allow. For a conditional
 // question, that's among the distributions in which the condition can happen.
 pub fn Model.range(self, question: Question) -> Range fails ImpossibleCondition {
+  // Independence isn't assumed: the range covers every distribution that meets the statements.
+  claim if succeeds {
+    is_lower_bound(result.low.probability, question, @statements)
+      and is_upper_bound(result.high.probability, question, @statements)
+  }
+
+  // It's the tightest range that does, since such a distribution reaches each end.
+  claim if succeeds {
+    result.low.is_reached(question, @statements) and result.high.is_reached(question, @statements)
+  }
+
+  claim if fails { is_impossible(question.given, @statements) }
+
   start = @program_where_possible(question.given)
   low = lower_bound(start, @statements, question)
   opposite = lower_bound(start, @statements, question.opposite())
-  Range { low, high: Bound { ..opposite, probability: opposite.probability.complement() } }
+  high = opposite.probability.complement()
+  prove every other: Distribution {
+    other.excess(question, high) == -other.excess(question.opposite(), opposite.probability)
+      and other.weight_given(question) == other.weight_given(question.opposite())
+  } by {
+    opposite_excess(other, question, opposite.probability, high)
+  }
+
+  Range { low, high: Bound { ..opposite, probability: high } }
 }
 
 // Lists the statements' conditions that the statements force to have probability 0. That's how
@@ -105,6 +139,8 @@ pub fn Model.impossible_conditions(self) -> List<ImpossibleCondition> {
 
 // Returns the program at a distribution that gives the condition some probability.
 fn Model.program_where_possible(self, condition: Event) -> Program {
+  claim if fails { is_impossible(condition, @statements) }
+
   var program = copy @program
   if program.distribution().probability(Question { event: condition }) != Fraction(0) {
     return program
@@ -112,6 +148,14 @@ fn Model.program_where_possible(self, condition: Event) -> Program {
 
   argument = program.minimize(Critic(@statements, Question { event: :opposite(condition) }))
   if argument.limit == Fraction(1) {
+    prove every other: Distribution {
+      if other.satisfies_all(@statements) {
+        other.weight_of_both(Question { event: condition }) == 0
+      }
+    } by {
+      opposite_is_certain(other, condition, argument.limit)
+    }
+
     fail ImpossibleCondition { condition, reason: argument.combination(@statements) }
   }
 
@@ -119,6 +163,9 @@ fn Model.program_where_possible(self, condition: Event) -> Program {
 }
 
 fn lower_bound(take program: Program, statements: [Statement], question: Question) -> Bound {
+  claim is_lower_bound(result.probability, question, statements)
+  claim result.is_reached(question, statements)
+
   argument = program.minimize(Critic(statements, question))
   example = checked_example(program, statements)
   if example.probability(question) != argument.limit { panic("the example is at the bound") }
@@ -127,10 +174,44 @@ fn lower_bound(take program: Program, statements: [Statement], question: Questio
 
 // The simplex method isn't proved, so what it finds is checked against the statements themselves.
 fn checked_example(program: Program, statements: [Statement]) -> Distribution {
+  claim result.satisfies_all(statements)
+
   example = program.distribution()
   for statement in statements {
     if not example.meets(statement) { panic("the example meets every statement") }
   }
 
   example
+}
+
+// The example meets the statements, and gives the question exactly the bound's probability.
+pub spec fn Bound.is_reached(self, question: Question, statements: [Statement]) -> Bool {
+  @example.satisfies_all(statements)
+    and @example.weight_given(question) > 0
+    and @example.excess(question, @probability) == 0
+}
+
+// The event has probability 0 in every distribution that meets the statements.
+pub spec fn is_impossible(event: Event, statements: [Statement]) -> Bool {
+  every other: Distribution {
+    if other.satisfies_all(statements) { other.weight_of_both(Question { event }) == 0 }
+  }
+}
+
+// The lower bound for an event is exactly one minus the upper bound for its opposite.
+pub proof fn low_is_complement_of_high(model: Model, question: Question) {
+  claim if model.range(question) returns range
+      and model.range(question.opposite()) returns opposite {
+    add_up_to_one(range.low.probability, opposite.high.probability)
+  }
+
+  if model.range(question) returns range and model.range(question.opposite()) returns opposite {
+    tight_bounds_mirror(range.low, opposite.high, question, model.statements)
+  }
+}
+
+pub spec fn add_up_to_one(one: Fraction, other: Fraction) -> Bool {
+  one.numerator.value() * other.denominator.value()
+      + other.numerator.value() * one.denominator.value()
+    == one.denominator.value() * other.denominator.value()
 }

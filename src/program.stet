@@ -49,7 +49,7 @@ pub fn Program.new(statements: [Statement]) -> Program {
 // critic's question, which has to be P(never), is 1.
 pub fn Program.meet_statements(edit self, critic: Critic) -> Argument? {
   claim if result is some(argument) {
-    argument.limit == Fraction(1)
+    argument.limit.numerator.value() == argument.limit.denominator.value()
       and is_lower_bound(argument.limit, critic.question, critic.statements)
   }
 

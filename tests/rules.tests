@@ -107,7 +107,7 @@ fn expect_minimal(conflict: Conflict, statements: [Statement], worlds: [World]) 
     })
 
     others.remove(left_out)
-    expect_example(Model(others).example(), others)
+    expect_example(Model(others).example, others)
   }
 }
 
@@ -118,7 +118,7 @@ fn expect_evidence(statements: [Statement], question: Question, worlds: [World])
     return
   }
 
-  expect_example(model.example(), statements)
+  expect_example(model.example, statements)
   range = model.range(question) catch ImpossibleCondition(impossible) {
     for world in worlds {
       most = Fraction(if occurs(question.given, world) { -1 } else { 0 })

@@ -1,0 +1,74 @@
+// Facts about opposite events, which turn lower bounds into the other answers.
+
+part of model
+
+proof fn never_is_not_certain(other: Distribution, one: Fraction) {
+  require one.numerator.value() == one.denominator.value()
+  claim other.excess(Question { event: :any_of([]) }, one) < 0
+}
+
+proof fn opposite_weights(other: Distribution, question: Question) {
+  claim other.weight_given(question.opposite()) == other.weight_given(question)
+  claim other.weight_of_both(question.opposite())
+    == other.weight_given(question) - other.weight_of_both(question)
+}
+
+proof fn opposite_excess(
+  other: Distribution,
+  question: Question,
+  limit: Fraction,
+  complement: Fraction,
+) {
+  require complement.denominator.value() == limit.denominator.value()
+  require complement.numerator.value() == limit.denominator.value() - limit.numerator.value()
+  claim other.excess(question, complement) == -other.excess(question.opposite(), limit)
+  claim other.weight_given(question.opposite()) == other.weight_given(question)
+
+  opposite_weights(other, question)
+}
+
+proof fn opposite_is_certain(other: Distribution, event: Event, one: Fraction) {
+  require one.numerator.value() == one.denominator.value()
+  claim if other.excess(Question { event: :opposite(event) }, one) >= 0 {
+    other.weight_of_both(Question { event }) == 0
+  }
+
+  opposite_weights(other, Question { event })
+}
+
+// Each bound's example is one of the distributions that the other bound covers.
+proof fn tight_bounds_mirror(low: Bound, high: Bound, question: Question, statements: [Statement]) {
+  require is_lower_bound(low.probability, question, statements)
+  require is_upper_bound(high.probability, question.opposite(), statements)
+  require low.is_reached(question, statements), high.is_reached(question.opposite(), statements)
+  claim add_up_to_one(low.probability, high.probability)
+
+  opposite_weights(low.example, question)
+  opposite_weights(high.example, question)
+  (a, b) = (low.probability.numerator.value(), low.probability.denominator.value())
+  (c, d) = (high.probability.numerator.value(), high.probability.denominator.value())
+  prove low.example.excess(question.opposite(), high.probability) <= 0
+  prove high.example.excess(question, low.probability) >= 0
+  ratios_in_order(
+    d - c,
+    d,
+    low.example.weight_of_both(question),
+    low.example.weight_given(question),
+    a,
+    b,
+  )
+  ratios_in_order(
+    a,
+    b,
+    high.example.weight_of_both(question),
+    high.example.weight_given(question),
+    d - c,
+    d,
+  )
+}
+
+// If a/b ≤ c/d ≤ e/f, then a/b ≤ e/f.
+proof fn ratios_in_order(a: Int, b: Int, c: Int, d: Int, e: Int, f: Int) {
+  require b > 0, d > 0, f > 0, a * d <= c * b, c * f <= e * d
+  claim a * f <= e * b
+}
