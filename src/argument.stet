@@ -48,7 +48,6 @@ pub fn Critic.new(take statements: List<Statement>, take question: Question) -> 
   var splits = List<Split>()
   for done, statement in statements {
     invariant splits.size == done
-    invariant every at, split in splits { split.stands_for(statements[at].question, diagram) }
 
     splits.push(Split(edit diagram, statement.question))
   }

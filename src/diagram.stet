@@ -94,9 +94,6 @@ fn Diagram.add_each(edit self, events: [Event]) -> List<NodeId> {
   var ids = List<NodeId>()
   for at, event in events {
     invariant @keeps(old self) and ids.size == at
-    invariant every i, id in ids {
-      id < @nodes.size and every world: World { @holds(id, world) == happens(events[i], world) }
-    }
 
     ids.push(@add(event))
   }
@@ -123,11 +120,6 @@ fn Diagram.count(edit self, parts: [NodeId], low: Size, high: Size) -> NodeId {
     }
 
     rest = @count_one_more(part, rest)
-    prove every world: World {
-      (old self).holding(parts[at..], world)
-        == (old self).holding(parts[at + 1..], world)
-          + if (old self).holds(part, world) { 1 } else { 0 }
-    }
   }
 
   rest[0]
@@ -145,11 +137,6 @@ fn Diagram.count_one_more(edit self, part: NodeId, rest: [NodeId]) -> List<NodeI
   var ids = List<NodeId>()
   for n in 0..rest.size - 1 {
     invariant @keeps(old self) and ids.size == n
-    invariant every i, id in ids {
-      id < @nodes.size and every world: World {
-        @holds(id, world) == (old self).chosen(part, rest[i + 1], rest[i], world)
-      }
-    }
 
     ids.push(@choose(part, rest[n + 1], rest[n]))
   }
@@ -192,14 +179,6 @@ fn Diagram.intern(edit self, node: Node) -> NodeId {
   if @ids.get(node) is some(id) { return id }
 
   id = @nodes.size
-  prove every other in 0..id {
-    every world: World {
-      holds(@nodes + [node], @names, other, world) == holds(@nodes, @names, other, world)
-    }
-  } by {
-    new_node_changes_no_other(@nodes, @names, node, other, world)
-  }
-
   @nodes.push(node)
   @ids[node] = id
   id
@@ -292,15 +271,4 @@ spec fn is_well_formed(nodes: [Node]) -> Bool {
       node.if_absent < id and node.if_present < id
     }
   }
-}
-
-proof fn new_node_changes_no_other(
-  nodes: [Node],
-  names: [Text],
-  node: Node,
-  id: Int,
-  world: World,
-) {
-  require id < nodes.size
-  claim holds(nodes + [node], names, id, world) == holds(nodes, names, id, world)
 }

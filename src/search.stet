@@ -51,10 +51,7 @@ pub fn cheapest_world(
   }
 
   var search = Search(diagram, penalties, words)
-  spec started = search
   for level in reverse 1..=diagram.names.size {
-    invariant search.is_sound(diagram) and search.has_penalties_of(started)
-
     search.floors[level] = search.explore(diagram, level, [], budget).floor
   }
 

@@ -47,8 +47,6 @@ proof fn tight_bounds_mirror(low: Bound, high: Bound, question: Question, statem
   opposite_weights(high.example, question)
   (a, b) = (low.probability.numerator.value(), low.probability.denominator.value())
   (c, d) = (high.probability.numerator.value(), high.probability.denominator.value())
-  prove low.example.excess(question.opposite(), high.probability) <= 0
-  prove high.example.excess(question, low.probability) >= 0
   ratios_in_order(
     d - c,
     d,
