@@ -158,6 +158,8 @@ pub fn Diagram.choose(edit self, test: NodeId, yes: NodeId, no: NodeId) -> NodeI
   if @choices.get((test, yes, no)) is some(node) { return node }
 
   level = min(@nodes[test].level, min(@nodes[yes].level, @nodes[no].level))
+
+  // allow(may-not-terminate): Each call is on a later level than its caller.
   if_absent = @choose(@step(test, level, false), @step(yes, level, false), @step(no, level, false))
   if_present = @choose(@step(test, level, true), @step(yes, level, true), @step(no, level, true))
   node = @intern(Node { level, if_absent, if_present })

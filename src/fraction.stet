@@ -15,6 +15,8 @@ Fraction is Equal
 
 pub type Probability = Fraction where it.is_probability()
 
+pub const certain: Probability = Fraction(1)
+
 Fraction is Shown {
   fn text(self) -> Text {
     if @denominator.to_int() == 1 { "{@numerator}" } else { "{@numerator}/{@denominator}" }

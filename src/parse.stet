@@ -84,6 +84,7 @@ fn read_question(edit input: Scanner) -> Question {
 fn read_outer_event(edit input: Scanner) -> Event { read_event(edit input, 0) }
 
 fn read_event(edit input: Scanner, depth: Size) -> Event {
+  // allow(may-not-terminate): Each cycle of calls adds to the depth, which read_factor limits.
   premise = read_disjunction(edit input, depth)
   if not eat_keyword(edit input, "implies") { return premise }
   :any_of([:opposite(premise), read_event(edit input, depth + 1)])

@@ -5,7 +5,9 @@ import big { Integer }
 import ./argument { Argument, Critic, Premise }
 import ./distribution { Distribution, Share, is_lower_bound }
 import ./event { World }
-import ./fraction { Fraction, Probability, common_denominator, exact_quotient, rough_quotient }
+import ./fraction {
+  Fraction, Probability, certain, common_denominator, exact_quotient, rough_quotient,
+}
 import ./simplex { Column, Constraint, Tableau }
 import ./scout { Feature, Scout }
 import ./split { Split, always_hit }
@@ -60,7 +62,7 @@ pub fn Program.meet_statements(edit self, critic: Critic) -> Argument? {
     if @tableau.loosen(shortfall.by_constraint) { continue }
 
     argument = Argument {
-      limit: Fraction(1),
+      limit: certain,
       scale: shortfall.value,
       premises: @premises(shortfall.by_constraint),
     }

@@ -125,6 +125,7 @@ fn Search.explore(
   var second = @branch(diagram, level, state.1, true)
   if second.paid.compare(first.paid) < 0 { swap(edit first, edit second) }
 
+  // allow(may-not-terminate): Each call is on the next level, and the last level makes none.
   one = @follow(diagram, level, first, limit)
   if one.present is not none and not reaches(one.floor, limit) { limit = one.floor }
   other = @follow(diagram, level, second, limit)
