@@ -1,0 +1,61 @@
+// Problems with far too many worlds to list, or awkward numbers, whose answers are known in closed
+// form.
+
+import odds { Conflict, Event, Fraction, Model, Question, Statement }
+
+fn range_text(statements: [Text], question: Str) -> Text {
+  "{Model(odds.parse_statements(statements.join("\n"))).range(odds.parse_question(question))}"
+}
+
+fn listed(count: Size, separator: Str) -> Text {
+  List.filled_by(count, n => "e{n}").join(separator)
+}
+
+fn rising_singles(count: Size) -> List<Text> {
+  List.filled_by(count, n => "P(e{n}) = {n + 1}/10000")
+}
+
+test "a union of 64 events is between the largest and the sum" {
+  expect range_text(rising_singles(64), "P({listed(64, " or ")})") == "[4/625, 26/125]"
+}
+
+test "a count of 40 events meets Markov's bound" {
+  singles = List.filled_by(40, n => "P(e{n}) = 0.1")
+  expect range_text(singles, "P(at least 10 of ({listed(40, ", ")}))") == "[0, 2/5]"
+}
+
+test "a chain of 30 conditionals can lose a tenth at each link" {
+  links = List.filled_by(30, n => "P(e{n + 1} | e{n}) >= 0.9")
+  expect range_text(links + ["P(e0) = 1"], "P(e30)")
+    == "[42391158275216203514294433201/1{"0".repeat(30)}, 1]"
+}
+
+test "a conflict can need all of 41 statements" {
+  known = rising_singles(40) + ["P({listed(40, " or ")}) >= 821/10000", "P(other) = 0.5"]
+  _ = Model(odds.parse_statements(known.join("\n"))) catch Conflict(conflict) {
+    minimal = conflict.minimal()
+    expect minimal.reason.terms.size == 41 and minimal.loss == Fraction(1, 10_000)
+    expect minimal.reason.terms.all(term => term.weight == Fraction(1))
+    return
+  }
+
+  panic("the statements should conflict")
+}
+
+test "numbers that no float can hold are still exact" {
+  known: List<Text> = [
+    "P(a) = 1e-400",
+    "P(b | a) = 1e-400",
+    "P(b | not a) = 0",
+    "P(c | b) in [1e-400, 0.5]",
+  ]
+  expect range_text(known, "P(b and c)") == "[1/1{"0".repeat(1200)}, 1/2{"0".repeat(800)}]"
+  expect range_text(known, "P(a | c and b)") == "[1, 1]"
+}
+
+test "an event that was built up one name at a time can be asked about" {
+  var any_one = Event.named("e0")
+  for n in 1..300 { any_one = :any_of([any_one, :named("e{n}")]) }
+  model = Model([Statement.exact(Question { event: any_one }, Fraction(3, 10))])
+  expect "{model.range(Question { event: :opposite(:named("e7")) })}" == "[7/10, 1]"
+}
