@@ -67,12 +67,16 @@ pub fn Program.meet_statements(edit self, critic: Critic) -> Argument? {
       premises: @premises(shortfall.by_constraint),
     }
 
-    features = @features(critic, shortfall.by_constraint, Fraction(0))
+    var guess: List<Bool>? = none
+    if scout.takes_turn() {
+      features = @features(critic, shortfall.by_constraint, Fraction(0))
 
-    // Climbing from the empty world adds only the names that are short. Those worlds are nested,
-    // which meets a list of single probabilities in one pivot each.
-    guess = scout.guess(critic.diagram, features, [Set<Text>()])
-      else scout.guess(critic.diagram, features, @tableau.labels())
+      // Climbing from the empty world adds only the names that are short. Those worlds are nested,
+      // which meets a list of single probabilities in one pivot each.
+      guess = scout.guess(critic.diagram, features, [Set<Text>()])
+        else scout.guess(critic.diagram, features, @tableau.labels())
+    }
+
     world = critic.refute(argument, guess) else return argument
     @enter(world, [false])
   }
@@ -114,7 +118,11 @@ pub fn Program.minimize(edit self, critic: Critic) -> Argument {
       premises: @premises(prices),
     }
 
-    guess = scout.guess(critic.diagram, @features(critic, prices, ratio), @tableau.labels())
+    var guess: List<Bool>? = none
+    if scout.takes_turn() {
+      guess = scout.guess(critic.diagram, @features(critic, prices, ratio), @tableau.labels())
+    }
+
     world = critic.refute(argument, guess) else return argument
     is_given = question.given.happens_in(world)
     @enter(world, [is_given and question.event.happens_in(world), is_given])

@@ -21,20 +21,61 @@ const least_step = 1e-12
 // price, and changes the amounts of the present worlds by the direction.
 pub data Feature { split: Split, on_hit: F64, on_miss: F64, price: F64, direction: List<F64> }
 
+// If no more names than this link the levels above any point to those below, the full search is
+// about as cheap as a guess.
+const narrow_width = 4
+
+// On such problems, the full search's worlds tend to be simple ones, which often finish the job in
+// this many pivots for each feature. So the scout only joins in if they haven't.
+const idle_turns_per_feature = 5
+
 // For each level of the diagram, `readers` has the features that depend on its name.
-pub type Scout { readers: List<List<Size>>, rng: Rng }
+pub type Scout { readers: List<List<Size>>, idle_turns: Int, rng: Rng }
 
 // A world, with its entry for each feature, and what those add up to.
 type Spot { is_present: List<Bool>, entries: List<F64>, gain: F64, direction: List<F64> }
 
-// The features of each guess have to have these splits, in this order.
+// The features of each guess have to have these splits, in this order. The last is the question's.
 pub fn Scout.new(diagram: Diagram, splits: [Split]) -> Scout {
   var readers = List.filled(diagram.names.size, List<Size>())
+  var last_linked = List.filled_by(diagram.names.size, level => level)
   for feature, split in splits {
-    for level in diagram.levels_under([split.hit, split.off]) { readers[level].push(feature) }
+    levels = diagram.levels_under([split.hit, split.off]).keys().sorted()
+    for level in levels {
+      readers[level].push(feature)
+      if feature < splits.size - 1 {
+        last_linked[level] = max(last_linked[level], levels[levels.size - 1])
+      }
+    }
   }
 
-  Scout { readers, rng: random.new(1) }
+  idle_turns = if width(last_linked) <= narrow_width {
+    idle_turns_per_feature * splits.size
+  } else {
+    0
+  }
+
+  Scout { readers, idle_turns, rng: random.new(1) }
+}
+
+// Returns the most levels that are linked past any one point, given the last that each is linked
+// to.
+fn width(last_linked: [Int]) -> Int {
+  var ending = List.filled(last_linked.size, 0), open = 0, most = 0
+  for level, last in last_linked {
+    ending[last] += 1
+    open += 1 - ending[level]
+    most = max(most, open)
+  }
+
+  most
+}
+
+// Call this once for each pivot. It says whether to ask for a guess.
+pub fn Scout.takes_turn(edit self) -> Bool {
+  if @idle_turns == 0 { return true }
+  @idle_turns -= 1
+  false
 }
 
 // Returns whether the name at each level happens in a world that seems to gain, if it finds one.

@@ -29,3 +29,18 @@ test "there's no guess if nothing gains, or the floats have overflowed" {
   expect guessed([("P(a)", -1.0, 1.0)]) is none
   expect guessed([("P(a)", F64.infinity(), F64.infinity())]) is none
 }
+
+fn idle_turns_for(questions: [Str]) -> Int {
+  var diagram = Diagram(["a", "b", "c", "d", "e", "f"]), splits = List<Split>()
+  for question in questions { splits.push(Split(edit diagram, parse.question(question))) }
+
+  var scout = Scout(diagram, splits), turns = 0
+  while not scout.takes_turn() { turns += 1 }
+  turns
+}
+
+test "the scout waits if the statements are loosely linked, whatever the question" {
+  wide = "P(a or b or c or d or e or f)"
+  expect idle_turns_for(["P(b | a)", "P(f | a)", "P(e | d)", wide]) == 20
+  expect idle_turns_for([wide, "P(a)"]) == 0
+}

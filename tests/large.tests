@@ -15,8 +15,8 @@ fn rising_singles(count: Size) -> List<Text> {
   List.filled_by(count, n => "P(e{n}) = {n + 1}/10000")
 }
 
-test "a union of 64 events is between the largest and the sum" {
-  expect range_text(rising_singles(64), "P({listed(64, " or ")})") == "[4/625, 26/125]"
+test "a union of 100 events is between the largest and the sum" {
+  expect range_text(rising_singles(100), "P({listed(100, " or ")})") == "[1/100, 101/200]"
 }
 
 test "a count of 40 events meets Markov's bound" {

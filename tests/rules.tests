@@ -173,13 +173,26 @@ fn random_truth(edit rng: Rng, worlds: [World]) -> List<Outcome> {
 }
 
 test "true statements never conflict, and their range has the truth in it" (seed: u64) {
-  var rng = random.new(seed), names = samples.numbered_names(2 + rng.below(4))
+  var rng = random.new(seed)
+  names = samples.numbered_names(2 + rng.below(4))
+  expect_truth_in_range(edit rng, names, [])
+}
+
+// A statement that links six names makes the solver guess its worlds from the first pivot.
+test "that's also so when the worlds are guessed" (seed: u64) {
+  var rng = random.new(seed)
+  names = samples.numbered_names(6)
+  expect_truth_in_range(edit rng, names, [
+    Question { event: :at_least(3, names.map(name => Event.named(name))) },
+  ])
+}
+
+fn expect_truth_in_range(edit rng: Rng, names: [Text], included: [Question]) {
   worlds = samples.all_worlds(names)
   truth = random_truth(edit rng, worlds)
 
   var statements = List<Statement>()
-  for _ in 0..rng.below(12) {
-    question = random_question(edit rng, names)
+  for question in included + List.filled_by(rng.below(12), _ => random_question(edit rng, names)) {
     value = chance(truth, question) else random_fraction(edit rng)
     statements.push(
       if rng.below(2) == 0 {
