@@ -1,4 +1,116 @@
 # odds
 
-Finds the lowest and highest probability that an event can have, given partial probabilities for
-related events and no assumption that they're independent.
+A Stet package that finds the lowest and highest probability that an event can have, given partial
+probabilities for related events and no assumption that they're independent. Every number is an
+exact fraction.
+
+Add it to your project with `stet add PATH/TO/THIS/FOLDER risk/odds`, and then:
+
+```stet
+import risk/odds
+
+fn main() {
+  model = odds.Model(odds.parse_statements("P(late) = 0.7  P(over_budget) = 0.6"))
+  range = model.range(odds.parse_question("P(late and over_budget)"))
+  Console.print("{range}")
+  Console.print("{range.low.example}")
+  Console.print("{range.low.reason}")
+}
+```
+
+That prints the range, a distribution that reaches its low end, and why nothing lower is possible:
+
+```text
+[3/10, 3/5]
+2/5: late
+3/10: late, over_budget
+3/10: over_budget
+1 × [P(late) >= 7/10] + 1 × [P(over_budget) >= 3/5]
+```
+
+Each line of a distribution is a *world*, in which the listed things happen and nothing else does.
+[demo/main.stet](demo/main.stet) is a longer example, with conditional statements and a conflict.
+
+## Writing statements
+
+```text
+P(storm) = 0.1                          # A number is 0.25, 1/4, 25% or 2.5e-6.
+P(flood | storm) in [20%, 1/3]          # The bar means "given", and never "or".
+P(flood and not storm) <= 1e-3
+P(flood implies (outage or "pump #2")) >= 0.9
+P(at least 2 of (a, b, c)) <= 5%        # There's also "at most" and "exactly".
+```
+
+`not` binds tightest, then `and`, `or` and `implies`. `always` and `never` are events too. A name has
+letters, digits and underscores, or else goes in double quotes. Case matters, and a name that no
+statement mentions is simply unknown. You can also build an `Event`, a `Question` or a `Statement`
+in code, as in `odds.Statement.at_most(odds.Question { event: :named("flood") }, odds.Fraction(1, 8))`.
+
+**A conditional statement says nothing if its condition has probability 0.** So `P(a | b) = 0.9` and
+`P(a | b) = 0.1` don't conflict, but force `P(b)` to 0. `impossible_conditions` finds such cases.
+
+## Calls
+
+| Call | What it gives |
+|-|-|
+| `parse_statements`, `parse_statement`, `parse_question`, `parse_event` | What the text says, or a `ParseError` with its line and column |
+| `Model(statements)` | A model to ask any number of questions, or it fails with a `Conflict` |
+| `model.range(question)` | The bounds `low` and `high`, each with a `probability`, an `example` and a `reason`. It fails with `ImpossibleCondition` if the question's condition can't happen |
+| `model.example` | Some distribution that meets every statement |
+| `model.impossible_conditions()` | The statements' conditions that are forced to have probability 0 |
+| `conflict.reason`, `conflict.loss` | The weighted combination of statements that shows the conflict |
+| `conflict.minimal()` | A conflict from which no term can be left out. It solves a problem for each term |
+| `distribution.outcomes()`, `.probability(question)`, `.meets(statement)` | Its worlds with their probabilities, and what it says of a question or a statement |
+| `fraction.to_float()` | The nearest float. A `Fraction` also has `add`, `sub`, `mul`, `div`, `complement` and `compare` |
+
+### Reading a reason
+Each term of a reason is a bet that its statement says doesn't lose on average. `w × [P(e | g) >= p]`
+pays `w × (1 - p)` if `e` happens and `-w × p` if it doesn't, and is off unless `g` happens. With
+`<=` it pays the opposite. `reason.payoff(world)` adds the bets up.
+
+- A conflict's bets lose at least `loss` in every world, so the statements can't all be true.
+- A bound's bets never pay more than the bet `1 × [question >= low]` (or `<= high`) does, so that one
+  can't lose on average either.
+
+## How sure the answers are
+
+**Proved,** for every call that returns, in terms of the statements as they were parsed:
+- No distribution that meets the statements falls outside the range, however its events are related.
+  That includes proofs that the decision diagrams are right and that the search overlooks no world.
+- A `Conflict` is only reported if no distribution meets the statements, and an
+  `ImpossibleCondition` only if none of those that do gives the condition a chance.
+- The lower bound for an event is exactly one minus the upper bound for its opposite.
+- A distribution's probabilities are exact fractions that add up to one.
+
+"Distribution" there means one over finitely many worlds, with fractions for probabilities.
+
+**Checked on every call,** by checks that are proved: each example meets every statement, and gives
+the question exactly the bound's probability, so the range is the tightest. The simplex method that
+finds the examples isn't proved. A bug in it could cause a panic or a call that never ends, but not
+a wrong range.
+
+**Only tested:** that calls finish without a panic, reading and printing text, `Fraction`'s
+arithmetic and lowest terms, the weights in a `reason` and a conflict's `loss`, `minimal` and
+`impossible_conditions`. The reasons are tested against every world of small random problems.
+
+## How it works, and how far it goes
+The linear program has a variable for each world, but only holds about one world for each
+statement. The simplex method's prices say what a useful world would look like, and a quick climb
+or a full branch-and-bound search finds one, until the search shows that there's none left.
+
+The problem is NP-hard, and nothing limits a call's time or memory, so set your own limit if the
+statements come from someone you don't trust. These are rough times on one core, from
+[bench/main.stet](bench/main.stet):
+
+| Problem | Named events | Statements | Seconds |
+|-|-:|-:|-:|
+| Any of the events | 400 | 400 | 0.5 |
+| A fault tree | 100 | 100 | 2 |
+| At least a quarter of the events | 100 | 100 | 3 |
+| A chain of conditional ranges | 100 | 199 | 4 |
+| Conditionals on a common cause | 51 | 101 | 0.4 |
+| The same | 101 | 201 | 20 |
+| Every pair of events | 15 | 120 | 5 |
+| The same | 18 | 171 | 60 |
+| Random clauses | 60 | 120 | 10 |
+| The same | 80 | 160 | over 90 |

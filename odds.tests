@@ -38,6 +38,13 @@ test "each end has an example and a reason" {
   expect "{range.high.reason}" == "1 × [P(b) <= 3/5]"
 }
 
+test "statements can be built in code, and a bound may need none of them" {
+  either = Question { event: parse_event("a or b") }
+  model = Model([Statement.at_least(Question { event: :named("a") }, Fraction(1, 3))])
+  range = model.range(either)
+  expect "{range}" == "[1/3, 1]" and "{range.high.reason}" == "(no statement is needed)"
+}
+
 test "statements that conflict are refused" {
   known = each(
     "P(a) = 0.7  P(b) = 0.6  P(a and b) <= 0.29",
