@@ -16,6 +16,25 @@ test "what isn't a number is refused" {
   expect Fraction.parse(text) is none
 }
 
+test "an exponent can be 9,999 either way, and is still exact" {
+  power = "1{"0".repeat(9_999)}"
+  expect Fraction.parse("1e9999").map(number => "{number}") == power
+  expect Fraction.parse("1e-9999").map(number => "{number}") == "1/{power}"
+
+  // The limit is on the exponent as it's written, whatever the point or a % adds to it.
+  expect Fraction.parse("0.1e-9999%").map(number => "{number}") == "1/{power}000"
+}
+
+test "a larger exponent is refused, wherever it's written" {
+  number = "1e{each("", "+", "-")}{each("10000", "4294967297", "18446744073709551617")}"
+  expect Fraction.parse(each("{number}", "{number}%", "{number}/1", "1/{number}")) is none
+}
+
+test "a number can have any count of digits" {
+  threes = "3".repeat(6_000)
+  expect Fraction.parse("0.{threes}").map(number => "{number}") == "{threes}/1{"0".repeat(6_000)}"
+}
+
 test "a fraction is kept in lowest terms, with its sign on top" {
   expect "{Fraction(6, -8)} {Fraction(-6, -3)} {Fraction(0, -5)}" == "-3/4 2 0"
 }

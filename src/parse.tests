@@ -25,6 +25,11 @@ test complaint {
   "P(a) = 1/0"                => "1:8 expected a number such as 0.25, 1/4, 25% or 2.5e-6"
   "P(a) in [0.3, 0.2]"        => "1:10 a range's lower end has to come first"
   "P(a) < 0.3"                => "1:6 expected =, <=, >= or in [low, high]"
+  "P(a) > 0.3"                => "1:6 expected =, <=, >= or in [low, high]"
+  "P(a) in [0.3, 0.3]"        => "accepted"
+  "P(a) in [0.3, 1.01]"       => "1:15 a probability has to be from 0 to 1"
+  "P(a) = 1e-9999"            => "accepted"
+  "P(a) = 1e-10000"           => "1:8 expected a number such as 0.25, 1/4, 25% or 2.5e-6"
   "P(a) = 1\nP(a and or) = 1" => "2:9 expected an event"
   "P(a) = 0,5"                => "1:9 expected P(…)"
   "P(at 2 of (a)) = 1"        => "1:3 expected at least or at most"
@@ -45,8 +50,17 @@ test "statements can have comments and blank lines between them" {
 }
 
 test "nesting that's too deep is refused" {
-  (open, close) = each(("(", ")"), ("not ", ""), ("a implies ", ""), ("exactly 1 of (", ")"))
+  (open, close) = each(
+    ("(", ")"),
+    ("not ", ""),
+    ("a implies ", ""),
+    ("exactly 1 of (", ")"),
+    ("at least 1 of (", ")"),
+    ("at most 1 of (b, ", ")"),
+  )
+
   expect event("{open.repeat(200)}a{close.repeat(200)}") succeeds
+  expect event("{open.repeat(201)}a{close.repeat(201)}") fails ParseError { .. }
   expect complaint("P({open.repeat(50_000)}").ends_with("can be nested at most 200 deep")
 }
 
@@ -59,3 +73,14 @@ test "a printed event reads back with the same meaning" (
 }
 
 test "any name can be written" (name: Text) { expect event("{Event.named(name)}") == :named(name) }
+
+test "a keyword, or a name that begins with a digit, needs quotes" {
+  name = each("not", "and", "or", "implies", "always", "never", "at", "exactly", "2nd")
+  expect "{Event.named(name)}" == "\"{name}\"" and event("\"{name}\"") == :named(name)
+  expect not (event(name) returns :named(_))
+}
+
+test "other words are names, and their case matters" {
+  name = each("least", "most", "of", "in", "P", "Not", "ALWAYS", "_1", "n2")
+  expect "{Event.named(name)}" == name and event(name) == :named(name)
+}
