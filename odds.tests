@@ -68,6 +68,21 @@ test "a conflict has whole weights, and says how much it loses" {
       + " loses at least 1/10 in every world"
 }
 
+test "a conflict's weights are the same least whole numbers, whichever statement comes first" {
+  weighted = [
+    ("P(a) >= 1/2", 2),
+    ("P(b | a) >= 2/3", 3),
+    ("P(c | a and b) >= 3/5", 5),
+    ("P(c) <= 1/10", 5),
+  ]
+
+  first = each(0..4)
+  listed = weighted[first..] + weighted[..first]
+  conflict = conflict_of(listed.map(line => line.0).join("\n"))
+  expect "{conflict.reason}" == listed.map(line => "{line.1} × [{line.0}]").join(" + ")
+  expect conflict.loss == Fraction(1, 2)
+}
+
 test "two conflicts that were found together can be narrowed to one" {
   both = conflict_of("P(a) = 0.7  P(b) = 0.6  P(a and b) <= 0.2  P(u) = 0.1  P(u and v) = 0.2")
   expect both.reason.terms.size == 5

@@ -39,6 +39,13 @@ test "a fraction is kept in lowest terms, with its sign on top" {
   expect "{Fraction(6, -8)} {Fraction(-6, -3)} {Fraction(0, -5)}" == "-3/4 2 0"
 }
 
+test "a common factor cancels, however long it is" (a: i16, b: Denominator, power: u8) {
+  common = Integer.from_int(-21).pow(power).add_int(2)
+  reduced = Fraction.ratio(common.mul_int(a), common.mul_int(b))
+  factor = Int(a).abs().gcd(b)
+  expect reduced.numerator.to_int() == a / factor and reduced.denominator.to_int() == b / factor
+}
+
 test "a probability is between 0 and 1" {
   expect Fraction(each(0..=3), 3).is_probability()
   expect not Fraction(each(-1, 4), 3).is_probability()

@@ -4,6 +4,7 @@
 // example that reaches a bound, and a reason that holds in every world, together leave only one
 // right answer.
 
+import big { Nat }
 import odds {
   Bound, Combination, Conflict, Distribution, Event, Fraction, ImpossibleCondition, Model, Outcome,
   Question, Statement, World,
@@ -91,7 +92,18 @@ fn expect_bound(
   }
 }
 
+fn expect_least_whole_weights(reason: Combination) {
+  var common = Nat.zero()
+  for term in reason.terms {
+    expect term.weight.denominator.to_int() == 1
+    common = common.gcd(term.weight.numerator.magnitude)
+  }
+
+  expect common.to_u64() == 1
+}
+
 fn expect_conflict(conflict: Conflict, statements: [Statement], worlds: [World]) {
+  expect_least_whole_weights(conflict.reason)
   expect conflict.loss.compare(Fraction(0)) > 0
   for world in worlds {
     expect payoff(conflict.reason, statements, world).compare(conflict.loss.neg()) <= 0
