@@ -100,6 +100,22 @@ test "conditional statements that disagree rule out their condition" {
   expect range_text("", "P(a | b and not b)") fails ImpossibleCondition { .. }
 }
 
+fn ruled_out(statements: Str) -> Text {
+  model_of(statements).impossible_conditions().map(found => "{found.condition}").join("; ")
+}
+
+test ruled_out {
+  ""                       => ""
+  // These conditions needn't happen, but they can.
+  "P(a | b) = 0.9  P(c | d) = 0.1  P(d) <= 1e-30" => ""
+  // Each is listed once, and a possible one in between doesn't hide those after it.
+  "P(a | b) = 0.9  P(a | c) = 0.5  P(a | d) >= 0.6  P(a | b) = 0.1  P(a | d) <= 0.5" => "b; d"
+  // One can follow from another, from a plain statement, or from logic alone.
+  "P(b | c) >= 0.1  P(not b | b) = 1  P(d) = 0  P(a | d) = 1  P(a | e and not e) = 1" => "c; b; d; e and not e"
+  // An event that's ruled out isn't listed unless it's a condition.
+  "P(a) = 0  P(a | b) = 0" => ""
+}
+
 test "a condition that's possible but needn't happen can be asked about" {
   expect range_text("P(b) <= 0.1  P(a | b) in [0.2, 0.3]", "P(not a | b)") == "[7/10, 4/5]"
 }

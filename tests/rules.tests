@@ -123,6 +123,13 @@ fn expect_minimal(conflict: Conflict, statements: [Statement], worlds: [World]) 
   }
 }
 
+fn expect_impossible(impossible: ImpossibleCondition, statements: [Statement], worlds: [World]) {
+  for world in worlds {
+    most = Fraction(if occurs(impossible.condition, world) { -1 } else { 0 })
+    expect payoff(impossible.reason, statements, world).compare(most) <= 0
+  }
+}
+
 fn expect_evidence(statements: [Statement], question: Question, worlds: [World]) {
   model = Model(statements) catch Conflict(conflict) {
     expect_conflict(conflict, statements, worlds)
@@ -132,11 +139,8 @@ fn expect_evidence(statements: [Statement], question: Question, worlds: [World])
 
   expect_example(model.example, statements)
   range = model.range(question) catch ImpossibleCondition(impossible) {
-    for world in worlds {
-      most = Fraction(if occurs(question.given, world) { -1 } else { 0 })
-      expect payoff(impossible.reason, statements, world).compare(most) <= 0
-    }
-
+    expect impossible.condition == question.given
+    expect_impossible(impossible, statements, worlds)
     return
   }
 
@@ -170,6 +174,36 @@ test "every answer to arbitrary statements comes with evidence that holds" (seed
   }
 
   expect_evidence(statements, random_question(edit rng, names), samples.all_worlds(names))
+}
+
+// Every statement here is conditional, and some share a condition, so several often disagree.
+test "each condition is listed once with a reason, or else has an example" (seed: u64) {
+  var rng = random.new(seed), names = samples.numbered_names(4), statements = List<Statement>()
+  worlds = samples.all_worlds(names)
+  for _ in 0..rng.below(5) {
+    given = Event.all_of([:named("e0"), samples.random_event(edit rng, names, 1)])
+    for _ in 0..1 + rng.below(2) {
+      question = Question { event: :named(names[1 + rng.below(3)]), given }
+      statements.push(Statement.exact(question, random_fraction(edit rng)))
+    }
+  }
+
+  // They can't conflict, since no condition happens unless e0 does.
+  model = Model(statements)
+  found = model.impossible_conditions()
+  for impossible in found {
+    expect statements.any(statement => statement.question.given == impossible.condition)
+    expect found.count(other => other.condition == impossible.condition) == 1
+    expect_impossible(impossible, statements, worlds)
+  }
+
+  for statement in statements {
+    if found.any(impossible => impossible.condition == statement.question.given) { continue }
+    condition = Question { event: statement.question.given }
+    example = model.range(condition).high.example
+    expect_example(example, statements)
+    expect chance(example.outcomes(), condition) != Fraction(0)
+  }
 }
 
 // A few worlds have all of the probability, so the events are far from independent.
