@@ -1,10 +1,12 @@
 // Problems with far too many worlds to list, or awkward numbers, whose answers are known in closed
 // form.
 
-import odds { Conflict, Event, Fraction, Model, Question, Statement }
+import odds { Conflict, Event, Fraction, Model, Question, Statement, World }
+
+fn model_of(statements: [Text]) -> Model { Model(odds.parse_statements(statements.join("\n"))) }
 
 fn range_text(statements: [Text], question: Str) -> Text {
-  "{Model(odds.parse_statements(statements.join("\n"))).range(odds.parse_question(question))}"
+  "{model_of(statements).range(odds.parse_question(question))}"
 }
 
 fn listed(count: Size, separator: Str) -> Text {
@@ -17,6 +19,50 @@ fn rising_singles(count: Size) -> List<Text> {
 
 test "a union of 100 events is between the largest and the sum" {
   expect range_text(rising_singles(100), "P({listed(100, " or ")})") == "[1/100, 101/200]"
+}
+
+// Only one combination shows that a union is at most the sum.
+fn sum_of_singles(count: Size) -> Text {
+  List.filled_by(count, n => "1 × [P(e{n}) <= {Fraction(n + 1, 10_000)}]").join(" + ")
+}
+
+fn first_names(count: Size) -> World { Set.of(List.filled_by(count, n => "e{n}")) }
+
+test "a bound's reason has, prints and pays all of its 120 terms" {
+  union = odds.parse_question("P({listed(120, " or ")})")
+  reason = model_of(rising_singles(120)).range(union).high.reason
+  expect reason.terms.map(term => Int(term.statement)) == List.filled_by(120, n => Int(n))
+  expect "{reason}" == sum_of_singles(120)
+  for count in [0, 1, 60, 120] {
+    expect reason.payoff(first_names(count)) == Fraction(7_260 - 10_000 * count, 10_000)
+  }
+}
+
+test "a conflict prints all of its 121 terms, and what they lose" {
+  too_likely = "P({listed(120, " or ")}) >= 7261/10000"
+  _ = model_of(rising_singles(120) + [too_likely]) catch Conflict(conflict) {
+    expect "{conflict}"
+      == "the statements conflict: {sum_of_singles(120)} + 1 × [{too_likely}]"
+        + " loses at least 1/10000 in every world"
+    expect conflict.reason.payoff(first_names(0)) == conflict.loss.neg()
+    return
+  }
+
+  panic("the statements should conflict")
+}
+
+test "a chain rules out each of its 60 conditions, by all of the links after it" {
+  links = List.filled_by(60, n => "P(e{n + 1} | e{n}) = 1")
+  found = model_of(links + ["P(e60) = 0"]).impossible_conditions()
+  expect found.size == 60
+  for n, impossible in found {
+    expect impossible.condition == :named("e{n}")
+    expect impossible.reason.terms.filter(term => term.statement >= n).size == 61 - n
+  }
+
+  for count in 1..=61 {
+    expect found[0].reason.payoff(first_names(count)).compare(Fraction(-1)) <= 0
+  }
 }
 
 test "a count of 40 events meets Markov's bound" {
@@ -32,7 +78,7 @@ test "a chain of 30 conditionals can lose a tenth at each link" {
 
 test "a conflict can need all of 41 statements" {
   known = rising_singles(40) + ["P({listed(40, " or ")}) >= 821/10000", "P(other) = 0.5"]
-  _ = Model(odds.parse_statements(known.join("\n"))) catch Conflict(conflict) {
+  _ = model_of(known) catch Conflict(conflict) {
     minimal = conflict.minimal()
     expect minimal.reason.terms.size == 41 and minimal.loss == Fraction(1, 10_000)
     expect minimal.reason.terms.all(term => term.weight == Fraction(1))
