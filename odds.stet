@@ -10,10 +10,14 @@ import ./src/distribution
 import ./src/event
 import ./src/fraction
 import ./src/parse
+import ./src/rational
 import ./src/statement
 
 pub type Fraction = fraction.Fraction
 pub type Probability = fraction.Probability
+
+// A fraction's value, which only claims can use.
+pub type Rational = rational.Rational
 
 pub type World = event.World
 pub type Event = event.Event

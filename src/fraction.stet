@@ -3,6 +3,7 @@
 import big { Integer }
 import decimal
 import system
+import ./rational { Rational }
 
 // A few characters such as 1e-999999999 would otherwise ask for a number that fills the memory.
 const max_exponent = 9_999
@@ -23,8 +24,14 @@ Fraction is Shown {
   }
 }
 
+// What a fraction is worth, for claims.
+pub spec fn Fraction.value(self) -> Rational {
+  Rational { numerator: @numerator.value(), denominator: @denominator.value() }
+}
+
 pub fn Fraction.new(numerator: Int, denominator: Int = 1) -> Fraction {
   require denominator != 0
+  claim result.numerator.value() * denominator == numerator * result.denominator.value()
 
   Fraction.ratio(Integer.from_int(numerator), Integer.from_int(denominator))
 }
@@ -60,6 +67,13 @@ pub fn Fraction.parse(text: Str) -> Fraction? {
 }
 
 fn parse_decimal(text: Str) -> Fraction? {
+  // The number is its digits times a power of ten, with no rounding.
+  claim if result is some(number) {
+    decimal.split(text) is some(written)
+      and -9_999 <= written.exponent <= 9_999
+      and number.value().is_worth(value_of(written))
+  }
+
   written = try decimal.split(text)
   if not (-max_exponent <= written.exponent <= max_exponent) { return none }
 
@@ -70,25 +84,47 @@ fn parse_decimal(text: Str) -> Fraction? {
   Fraction.ratio(digits.mul(ten.pow(max(scale, 0))), ten.pow(max(-scale, 0)))
 }
 
+spec fn value_of(written: decimal.Written) -> Rational {
+  digits = value_of_digits(written.whole.bytes + written.fraction.bytes, 10)
+  scale = written.exponent - written.fraction.size
+  Rational {
+    numerator: (if written.is_negative { -digits } else { digits }) * big.power(10, max(scale, 0)),
+    denominator: big.power(10, max(-scale, 0)),
+  }
+}
+
 pub fn Fraction.add(self, other: Fraction) -> Fraction {
+  claim result.value().is_worth(@value().plus(other.value()))
+
   Fraction.ratio(
     @numerator.mul(other.denominator).add(other.numerator.mul(@denominator)),
     @denominator.mul(other.denominator),
   )
 }
 
-pub fn Fraction.sub(self, other: Fraction) -> Fraction { @add(other.neg()) }
+pub fn Fraction.sub(self, other: Fraction) -> Fraction {
+  claim result.value().is_worth(@value().plus(other.value().negated()))
+
+  @add(other.neg())
+}
 
 pub fn Fraction.neg(self) -> Fraction {
+  claim result.value() == @value().negated()
+
   Fraction { numerator: @numerator.neg(), denominator: @denominator }
 }
 
 pub fn Fraction.mul(self, other: Fraction) -> Fraction {
+  claim result.value().is_worth(@value().times(other.value()))
+
   Fraction.ratio(@numerator.mul(other.numerator), @denominator.mul(other.denominator))
 }
 
 // Returns none if the divisor is 0.
 pub fn Fraction.div(self, divisor: Fraction) -> Fraction? {
+  claim (result is none) == (divisor.numerator.value() == 0)
+  claim if result is some(quotient) { quotient.value().times(divisor.value()).is_worth(@value()) }
+
   if divisor.numerator.is_zero() { return none }
   Fraction.ratio(@numerator.mul(divisor.denominator), @denominator.mul(divisor.numerator))
 }
@@ -103,10 +139,16 @@ pub fn Fraction.complement(self) -> Fraction {
 
 // Returns -1, 0 or 1, as this fraction is less than, equal to or greater than the other.
 pub fn Fraction.compare(self, other: Fraction) -> Int {
+  claim -1 <= result <= 1
+  claim (result <= 0) == @value().is_at_most(other.value())
+  claim (result >= 0) == other.value().is_at_most(@value())
+
   @numerator.mul(other.denominator).compare(other.numerator.mul(@denominator))
 }
 
 pub fn Fraction.is_probability(self) -> Bool {
+  claim result == (0 <= @numerator.value() <= @denominator.value())
+
   @numerator.sign() >= 0 and @numerator.compare(@denominator) <= 0
 }
 

@@ -1,6 +1,6 @@
 // What a user asks, and what they know.
 
-import ./event { Event }
+import ./event { Event, World, happens }
 import ./fraction { Fraction, Probability }
 
 // The probability of an event given a condition, P(event | given).
@@ -15,7 +15,12 @@ Question is Shown {
 pub fn Question.is_conditional(self) -> Bool { @given is not :all_of([]) }
 
 // Asks about the opposite event, under the same condition.
-pub fn Question.opposite(self) -> Question { Question { event: :opposite(@event), given: @given } }
+pub fn Question.opposite(self) -> Question {
+  claim result.given == @given
+  claim every world: World { happens(result.event, world) != happens(@event, world) }
+
+  Question { event: :opposite(@event), given: @given }
+}
 
 // Says that low ≤ P(event | given) ≤ high. It says nothing if the condition has probability 0.
 pub data Statement { question: Question, low: Probability, high: Probability }
