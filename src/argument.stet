@@ -12,7 +12,7 @@
 part proofs/argument
 
 import big { Integer }
-import ./combination { Combination, Term }
+import ./combination { Combination, Term, margin }
 import ./diagram { Diagram, NodeId, never_node }
 import ./distribution { Distribution, Share, is_lower_bound }
 import ./event { World, happens }

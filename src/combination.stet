@@ -1,7 +1,8 @@
 // Weighted combinations of statements, which are the evidence for a bound or a conflict.
 
-import ./event { World }
+import ./event { World, happens }
 import ./fraction { Fraction, Probability }
+import ./rational { Rational }
 import ./statement { Question, Statement }
 
 pub table Side | symbol: Str {
@@ -33,8 +34,24 @@ internal fn Term.as_statement(self) -> Statement {
 // pays 1 - p if e happens and -p if it doesn't, and is off unless g happens. For ≤, it pays the
 // opposite. This returns what it pays, times its weight.
 pub fn Term.payoff(self, world: World) -> Fraction {
+  claim result.value().is_worth(@pays(world))
+
   if not @question.given.happens_in(world) { return Fraction(0) }
-  gain = Fraction(Int(@question.event.happens_in(world))).sub(@limit).mul(@weight)
+  outcome = Fraction(Int(@question.event.happens_in(world)))
+  gain = outcome.sub(@limit).mul(@weight)
+  proof {
+    difference = outcome.sub(@limit).value()
+    unit = bet(@question, :at_least, @limit, world)
+    prove outcome.value().plus(@limit.value().negated()).is_worth(unit)
+    rational.worth_chains(difference, outcome.value().plus(@limit.value().negated()), unit)
+    rational.times_keeps_worth(difference, unit, @weight.value())
+    rational.worth_chains(
+      gain.value(),
+      difference.times(@weight.value()),
+      unit.times(@weight.value()),
+    )
+  }
+
   match @side {
     :at_least => gain
     :at_most => gain.neg()
@@ -55,7 +72,56 @@ Combination is Shown {
 }
 
 pub fn Combination.payoff(self, world: World) -> Fraction {
+  claim result.value().is_worth(total_pay(@terms, world))
+
   var sum = Fraction(0)
-  for term in @terms { sum = sum.add(term.payoff(world)) }
+  for at, term in @terms {
+    invariant sum.value().is_worth(total_pay(@terms[..at], world))
+
+    gain = term.payoff(world)
+    spec exact = sum.value().plus(gain.value())
+    proof rational.plus_keeps_worth(
+      sum.value(),
+      total_pay(@terms[..at], world),
+      gain.value(),
+      term.pays(world),
+    )
+    prove total_pay(@terms[..at + 1], world)
+      == total_pay(@terms[..at], world).plus(term.pays(world))
+    sum = sum.add(gain)
+    proof rational.worth_chains(sum.value(), exact, total_pay(@terms[..at + 1], world))
+  }
+
   sum
+}
+
+// The claims about reasons are written in terms of these definitions.
+
+// What a bet of weight 1 that the question is at least the limit pays, times the limit's
+// denominator.
+pub spec fn margin(question: Question, limit: Fraction, world: World) -> Int {
+  if not happens(question.given, world) { return 0 }
+  if happens(question.event, world) {
+    limit.denominator.value() - limit.numerator.value()
+  } else {
+    -limit.numerator.value()
+  }
+}
+
+// What a bet of weight 1 pays.
+pub spec fn bet(question: Question, side: Side, limit: Fraction, world: World) -> Rational {
+  gain = margin(question, limit, world)
+  Rational {
+    numerator: if side == :at_least { gain } else { -gain },
+    denominator: limit.denominator.value(),
+  }
+}
+
+pub spec fn Term.pays(self, world: World) -> Rational {
+  bet(@question, @side, @limit, world).times(@weight.value())
+}
+
+pub spec fn total_pay(terms: [Term], world: World) -> Rational {
+  last = terms.last() else return Rational { numerator: 0 }
+  total_pay(terms[..terms.size - 1], world).plus(last.pays(world))
 }

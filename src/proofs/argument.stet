@@ -2,15 +2,6 @@
 
 part of argument
 
-spec fn margin(question: Question, limit: Fraction, world: World) -> Int {
-  if not happens(question.given, world) { return 0 }
-  if happens(question.event, world) {
-    limit.denominator.value() - limit.numerator.value()
-  } else {
-    -limit.numerator.value()
-  }
-}
-
 spec fn Premise.value(self, statements: [Statement], world: World) -> Int {
   statement = statements.get(@statement) else return 0
   limit = if @multiple.value() > 0 { statement.low } else { statement.high }
