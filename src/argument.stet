@@ -12,18 +12,19 @@
 part proofs/argument
 
 import big { Integer }
-import ./combination { Combination, Term, margin }
+import ./combination { Combination, Term, margin, total_pay }
 import ./diagram { Diagram, NodeId, never_node }
 import ./distribution { Distribution, Share, is_lower_bound }
 import ./event { World, happens }
 import ./fraction { Fraction, Probability }
 import ./order
+import ./rational { Rational }
 import ./search { Penalty }
 import ./split { Split }
 import ./statement { Question, Statement }
 
 // A positive multiple uses the statement's lower limit, and a negative one its upper limit.
-pub data Premise { statement: Size, multiple: Integer }
+pub data Premise { statement: Size, multiple: Integer } where not multiple.is_zero()
 
 // Says that in every world, `scale` times the margin over `limit` is at least the premises' sum.
 pub data Argument { limit: Probability, scale: Integer, premises: List<Premise> }
@@ -60,6 +61,7 @@ pub fn Critic.new(take statements: List<Statement>, take question: Question) -> 
 // whether the name at each level happens, is tried before the full search.
 pub fn Critic.refute(self, argument: Argument, guess: List<Bool>? = none) -> World? {
   claim if result is none { is_lower_bound(argument.limit, @question, @statements) }
+  claim if result is none { argument.is_sound(@question, @statements) }
 
   slack = @slack(argument)
   if guess is some(is_present) and slack.is_negative(@diagram, is_present) {
@@ -157,22 +159,73 @@ fn Slack.is_negative(self, diagram: Diagram, is_present: [Bool]) -> Bool {
 
 // Restates the premises with the weights that make their sum comparable to a probability.
 pub fn Argument.combination(self, statements: [Statement]) -> Combination {
-  terms = @premises.map(premise => {
-    limit = premise.limit(statements)
-    Term {
-      weight: Fraction.ratio(
-        premise.multiple.abs().mul(limit.denominator),
-        @scale.mul(@limit.denominator),
-      ),
-      statement: premise.statement,
-      question: statements[premise.statement].question,
-      side: if premise.multiple.sign() > 0 { :at_least } else { :at_most },
-      limit,
-    }
-  })
+  claim result.quotes(statements)
+  claim every question: Question {
+    if @is_sound(question, statements) { result.backs(question, :at_least, @limit) }
+  }
 
-  // A term such as P(a) ≥ 0 never pays less than 0, so the argument holds without it.
-  Combination {
-    terms: terms.filter(term => term.limit != Fraction(if term.side == :at_least { 0 } else { 1 })),
+  unit = @scale.mul(@limit.denominator)
+  var terms = List<Term>()
+  for done, premise in @premises {
+    invariant every term in terms { term.quotes(statements) }
+    invariant every world: World {
+      total_pay(terms, world).is_at_most(Rational {
+        numerator: premises_sum(@premises[..done], statements, world),
+        denominator: unit.value(),
+      })
+    }
+
+    term = premise.term(statements, unit)
+    prove every world: World {
+      total_pay(if term.is_idle() { terms } else { terms + [term] }, world).is_at_most(Rational {
+        numerator: premises_sum(@premises[..done + 1], statements, world),
+        denominator: unit.value(),
+      })
+    } by {
+      one_more_term(
+        terms,
+        term,
+        premises_sum(@premises[..done], statements, world),
+        premise.value(statements, world),
+        unit.value(),
+        world,
+      )
+    }
+
+    if not term.is_idle() { terms.push(term) }
+  }
+
+  prove every question: Question {
+    if @is_sound(question, statements) { Combination { terms }.backs(question, :at_least, @limit) }
+  } by {
+    sound_argument_backs(self, Combination { terms }, question, statements)
+  }
+
+  Combination { terms }
+}
+
+// Returns a term that pays the premise's multiple of its margin, divided by `unit`.
+fn Premise.term(self, statements: [Statement], unit: Integer) -> Term {
+  require unit.sign() > 0
+  claim result.quotes(statements)
+  claim every world: World {
+    result.pays(world)
+      .is_worth(Rational { numerator: @value(statements, world), denominator: unit.value() })
+  }
+
+  limit = @limit(statements)
+  Term {
+    weight: Fraction.ratio(@multiple.abs().mul(limit.denominator), unit),
+    statement: @statement,
+    question: statements[@statement].question,
+    side: if @multiple.sign() > 0 { :at_least } else { :at_most },
+    limit,
+  }
+}
+
+// The argument is true in every world.
+pub spec fn Argument.is_sound(self, question: Question, statements: [Statement]) -> Bool {
+  every world: World {
+    premises_sum(@premises, statements, world) <= @scale.value() * margin(question, @limit, world)
   }
 }

@@ -1,10 +1,12 @@
 import ./parse
 
 fn argue(limit: Fraction, scale: Int, multiples: [Int]) -> Argument {
-  premises = List.filled_by(multiples.size, at => Premise {
-    statement: at,
-    multiple: Integer.from_int(multiples[at]),
-  })
+  var premises = List<Premise>()
+  for statement, multiple in multiples {
+    if multiple != 0 {
+      premises.push(Premise { statement, multiple: Integer.from_int(multiple) })
+    }
+  }
 
   Argument { limit, scale: Integer.from_int(scale), premises }
 }

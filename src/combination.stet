@@ -23,6 +23,14 @@ Term is Shown {
   fn text(self) -> Text { "{@weight} × [{@question} {@side.symbol} {@limit}]" }
 }
 
+// A term such as P(a) ≥ 0 never pays less than 0, so a reason holds without it.
+internal fn Term.is_idle(self) -> Bool {
+  match @side {
+    :at_least => @limit.numerator.is_zero()
+    :at_most => @limit.numerator.compare(@limit.denominator) == 0
+  }
+}
+
 internal fn Term.as_statement(self) -> Statement {
   match @side {
     :at_least => Statement.at_least(@question, @limit)
@@ -124,4 +132,23 @@ pub spec fn Term.pays(self, world: World) -> Rational {
 pub spec fn total_pay(terms: [Term], world: World) -> Rational {
   last = terms.last() else return Rational { numerator: 0 }
   total_pay(terms[..terms.size - 1], world).plus(last.pays(world))
+}
+
+// The term is one end of the statement that it names, with a weight above 0.
+pub spec fn Term.quotes(self, statements: [Statement]) -> Bool {
+  statement = statements.get(@statement) else return false
+  @weight.numerator.value() > 0
+    and @question == statement.question
+    and @limit == if @side == :at_least { statement.low } else { statement.high }
+}
+
+pub spec fn Combination.quotes(self, statements: [Statement]) -> Bool {
+  every term in @terms { term.quotes(statements) }
+}
+
+// In no world does the combination pay more than a bet of weight 1 on this limit does.
+pub spec fn Combination.backs(self, question: Question, side: Side, limit: Fraction) -> Bool {
+  every world: World {
+    total_pay(@terms, world).is_at_most(bet(question, side, limit, world))
+  }
 }

@@ -3,9 +3,9 @@
 part proofs/model
 
 import ./argument { Critic }
-import ./combination { Combination }
+import ./combination { Combination, Side, bet, total_pay }
 import ./distribution { Distribution, is_lower_bound, is_upper_bound }
-import ./event { Event, happens }
+import ./event { Event, World, happens }
 import ./fraction { Fraction, Probability, common_denominator }
 import ./program { Program }
 import ./statement { Question, Statement }
@@ -108,6 +108,12 @@ pub fn Model.range(self, question: Question) -> Range fails ImpossibleCondition 
     result.low.is_reached(question, @statements) and result.high.is_reached(question, @statements)
   }
 
+  // The reason at each end is made of the caller's statements, and holds in every world.
+  claim if succeeds {
+    result.low.is_shown(question, :at_least, @statements)
+      and result.high.is_shown(question, :at_most, @statements)
+  }
+
   claim if fails { is_impossible(question.given, @statements) }
 
   start = @program_where_possible(question.given)
@@ -121,6 +127,7 @@ pub fn Model.range(self, question: Question) -> Range fails ImpossibleCondition 
     opposite_excess(other, question, opposite.probability, high)
   }
 
+  proof opposite_is_backed(opposite.reason, question, opposite.probability, high)
   Range { low, high: Bound { ..opposite, probability: high } }
 }
 
@@ -165,6 +172,7 @@ fn Model.program_where_possible(self, condition: Event) -> Program {
 fn lower_bound(take program: Program, statements: [Statement], question: Question) -> Bound {
   claim is_lower_bound(result.probability, question, statements)
   claim result.is_reached(question, statements)
+  claim result.is_shown(question, :at_least, statements)
 
   argument = program.minimize(Critic(statements, question))
   example = checked_example(program, statements)
@@ -189,6 +197,11 @@ pub spec fn Bound.is_reached(self, question: Question, statements: [Statement]) 
   @example.satisfies_all(statements)
     and @example.weight_given(question) > 0
     and @example.excess(question, @probability) == 0
+}
+
+// The reason quotes the statements, and never pays more than a bet on the bound does.
+pub spec fn Bound.is_shown(self, question: Question, side: Side, statements: [Statement]) -> Bool {
+  @reason.quotes(statements) and @reason.backs(question, side, @probability)
 }
 
 // The event has probability 0 in every distribution that meets the statements.

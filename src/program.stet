@@ -90,6 +90,7 @@ pub fn Program.meet_statements(edit self, critic: Critic) -> Argument? {
 // both - r × given also lowers the ratio, and can't bring `given` to 0.
 pub fn Program.minimize(edit self, critic: Critic) -> Argument {
   claim is_lower_bound(result.limit, critic.question, critic.statements)
+  claim result.is_sound(critic.question, critic.statements)
 
   question = critic.question
   @tableau.clear_objectives()

@@ -17,11 +17,7 @@ spec fn Slack.value(self, diagram: Diagram, world: World) -> Int {
 }
 
 proof fn sound_argument_is_bound(argument: Argument, question: Question, statements: [Statement]) {
-  require every world: World {
-    premises_sum(argument.premises, statements, world)
-      <= argument.scale.value() * margin(question, argument.limit, world)
-  }
-
+  require argument.is_sound(question, statements)
   claim is_lower_bound(argument.limit, question, statements)
 
   prove every other: Distribution {
@@ -107,4 +103,61 @@ proof fn total_margin(shares: [Share], question: Question, limit: Fraction) {
       } else {
         0
       })
+}
+
+// A combination keeps within the premises' sum as each is added, or left out because it's idle.
+proof fn one_more_term(terms: [Term], term: Term, sum: Int, value: Int, unit: Int, world: World) {
+  require unit > 0, term.weight.numerator.value() > 0
+  require total_pay(terms, world).is_at_most(Rational { numerator: sum, denominator: unit })
+  require term.pays(world).is_worth(Rational { numerator: value, denominator: unit })
+  claim total_pay(if term.is_idle() { terms } else { terms + [term] }, world)
+    .is_at_most(Rational { numerator: sum + value, denominator: unit })
+
+  before = Rational { numerator: sum, denominator: unit }
+  added = Rational { numerator: value, denominator: unit }
+  after = Rational { numerator: sum + value, denominator: unit }
+  if term.is_idle() {
+    prove term.pays(world).numerator >= 0
+    prove value >= 0
+    rational.order_chains(total_pay(terms, world), before, after)
+  } else {
+    rational.plus_keeps_order(total_pay(terms, world), before, term.pays(world), added)
+    rational.order_chains(total_pay(terms, world).plus(term.pays(world)), before.plus(added), after)
+  }
+}
+
+proof fn sound_argument_backs(
+  argument: Argument,
+  reason: Combination,
+  question: Question,
+  statements: [Statement],
+) {
+  spec unit = argument.scale.value() * argument.limit.denominator.value()
+
+  require argument.is_sound(question, statements)
+  require every world: World {
+    total_pay(reason.terms, world).is_at_most(Rational {
+      numerator: premises_sum(argument.premises, statements, world),
+      denominator: unit,
+    })
+  }
+
+  claim reason.backs(question, :at_least, argument.limit)
+
+  prove every world: World {
+    total_pay(reason.terms, world)
+      .is_at_most(combination.bet(question, :at_least, argument.limit, world))
+  } by {
+    sum = premises_sum(argument.premises, statements, world)
+    scaling_keeps_order(
+      sum,
+      argument.scale.value() * margin(question, argument.limit, world),
+      argument.limit.denominator.value(),
+    )
+    rational.order_chains(
+      total_pay(reason.terms, world),
+      Rational { numerator: sum, denominator: unit },
+      combination.bet(question, :at_least, argument.limit, world),
+    )
+  }
 }

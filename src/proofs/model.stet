@@ -27,6 +27,23 @@ proof fn opposite_excess(
   opposite_weights(other, question)
 }
 
+// A bet that the opposite is at least a limit is a bet that the event is at most its complement.
+proof fn opposite_is_backed(
+  reason: Combination,
+  question: Question,
+  limit: Fraction,
+  complement: Fraction,
+) {
+  require complement.denominator.value() == limit.denominator.value()
+  require complement.numerator.value() == limit.denominator.value() - limit.numerator.value()
+  require reason.backs(question.opposite(), :at_least, limit)
+  claim reason.backs(question, :at_most, complement)
+
+  prove every world: World {
+    bet(question, :at_most, complement, world) == bet(question.opposite(), :at_least, limit, world)
+  }
+}
+
 proof fn opposite_is_certain(other: Distribution, event: Event, one: Fraction) {
   require one.numerator.value() == one.denominator.value()
   claim if other.excess(Question { event: :opposite(event) }, one) >= 0 {
