@@ -137,7 +137,7 @@ pub spec fn total_pay(terms: [Term], world: World) -> Rational {
 // The term is one end of the statement that it names, with a weight above 0.
 pub spec fn Term.quotes(self, statements: [Statement]) -> Bool {
   statement = statements.get(@statement) else return false
-  @weight.numerator.value() > 0
+  @weight.is_positive()
     and @question == statement.question
     and @limit == if @side == :at_least { statement.low } else { statement.high }
 }
@@ -150,5 +150,18 @@ pub spec fn Combination.quotes(self, statements: [Statement]) -> Bool {
 pub spec fn Combination.backs(self, question: Question, side: Side, limit: Fraction) -> Bool {
   every world: World {
     total_pay(@terms, world).is_at_most(bet(question, side, limit, world))
+  }
+}
+
+// The combination loses at least this much in every world.
+pub spec fn Combination.loses(self, loss: Rational) -> Bool {
+  every world: World { total_pay(@terms, world).is_at_most(loss.negated()) }
+}
+
+// The terms are the original's, with each weight times the factor.
+internal spec fn Combination.is_scaled(self, original: Combination, factor: Fraction) -> Bool {
+  @terms.size == original.terms.size and every at, term in @terms {
+    term == Term { ..original.terms[at], weight: term.weight }
+      and term.weight.value().is_worth(original.terms[at].weight.value().times(factor.value()))
   }
 }

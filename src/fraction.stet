@@ -29,6 +29,8 @@ pub spec fn Fraction.value(self) -> Rational {
   Rational { numerator: @numerator.value(), denominator: @denominator.value() }
 }
 
+pub spec fn Fraction.is_positive(self) -> Bool { @numerator.value() > 0 }
+
 pub fn Fraction.new(numerator: Int, denominator: Int = 1) -> Fraction {
   require denominator != 0
   claim result.numerator.value() * denominator == numerator * result.denominator.value()
@@ -175,6 +177,8 @@ fn leading_digits(limbs: [u64]) -> F64 {
 
 // Returns the least number that makes each of the fractions whole.
 internal fn common_denominator(fractions: [Fraction]) -> Integer {
+  claim result.value() > 0
+
   var common = Integer.from_int(1)
   for fraction in fractions {
     common = common.mul(Fraction.ratio(common, fraction.denominator).denominator)

@@ -3,11 +3,12 @@
 part proofs/model
 
 import ./argument { Critic }
-import ./combination { Combination, Side, bet, total_pay }
+import ./combination { Combination, Side, Term, bet, total_pay }
 import ./distribution { Distribution, is_lower_bound, is_upper_bound }
 import ./event { Event, World, happens }
 import ./fraction { Fraction, Probability, common_denominator }
 import ./program { Program }
+import ./rational { Rational }
 import ./statement { Question, Statement }
 
 // Statements that are known to be consistent, with a distribution that shows it.
@@ -53,6 +54,8 @@ pub fn Model.new(take statements: List<Statement>) -> Model fails Conflict {
     every other: Distribution { not other.satisfies_all(old statements) }
   }
 
+  claim if fails Conflict(found) { found.is_shown(old statements) }
+
   var program = Program(statements)
   critic = Critic(statements, Question { event: :any_of([]) })
   if program.meet_statements(critic) is some(argument) {
@@ -60,19 +63,29 @@ pub fn Model.new(take statements: List<Statement>) -> Model fails Conflict {
       never_is_not_certain(other, argument.limit)
     }
 
-    fail in_whole_numbers(argument.combination(statements))
+    reason = argument.combination(statements)
+    conflict = in_whole_numbers(reason)
+    proof {
+      bet_on_never_loses(reason, argument.limit)
+      scaled_conflict_is_shown(reason, conflict, statements)
+    }
+
+    fail conflict
   }
 
   Model { example: checked_example(program, statements), statements, program }
 }
 
 // Rescales a combination that loses at least 1, so that its weights are the least whole numbers.
-fn in_whole_numbers(take reason: Combination) -> Conflict {
+fn in_whole_numbers(reason: Combination) -> Conflict {
+  claim result.reason.is_scaled(reason, result.loss)
+  claim if every term in reason.terms { term.weight.is_positive() } { result.loss.is_positive() }
+
   first = reason.terms[0].weight
   shares = reason.terms.map(term => term.weight.div(first) else panic("a weight is above 0"))
   factor = Fraction.ratio(common_denominator(shares).mul(first.denominator), first.numerator)
-  for edit term in reason.terms { term.weight = term.weight.mul(factor) }
-  Conflict { reason, loss: factor }
+  terms = reason.terms.map(term => Term { ..term, weight: term.weight.mul(factor) })
+  Conflict { reason: Combination { terms }, loss: factor }
 }
 
 // Returns a conflict that needs every one of its terms, since the first that's found may mix
@@ -203,6 +216,13 @@ pub spec fn Bound.is_reached(self, question: Question, statements: [Statement]) 
 pub spec fn Bound.is_shown(self, question: Question, side: Side, statements: [Statement]) -> Bool {
   @reason.quotes(statements) and @reason.backs(question, side, @probability)
 }
+
+// The reason quotes the statements, and loses in every world.
+pub spec fn Conflict.is_shown(self, statements: [Statement]) -> Bool {
+  @reason.quotes(statements) and @holds()
+}
+
+pub spec fn Conflict.holds(self) -> Bool { @loss.is_positive() and @reason.loses(@loss.value()) }
 
 // The event has probability 0 in every distribution that meets the statements.
 pub spec fn is_impossible(event: Event, statements: [Statement]) -> Bool {

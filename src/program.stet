@@ -53,6 +53,7 @@ pub fn Program.meet_statements(edit self, critic: Critic) -> Argument? {
   claim if result is some(argument) {
     argument.limit.numerator.value() == argument.limit.denominator.value()
       and is_lower_bound(argument.limit, critic.question, critic.statements)
+      and argument.is_sound(critic.question, critic.statements)
   }
 
   var scout = @scout(critic)

@@ -76,3 +76,18 @@ pub proof fn times_keeps_worth(a: Rational, b: Rational, factor: Rational) {
     factor.numerator * factor.denominator,
   )
 }
+
+pub proof fn times_keeps_order(a: Rational, b: Rational, factor: Rational) {
+  require a.is_at_most(b), factor.numerator >= 0
+  claim a.times(factor).is_at_most(b.times(factor))
+
+  scaling_keeps_order(
+    a.numerator * b.denominator,
+    b.numerator * a.denominator,
+    factor.numerator * factor.denominator,
+  )
+}
+
+pub proof fn times_distributes(a: Rational, b: Rational, factor: Rational) {
+  claim a.times(factor).plus(b.times(factor)).is_worth(a.plus(b).times(factor))
+}

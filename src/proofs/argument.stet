@@ -107,7 +107,7 @@ proof fn total_margin(shares: [Share], question: Question, limit: Fraction) {
 
 // A combination keeps within the premises' sum as each is added, or left out because it's idle.
 proof fn one_more_term(terms: [Term], term: Term, sum: Int, value: Int, unit: Int, world: World) {
-  require unit > 0, term.weight.numerator.value() > 0
+  require unit > 0, term.weight.is_positive()
   require total_pay(terms, world).is_at_most(Rational { numerator: sum, denominator: unit })
   require term.pays(world).is_worth(Rational { numerator: value, denominator: unit })
   claim total_pay(if term.is_idle() { terms } else { terms + [term] }, world)
