@@ -62,6 +62,13 @@ pub fn Distribution.probability(self, question: Question) -> Probability? {
   if given.is_zero() { none } else { Fraction.ratio(both, given) }
 }
 
+// Whether the event's probability is above 0.
+internal fn Distribution.allows(self, event: Event) -> Bool {
+  claim result == (@weight_of_both(Question { event }) != 0)
+
+  not @weigh(Question { event }).0.is_zero()
+}
+
 pub fn Distribution.meets(self, statement: Statement) -> Bool {
   claim result == @satisfies(statement)
 

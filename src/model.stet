@@ -128,6 +128,9 @@ pub fn Model.range(self, question: Question) -> Range fails ImpossibleCondition 
   }
 
   claim if fails { is_impossible(question.given, @statements) }
+  claim if fails ImpossibleCondition(found) {
+    found.condition == question.given and found.is_shown(@statements)
+  }
 
   start = @program_where_possible(question.given)
   low = lower_bound(start, @statements, question)
@@ -147,8 +150,30 @@ pub fn Model.range(self, question: Question) -> Range fails ImpossibleCondition 
 // Lists the statements' conditions that the statements force to have probability 0. That's how
 // conditional statements that disagree are reconciled, so it's often a sign of a mistake in them.
 pub fn Model.impossible_conditions(self) -> List<ImpossibleCondition> {
+  // None is missed, and none is listed twice.
+  claim every statement in @statements {
+    condition = statement.question.given
+    result.count(listed => listed.condition == condition)
+      == if is_impossible(condition, @statements) { 1 } else { 0 }
+  }
+
+  claim every listed in result {
+    listed.is_shown(@statements)
+      and any statement in @statements { statement.question.given == listed.condition }
+  }
+
   var found = List<ImpossibleCondition>()
-  for condition in Set.of(@statements.map(statement => statement.question.given)) {
+  conditions = Set.of(@statements.map(statement => statement.question.given))
+  for condition in conditions {
+    invariant every event: Event {
+      found.count(listed => listed.condition == event)
+        == if conditions.has(event) and not _rest.has(event) and is_impossible(event, @statements) {
+          1
+        } else {
+          0
+        }
+    }
+
     _ = @program_where_possible(condition) catch ImpossibleCondition(impossible) {
       found.push(impossible)
     }
@@ -159,12 +184,13 @@ pub fn Model.impossible_conditions(self) -> List<ImpossibleCondition> {
 
 // Returns the program at a distribution that gives the condition some probability.
 fn Model.program_where_possible(self, condition: Event) -> Program {
-  claim if fails { is_impossible(condition, @statements) }
+  claim fails == is_impossible(condition, @statements)
+  claim if fails ImpossibleCondition(found) {
+    found.condition == condition and found.is_shown(@statements)
+  }
 
   var program = copy @program
-  if program.distribution().probability(Question { event: condition }) != Fraction(0) {
-    return program
-  }
+  if @example.allows(condition) { return program }
 
   argument = program.minimize(Critic(@statements, Question { event: :opposite(condition) }))
   if argument.limit == Fraction(1) {
@@ -176,7 +202,13 @@ fn Model.program_where_possible(self, condition: Event) -> Program {
       opposite_is_certain(other, condition, argument.limit)
     }
 
-    fail ImpossibleCondition { condition, reason: argument.combination(@statements) }
+    reason = argument.combination(@statements)
+    proof bet_against_loses(ImpossibleCondition { condition, reason }, argument.limit, @statements)
+    fail ImpossibleCondition { condition, reason }
+  }
+
+  if not checked_example(program, @statements).allows(condition) {
+    panic("the example gives the condition a chance")
   }
 
   program
@@ -223,6 +255,14 @@ pub spec fn Conflict.is_shown(self, statements: [Statement]) -> Bool {
 }
 
 pub spec fn Conflict.holds(self) -> Bool { @loss.is_positive() and @reason.loses(@loss.value()) }
+
+// The reason quotes the statements, never gains, and loses 1 or more if the condition happens.
+pub spec fn ImpossibleCondition.is_shown(self, statements: [Statement]) -> Bool {
+  @reason.quotes(statements) and every world: World {
+    total_pay(@reason.terms, world)
+      .is_at_most(Rational { numerator: if happens(@condition, world) { -1 } else { 0 } })
+  }
+}
 
 // The event has probability 0 in every distribution that meets the statements.
 pub spec fn is_impossible(event: Event, statements: [Statement]) -> Bool {

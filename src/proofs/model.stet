@@ -104,6 +104,26 @@ proof fn bet_on_never_loses(reason: Combination, one: Fraction) {
   }
 }
 
+proof fn bet_against_loses(found: ImpossibleCondition, one: Fraction, statements: [Statement]) {
+  spec against = Question { event: :opposite(found.condition) }
+
+  require one.numerator.value() == one.denominator.value()
+  require found.reason.quotes(statements), found.reason.backs(against, :at_least, one)
+
+  claim found.is_shown(statements)
+
+  prove every world: World {
+    total_pay(found.reason.terms, world)
+      .is_at_most(Rational { numerator: if happens(found.condition, world) { -1 } else { 0 } })
+  } by {
+    rational.order_chains(
+      total_pay(found.reason.terms, world),
+      bet(against, :at_least, one, world),
+      Rational { numerator: if happens(found.condition, world) { -1 } else { 0 } },
+    )
+  }
+}
+
 proof fn scaled_conflict_is_shown(
   reason: Combination,
   conflict: Conflict,
