@@ -167,7 +167,7 @@ pub fn Argument.combination(self, statements: [Statement]) -> Combination {
   unit = @scale.mul(@limit.denominator)
   var terms = List<Term>()
   for done, premise in @premises {
-    invariant every term in terms { term.quotes(statements) }
+    invariant every term in terms { term.quotes(statements) and not term.is_idle() }
     invariant every world: World {
       total_pay(terms, world).is_at_most(Rational {
         numerator: premises_sum(@premises[..done], statements, world),

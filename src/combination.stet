@@ -31,7 +31,19 @@ internal fn Term.is_idle(self) -> Bool {
   }
 }
 
+// Whether both terms use the same end of the same statement.
+internal fn Term.has_end_of(self, other: Term) -> Bool {
+  @statement == other.statement and @side == other.side
+}
+
 internal fn Term.as_statement(self) -> Statement {
+  claim result.question == @question
+  claim if @side == :at_least {
+    result.low == @limit and result.high.numerator.value() == result.high.denominator.value()
+  } else {
+    result.high == @limit and result.low.numerator.value() == 0
+  }
+
   match @side {
     :at_least => Statement.at_least(@question, @limit)
     :at_most => Statement.at_most(@question, @limit)
@@ -143,7 +155,7 @@ pub spec fn Term.quotes(self, statements: [Statement]) -> Bool {
 }
 
 pub spec fn Combination.quotes(self, statements: [Statement]) -> Bool {
-  every term in @terms { term.quotes(statements) }
+  every term in @terms { term.quotes(statements) and not term.is_idle() }
 }
 
 // In no world does the combination pay more than a bet of weight 1 on this limit does.
@@ -158,10 +170,13 @@ pub spec fn Combination.loses(self, loss: Rational) -> Bool {
   every world: World { total_pay(@terms, world).is_at_most(loss.negated()) }
 }
 
+// The terms differ at most in their weights.
+pub spec fn Term.restates(self, other: Term) -> Bool { self == Term { ..other, weight: @weight } }
+
 // The terms are the original's, with each weight times the factor.
 internal spec fn Combination.is_scaled(self, original: Combination, factor: Fraction) -> Bool {
   @terms.size == original.terms.size and every at, term in @terms {
-    term == Term { ..original.terms[at], weight: term.weight }
+    term.restates(original.terms[at])
       and term.weight.value().is_worth(original.terms[at].weight.value().times(factor.value()))
   }
 }

@@ -91,20 +91,78 @@ fn in_whole_numbers(reason: Combination) -> Conflict {
 // Returns a conflict that needs every one of its terms, since the first that's found may mix
 // several. This solves a problem for each term, so it takes longer than finding the conflict did.
 pub fn Conflict.minimal(self) -> Conflict {
-  var smallest = copy self
-  for suspect in @reason.terms {
-    others = smallest.reason.terms.filter(
-      term => (term.statement, term.side) != (suspect.statement, suspect.side)
-    )
-    if others.size == smallest.reason.terms.size { continue }
+  claim every statements: List<Statement> {
+    if @is_shown(statements) { result.is_shown(statements) }
+  }
 
-    _ = Model(others.map(term => term.as_statement())) catch Conflict(found) {
-      smallest = found
-      for edit term in smallest.reason.terms { term.statement = others[term.statement].statement }
+  claim every term in result.reason.terms { can_hold_without(result.reason.terms, term) }
+
+  var smallest = copy self
+  for done, suspect in @reason.terms {
+    invariant every statements: List<Statement> {
+      if @is_shown(statements) { smallest.is_shown(statements) }
     }
+
+    invariant every term in smallest.reason.terms {
+      can_hold_without(smallest.reason.terms, term)
+        or any later in @reason.terms[done..] { term.has_end_of(later) }
+    }
+
+    others = smallest.reason.terms.filter(term => not term.has_end_of(suspect))
+    if others.size == smallest.reason.terms.size { continue }
+    if conflict_among(others) is some(found) { smallest = found }
   }
 
   smallest
+}
+
+// Returns a conflict among what these terms say, or none if they can all be true.
+fn conflict_among(terms: [Term]) -> Conflict? {
+  claim if result is some(found) {
+    found.holds() and every term in found.reason.terms {
+      term.weight.is_positive() and any source in terms { term.restates(source) }
+    }
+  }
+
+  claim if result is none {
+    any example: Distribution {
+      every term in terms { is_met(term, example) }
+    }
+  }
+
+  model = Model(terms.map(term => term.as_statement())) catch Conflict(found) {
+    renumbered = renumber(found.reason.terms, terms)
+    prove every at, term in renumbered { term.restates(terms[found.reason.terms[at].statement]) }
+    prove every world: World {
+      total_pay(renumbered, world) == total_pay(found.reason.terms, world)
+    } by {
+      same_pay(renumbered, found.reason.terms, world)
+    }
+
+    return Conflict { reason: Combination { terms: renumbered }, loss: found.loss }
+  }
+
+  prove every at, term in terms { is_met(term, model.example) } by {
+    prove model.example.satisfies(model.statements[at])
+  }
+
+  none
+}
+
+// Gives each term the statement of the source at its position.
+fn renumber(terms: [Term], sources: [Term]) -> List<Term> {
+  claim result.size == terms.size
+  claim every at, term in terms {
+    term.statement < sources.size
+      and result[at] == Term { ..term, statement: sources[term.statement].statement }
+  }
+
+  var renumbered = List<Term>()
+  for term in terms {
+    renumbered.push(Term { ..term, statement: sources[term.statement].statement })
+  }
+
+  renumbered
 }
 
 // Returns the least and the greatest probability that the statements allow. For a conditional
@@ -255,6 +313,18 @@ pub spec fn Conflict.is_shown(self, statements: [Statement]) -> Bool {
 }
 
 pub spec fn Conflict.holds(self) -> Bool { @loss.is_positive() and @reason.loses(@loss.value()) }
+
+// Some distribution meets all of the terms but the one that's left out.
+pub spec fn can_hold_without(terms: [Term], left_out: Term) -> Bool {
+  any example: Distribution {
+    every term in terms { term.has_end_of(left_out) or is_met(term, example) }
+  }
+}
+
+pub spec fn is_met(term: Term, distribution: Distribution) -> Bool {
+  excess = distribution.excess(term.question, term.limit)
+  if term.side == :at_least { excess >= 0 } else { excess <= 0 }
+}
 
 // The reason quotes the statements, never gains, and loses 1 or more if the condition happens.
 pub spec fn ImpossibleCondition.is_shown(self, statements: [Statement]) -> Bool {

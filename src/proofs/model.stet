@@ -196,3 +196,13 @@ proof fn scaled_pay(
     pay.plus(term.pays(world)).times(scale),
   )
 }
+
+proof fn same_pay(terms: [Term], others: [Term], world: World) {
+  require terms.size == others.size
+  require every at, term in terms { term.pays(world) == others[at].pays(world) }
+  claim total_pay(terms, world) == total_pay(others, world)
+
+  if terms.size > 0 {
+    same_pay(terms[..terms.size - 1], others[..terms.size - 1], world)
+  }
+}
