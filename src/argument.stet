@@ -14,7 +14,7 @@ part proofs/argument
 import big { Integer }
 import ./combination { Combination, Term, margin, total_pay }
 import ./diagram { Diagram, NodeId, never_node }
-import ./distribution { Distribution, Share, is_lower_bound }
+import ./distribution { Distribution, is_lower_bound }
 import ./event { World, happens }
 import ./fraction { Fraction, Probability }
 import ./order

@@ -1,5 +1,8 @@
 // Weighted combinations of statements, which are the evidence for a bound or a conflict.
 
+part proofs/combination
+
+import ./distribution { Distribution, Share }
 import ./event { World, happens }
 import ./fraction { Fraction, Probability }
 import ./rational { Rational }

@@ -358,3 +358,80 @@ pub spec fn add_up_to_one(one: Fraction, other: Fraction) -> Bool {
       + other.numerator.value() * one.denominator.value()
     == one.denominator.value() * other.denominator.value()
 }
+
+// Someone who's shown a reason needn't trust the solver. Wherever it came from, a reason that
+// quotes the statements and holds in every world can't back a false answer.
+
+pub proof fn shown_bound_is_true(
+  bound: Bound,
+  question: Question,
+  side: Side,
+  statements: [Statement],
+) {
+  require bound.is_shown(question, side, statements)
+  claim if side == :at_least {
+    is_lower_bound(bound.probability, question, statements)
+  } else {
+    is_upper_bound(bound.probability, question, statements)
+  }
+
+  (limit, sign) = (bound.probability, if side == :at_least { 1 } else { -1 })
+  prove every other: Distribution {
+    if other.satisfies_all(statements) { sign * other.excess(question, limit) >= 0 }
+  } by {
+    combination.average_gains(
+      bound.reason,
+      statements,
+      other,
+      world => sign * combination.margin(question, limit, world),
+      limit.denominator.value(),
+    )
+    combination.average_margin(other, question, limit, sign)
+  }
+}
+
+pub proof fn shown_conflict_is_true(
+  conflict: Conflict,
+  statements: [Statement],
+  other: Distribution,
+) {
+  require conflict.is_shown(statements)
+  claim not other.satisfies_all(statements)
+
+  if other.satisfies_all(statements) {
+    gain = -conflict.loss.numerator.value()
+    combination.average_gains(
+      conflict.reason,
+      statements,
+      other,
+      _ => gain,
+      conflict.loss.denominator.value(),
+    )
+    sum_scaled(
+      other.shares,
+      gain,
+      share => share.weight.value(),
+      share => share.weight.value() * gain,
+    )
+  }
+}
+
+pub proof fn shown_condition_is_impossible(found: ImpossibleCondition, statements: [Statement]) {
+  require found.is_shown(statements)
+  claim is_impossible(found.condition, statements)
+
+  prove every other: Distribution {
+    if other.satisfies_all(statements) {
+      other.weight_of_both(Question { event: found.condition }) == 0
+    }
+  } by {
+    combination.average_gains(
+      found.reason,
+      statements,
+      other,
+      world => if happens(found.condition, world) { -1 } else { 0 },
+      1,
+    )
+    weight_against(other, found.condition)
+  }
+}

@@ -206,3 +206,10 @@ proof fn same_pay(terms: [Term], others: [Term], world: World) {
     same_pay(terms[..terms.size - 1], others[..terms.size - 1], world)
   }
 }
+
+proof fn weight_against(other: Distribution, event: Event) {
+  claim other.weight_of_both(Question { event }) >= 0
+  claim other.shares.sum(
+    share => share.weight.value() * if happens(event, share.world) { -1 } else { 0 }
+  ) == -other.weight_of_both(Question { event })
+}
