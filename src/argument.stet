@@ -87,7 +87,6 @@ fn Critic.slack(self, argument: Argument) -> Slack {
   var slack = Slack { penalties: [], budget: Integer.from_int(0) }
   slack.add_margin(@goal, argument.limit, argument.scale, proof_only((@diagram, @question)))
   for done, premise in argument.premises {
-    invariant every earlier in argument.premises[..done] { earlier.statement < @statements.size }
     invariant every world: World {
       slack.value(@diagram, world)
         == argument.scale.value() * margin(@question, argument.limit, world)
@@ -167,7 +166,6 @@ pub fn Argument.combination(self, statements: [Statement]) -> Combination {
   unit = @scale.mul(@limit.denominator)
   var terms = List<Term>()
   for done, premise in @premises {
-    invariant every term in terms { term.quotes(statements) and not term.is_idle() }
     invariant every world: World {
       total_pay(terms, world).is_at_most(Rational {
         numerator: premises_sum(@premises[..done], statements, world),

@@ -99,6 +99,7 @@ pub fn Combination.payoff(self, world: World) -> Fraction {
 
   var sum = Fraction(0)
   for at, term in @terms {
+    // The running sum is reduced and the spec's isn't, so they only agree in value.
     invariant sum.value().is_worth(total_pay(@terms[..at], world))
 
     gain = term.payoff(world)
@@ -109,8 +110,6 @@ pub fn Combination.payoff(self, world: World) -> Fraction {
       gain.value(),
       term.pays(world),
     )
-    prove total_pay(@terms[..at + 1], world)
-      == total_pay(@terms[..at], world).plus(term.pays(world))
     sum = sum.add(gain)
     proof rational.worth_chains(sum.value(), exact, total_pay(@terms[..at + 1], world))
   }

@@ -407,12 +407,6 @@ pub proof fn shown_conflict_is_true(
       _ => gain,
       conflict.loss.denominator.value(),
     )
-    sum_scaled(
-      other.shares,
-      gain,
-      share => share.weight.value(),
-      share => share.weight.value() * gain,
-    )
   }
 }
 

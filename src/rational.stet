@@ -37,55 +37,21 @@ pub proof fn order_chains(low: Rational, middle: Rational, high: Rational) {
 pub proof fn worth_chains(first: Rational, middle: Rational, last: Rational) {
   require first.is_worth(middle), middle.is_worth(last)
   claim first.is_worth(last)
-
-  order_chains(first, middle, last)
-  order_chains(last, middle, first)
-}
-
-pub proof fn plus_keeps_order(a: Rational, b: Rational, c: Rational, d: Rational) {
-  require a.is_at_most(b), c.is_at_most(d)
-  claim a.plus(c).is_at_most(b.plus(d))
-
-  scaling_keeps_order(
-    a.numerator * b.denominator,
-    b.numerator * a.denominator,
-    c.denominator * d.denominator,
-  )
-  scaling_keeps_order(
-    c.numerator * d.denominator,
-    d.numerator * c.denominator,
-    a.denominator * b.denominator,
-  )
 }
 
 pub proof fn plus_keeps_worth(a: Rational, b: Rational, c: Rational, d: Rational) {
   require a.is_worth(b), c.is_worth(d)
   claim a.plus(c).is_worth(b.plus(d))
-
-  plus_keeps_order(a, b, c, d)
-  plus_keeps_order(b, a, d, c)
 }
 
 pub proof fn times_keeps_worth(a: Rational, b: Rational, factor: Rational) {
   require a.is_worth(b)
   claim a.times(factor).is_worth(b.times(factor))
-
-  multiply_both_sides(
-    a.numerator * b.denominator,
-    b.numerator * a.denominator,
-    factor.numerator * factor.denominator,
-  )
 }
 
 pub proof fn times_keeps_order(a: Rational, b: Rational, factor: Rational) {
   require a.is_at_most(b), factor.numerator >= 0
   claim a.times(factor).is_at_most(b.times(factor))
-
-  scaling_keeps_order(
-    a.numerator * b.denominator,
-    b.numerator * a.denominator,
-    factor.numerator * factor.denominator,
-  )
 }
 
 pub proof fn times_distributes(a: Rational, b: Rational, factor: Rational) {

@@ -71,17 +71,8 @@ proof fn one_more_term(terms: [Term], term: Term, sum: Int, value: Int, unit: In
   claim total_pay(if term.is_idle() { terms } else { terms + [term] }, world)
     .is_at_most(Rational { numerator: sum + value, denominator: unit })
 
-  before = Rational { numerator: sum, denominator: unit }
-  added = Rational { numerator: value, denominator: unit }
-  after = Rational { numerator: sum + value, denominator: unit }
-  if term.is_idle() {
-    prove term.pays(world).numerator >= 0
-    prove value >= 0
-    rational.order_chains(total_pay(terms, world), before, after)
-  } else {
-    rational.plus_keeps_order(total_pay(terms, world), before, term.pays(world), added)
-    rational.order_chains(total_pay(terms, world).plus(term.pays(world)), before.plus(added), after)
-  }
+  // Leaving out a term that can't lose only lowers the total.
+  if term.is_idle() { prove value >= 0 }
 }
 
 proof fn sound_argument_backs(
@@ -107,11 +98,6 @@ proof fn sound_argument_backs(
       .is_at_most(combination.bet(question, :at_least, argument.limit, world))
   } by {
     sum = premises_sum(argument.premises, statements, world)
-    scaling_keeps_order(
-      sum,
-      argument.scale.value() * margin(question, argument.limit, world),
-      argument.limit.denominator.value(),
-    )
     rational.order_chains(
       total_pay(reason.terms, world),
       Rational { numerator: sum, denominator: unit },

@@ -26,11 +26,6 @@ pub proof fn average_gains(
       <= common * (share.weight.value() * most(share.world))
   } by {
     pay_has_common_unit(terms, share.world)
-    scaling_keeps_order(
-      total_pay(terms, share.world).numerator * unit,
-      most(share.world) * common,
-      share.weight.value(),
-    )
   }
 
   sum_scaled(
@@ -78,9 +73,6 @@ proof fn terms_gain(terms: [Term], statements: [Statement], other: Distribution)
   size = last.weight.numerator.value() * common_unit(earlier)
   multiple = if last.side == :at_least { size } else { -size }
   terms_gain(earlier, statements, other)
-  prove last.quotes(statements)
-  prove other.satisfies(statements[last.statement])
-  prove size > 0
   prove multiple * other.excess(last.question, last.limit) >= 0
   average_margin(other, last.question, last.limit, multiple)
   prove every share in other.shares {

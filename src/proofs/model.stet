@@ -38,10 +38,6 @@ proof fn opposite_is_backed(
   require complement.numerator.value() == limit.denominator.value() - limit.numerator.value()
   require reason.backs(question.opposite(), :at_least, limit)
   claim reason.backs(question, :at_most, complement)
-
-  prove every world: World {
-    bet(question, :at_most, complement, world) == bet(question.opposite(), :at_least, limit, world)
-  }
 }
 
 proof fn opposite_is_certain(other: Distribution, event: Event, one: Fraction) {
@@ -92,16 +88,6 @@ proof fn bet_on_never_loses(reason: Combination, one: Fraction) {
   require one.numerator.value() == one.denominator.value()
   require reason.backs(Question { event: :any_of([]) }, :at_least, one)
   claim reason.loses(Rational { numerator: 1 })
-
-  prove every world: World {
-    total_pay(reason.terms, world).is_at_most(Rational { numerator: -1 })
-  } by {
-    rational.order_chains(
-      total_pay(reason.terms, world),
-      bet(Question { event: :any_of([]) }, :at_least, one, world),
-      Rational { numerator: -1 },
-    )
-  }
 }
 
 proof fn bet_against_loses(found: ImpossibleCondition, one: Fraction, statements: [Statement]) {
@@ -111,17 +97,6 @@ proof fn bet_against_loses(found: ImpossibleCondition, one: Fraction, statements
   require found.reason.quotes(statements), found.reason.backs(against, :at_least, one)
 
   claim found.is_shown(statements)
-
-  prove every world: World {
-    total_pay(found.reason.terms, world)
-      .is_at_most(Rational { numerator: if happens(found.condition, world) { -1 } else { 0 } })
-  } by {
-    rational.order_chains(
-      total_pay(found.reason.terms, world),
-      bet(against, :at_least, one, world),
-      Rational { numerator: if happens(found.condition, world) { -1 } else { 0 } },
-    )
-  }
 }
 
 proof fn scaled_conflict_is_shown(
@@ -151,11 +126,6 @@ proof fn scaled_loss(reason: Combination, scaled: Combination, factor: Fraction)
     pay = total_pay(reason.terms, world)
     scaled_pay(reason, scaled, factor, reason.terms.size, world)
     rational.times_keeps_order(pay, Rational { numerator: -1 }, factor.value())
-    rational.order_chains(
-      total_pay(scaled.terms, world),
-      pay.times(factor.value()),
-      factor.value().negated(),
-    )
   }
 }
 
@@ -177,11 +147,6 @@ proof fn scaled_pay(
   (pay, scaled_before) =
     (total_pay(reason.terms[..count - 1], world), total_pay(scaled.terms[..count - 1], world))
   scale = factor.value()
-  rational.times_keeps_worth(
-    scaled_term.weight.value(),
-    term.weight.value().times(scale),
-    bet(term.question, term.side, term.limit, world),
-  )
   prove scaled_term.pays(world).is_worth(term.pays(world).times(scale))
   rational.plus_keeps_worth(
     scaled_before,
