@@ -314,10 +314,13 @@ pub spec fn Conflict.is_shown(self, statements: [Statement]) -> Bool {
 
 pub spec fn Conflict.holds(self) -> Bool { @loss.is_positive() and @reason.loses(@loss.value()) }
 
-// Some distribution meets all of the terms but the one that's left out.
+// Some distribution meets all of the terms but the one that's left out. This doesn't call
+// `has_end_of`, or a slip there would change the code and its claim together.
 pub spec fn can_hold_without(terms: [Term], left_out: Term) -> Bool {
   any example: Distribution {
-    every term in terms { term.has_end_of(left_out) or is_met(term, example) }
+    every term in terms {
+      (term.statement == left_out.statement and term.side == left_out.side) or is_met(term, example)
+    }
   }
 }
 
