@@ -1,3 +1,6 @@
+import sim
+import tasks
+
 fn model_of(statements: Str) -> Model { Model(parse_statements(statements)) }
 
 fn range_text(statements: Str, question: Str) -> Text {
@@ -43,6 +46,33 @@ test "statements can be built in code, and a bound may need none of them" {
   model = Model([Statement.at_least(Question { event: :named("a") }, Fraction(1, 3))])
   range = model.range(either)
   expect "{range}" == "[1/3, 1]" and "{range.high.reason}" == "(no statement is needed)"
+}
+
+test "a statement that's built in code panics if its ends are out of order, or beyond 0 to 1" {
+  (low, high) = (each(-1..=3), each(-1..=3))
+  sim.allow_panics(1)
+  built = tasks.isolated(() => {
+    _ = Statement {
+      question: Question { event: :named("a") },
+      low: Fraction(low, 2),
+      high: Fraction(high, 2),
+    }
+
+    true
+  }) catch tasks.StopReport(_) {
+    false
+  }
+
+  expect built == (0 <= low <= high <= 2)
+}
+
+test "the examples and reasons don't depend on what was asked before" {
+  known = "P(at least 3 of (a, b, c, d, e, f)) = 0.4  P(a | b) in [0.2, 0.7]  P(c or f) <= 0.5"
+  (model, question) = (model_of(known), parse_question("P(a or d | not e)"))
+  first = model.range(question)
+  _ = model.range(parse_question("P(b and c | f)"))
+  _ = model.impossible_conditions()
+  expect model.range(question) == first and model_of(known).range(question) == first
 }
 
 test "statements that conflict are refused" {

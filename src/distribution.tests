@@ -12,6 +12,16 @@ test "a distribution lists its worlds with exact probabilities" {
   expect "{weather()}" == "1/10: flood, storm\n1/5: storm\n7/10: (nothing)"
 }
 
+test "every world is printed, with quotes on the names that need them" {
+  shares = List.filled_by(200, n => Share {
+    world: Set.of(["pump {n}", "or"]),
+    weight: Integer.from_int(3),
+  })
+
+  expect "{Distribution.of(shares)}"
+    == List.filled_by(200, n => "1/200: \"or\", \"pump {n}\"").join("\n")
+}
+
 test "a distribution answers plain and conditional questions" {
   expect weather().probability(Question { event: :named("storm") }) == Fraction(3, 10)
   expect weather().probability(flood_given("storm")) == Fraction(1, 3)

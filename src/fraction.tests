@@ -70,3 +70,10 @@ test "a rough quotient is close, however long the numbers are" (a: Int, b: Denom
   rough = rough_quotient(common.mul_int(a), common.mul_int(b))
   expect (rough - F64(a) / F64(b)).abs() <= rough.abs() * 1e-14
 }
+
+test "a fraction has a float even if its two numbers are too large for one" {
+  huge = Integer.from_int(10).pow(400)
+  expect Fraction.ratio(huge.add_int(1), huge.mul_int(4)).to_float() == 0.25
+  expect Fraction.ratio(Integer.from_int(1), huge).to_float() == 0.0
+  expect Fraction.ratio(huge, Integer.from_int(3)).to_float() is none
+}

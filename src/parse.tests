@@ -4,6 +4,7 @@ test reprinted {
   "P(a)=0.25"                                 => "P(a) = 1/4"
   " P ( a | b ) <= 5% "                       => "P(a | b) <= 1/20"
   "P(a) >= 1e-6"                              => "P(a) >= 1/1000000"
+  "P(a) >= 0.025E+1"                          => "P(a) >= 1/4"
   "P(a) in [1/3, .5]"                         => "P(a) in [1/3, 1/2]"
   "P(a or not b and c) = 1"                   => "P(a or (not b and c)) = 1"
   "P(not (a or b) | always) = 0"              => "P(not (a or b)) = 0"
@@ -83,4 +84,36 @@ test "a keyword, or a name that begins with a digit, needs quotes" {
 test "other words are names, and their case matters" {
   name = each("least", "most", "of", "in", "P", "Not", "ALWAYS", "_1", "n2")
   expect "{Event.named(name)}" == name and event(name) == :named(name)
+}
+
+type Thousandths = Int where 0 <= it <= 1000
+data Line { asked: Event, given: Event?, ends: (Thousandths, Thousandths) }
+
+// The claims are about the statements as they were parsed, so only tests cover this step.
+test "each statement is read as it's written, and reads back as it's printed" (lines: List<Line>) {
+  var text = "", expected = List<Statement>()
+  for line in lines {
+    (low, high) = (min(line.ends.0, line.ends.1), max(line.ends.0, line.ends.1))
+    var asked = Question { event: event("{line.asked}") }, inside = "{line.asked}"
+    if line.given is some(given) {
+      asked.given = event("{given}")
+      inside.add(" | {given}")
+    }
+
+    text.add("P({inside}) in [{low}e-3, {high}/1000]\n")
+    expected.push(Statement {
+      question: asked,
+      low: Fraction(low, 1000),
+      high: Fraction(high, 1000),
+    })
+  }
+
+  expect statements(text) == expected
+  expect statements(expected.map(known => "{known}").join("\n")) == expected
+}
+
+// A term names its statement by position, so nothing may be merged or simplified away.
+test "a statement that's repeated, or says nothing, keeps its place" {
+  expect "{statements("P(a) = 1  P(a) = 1  P(b) in [0, 1]  P(a | a) = 1")}"
+    == "[P(a) = 1, P(a) = 1, P(b) <= 1, P(a | a) = 1]"
 }
