@@ -158,7 +158,7 @@ fn Slack.is_negative(self, diagram: Diagram, is_present: [Bool]) -> Bool {
 
 // Restates the premises with the weights that make their sum comparable to a probability.
 pub fn Argument.combination(self, statements: [Statement]) -> Combination {
-  claim result.quotes(statements)
+  claim result.quotes(statements) and every term in result.terms { not term.is_idle() }
   claim every question: Question {
     if @is_sound(question, statements) { result.backs(question, :at_least, @limit) }
   }

@@ -40,12 +40,7 @@ internal fn Term.has_end_of(self, other: Term) -> Bool {
 }
 
 internal fn Term.as_statement(self) -> Statement {
-  claim result.question == @question
-  claim if @side == :at_least {
-    result.low == @limit and result.high.numerator.value() == result.high.denominator.value()
-  } else {
-    result.high == @limit and result.low.numerator.value() == 0
-  }
+  claim @is_all_of(result)
 
   match @side {
     :at_least => Statement.at_least(@question, @limit)
@@ -156,8 +151,19 @@ pub spec fn Term.quotes(self, statements: [Statement]) -> Bool {
     and @limit == if @side == :at_least { statement.low } else { statement.high }
 }
 
+// The statement says what the term does, and nothing more.
+internal spec fn Term.is_all_of(self, statement: Statement) -> Bool {
+  (low, high) = (statement.low, statement.high)
+  statement.question == @question
+    and if @side == :at_least {
+      low == @limit and high.numerator.value() == high.denominator.value()
+    } else {
+      high == @limit and low.numerator.value() == 0
+    }
+}
+
 pub spec fn Combination.quotes(self, statements: [Statement]) -> Bool {
-  every term in @terms { term.quotes(statements) and not term.is_idle() }
+  every term in @terms { term.quotes(statements) }
 }
 
 // In no world does the combination pay more than a bet of weight 1 on this limit does.

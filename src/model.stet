@@ -55,6 +55,9 @@ pub fn Model.new(take statements: List<Statement>) -> Model fails Conflict {
   }
 
   claim if fails Conflict(found) { found.is_shown(old statements) }
+  claim if fails Conflict(found) {
+    every term in found.reason.terms { not term.is_idle() }
+  }
 
   var program = Program(statements)
   critic = Critic(statements, Question { event: :any_of([]) })
@@ -130,7 +133,15 @@ fn conflict_among(terms: [Term]) -> Conflict? {
     }
   }
 
-  model = Model(terms.map(term => term.as_statement())) catch Conflict(found) {
+  var statements = List<Statement>()
+  for done, term in terms {
+    invariant statements.size == done
+      and every at, statement in statements { terms[at].is_all_of(statement) }
+
+    statements.push(term.as_statement())
+  }
+
+  model = Model(statements) catch Conflict(found) {
     renumbered = renumber(found.reason.terms, terms)
     prove every at, term in renumbered { term.restates(terms[found.reason.terms[at].statement]) }
     prove every world: World {
