@@ -16,6 +16,8 @@
 4. The lower bound for an event is exactly one minus the upper bound for its opposite.
 5. I'm told that my statements conflict only if they do, and the weighted combination shows it.
 6. The numbers that I write are never rounded: 0.1 is exactly one tenth.
+7. Every reason quotes my statements and holds in every world, so I can show it to someone else.
+8. `impossible_conditions` lists each of my conditions that can't happen, once, and no other.
 
 ## Other rules
 - A range in a statement includes both of its ends. `<` and `>` are refused, since a strict limit
@@ -23,10 +25,13 @@
 - A range whose ends are out of order, or a probability outside 0 to 1, is a `ParseError` and not a
   `Conflict`. In code, building such a `Statement` panics.
 - In text, an event can be nested at most 200 deep, and an exponent can be at most 9,999 either way.
-  More would let a short text overflow the stack or fill the memory.
+  That's the exponent as it's written. More would let a short text overflow the stack or fill the
+  memory.
 - `not`, `and`, `or`, `implies`, `always`, `never`, `at` and `exactly` need quotes to be names, as
   does a name that begins with a digit. Inside quotes, `""` stands for one quote.
 - The same statements and question always give the same examples and reasons. Where several would
   do, which one is given may change from one version to the next.
 - A term's `statement` is its position in the caller's list, counted from 0.
+- Two conditions are the same to `impossible_conditions` only if they parse alike, so `a and b` and
+  `b and a` are both listed.
 - A conflict's weights are the least whole numbers in their proportions.

@@ -71,6 +71,7 @@ pays `w × (1 - p)` if `e` happens and `-w × p` if it doesn't, and is off unles
 - A conflict's bets lose at least `loss` in every world, so the statements can't all be true.
 - A bound's bets never pay more than the bet `1 × [question >= low]` (or `<= high`) does, so that one
   can't lose on average either.
+- An impossible condition's bets never gain, and lose at least 1 in each world where it happens.
 
 ## How sure the answers are
 
@@ -81,17 +82,39 @@ pays `w × (1 - p)` if `e` happens and `-w × p` if it doesn't, and is off unles
   `ImpossibleCondition` only if none of those that do gives the condition a chance.
 - The lower bound for an event is exactly one minus the upper bound for its opposite.
 - A distribution's probabilities are exact fractions that add up to one.
+- Every reason that you get, however long, says what [Reading a reason](#reading-a-reason) says it
+  does, in every world. Each term is one end of the statement that it names, with a weight above 0,
+  and a conflict's `loss` is above 0. That's also so after `minimal`, and `payoff` gives exactly
+  what the bets pay.
+- Such a reason can't back a false bound, conflict or impossible condition, whoever made it. So
+  someone who checks one needn't trust the solver.
+- `impossible_conditions` lists only conditions of your statements that can't happen, each once.
 
-"Distribution" there means one over finitely many worlds, with fractions for probabilities.
+"Distribution" there means one over finitely many worlds, with fractions for probabilities. The
+proofs begin after the text is read and end before anything is printed, and they take the claims of
+Stet's own libraries as given.
 
-**Checked on every call,** by checks that are proved: each example meets every statement, and gives
-the question exactly the bound's probability, so the range is the tightest. The simplex method that
-finds the examples isn't proved. A bug in it could cause a panic or a call that never ends, but not
-a wrong range.
+**Checked on every call,** by checks that are proved:
+- Each example meets every statement, and gives the question exactly the bound's probability, so the
+  range is the tightest.
+- `impossible_conditions` misses none, since each condition that it leaves out has such an example,
+  in which it can happen.
+- A `minimal` conflict needs each end of a statement that it uses, since the rest have an example.
+- Reducing a fraction doesn't change its value. Given that, `Fraction`'s arithmetic and `compare`
+  are proved exact, as is turning a decimal's digits and exponent into a fraction.
 
-**Only tested:** that calls finish without a panic, reading and printing text, `Fraction`'s
-arithmetic and lowest terms, the weights in a `reason` and a conflict's `loss`, `minimal` and
-`impossible_conditions`. The reasons are tested against every world of small random problems.
+The simplex method that finds the examples isn't proved, and nor is the gcd that reduces fractions.
+A bug in the simplex method could cause a panic or a call that never ends, but not a wrong range or
+a false reason.
+
+**Only tested:**
+- That calls finish without a panic, and that asking again gives the same examples and reasons.
+- Reading and printing text, including percentages, ratios and the limits on exponents and nesting.
+- That a fraction is in lowest terms, which `==` relies on, and `to_float`.
+- That a conflict's weights are whole numbers, and the least in their proportions.
+
+The tests also judge the examples and reasons for themselves, in every world of small random
+problems, and compare reasons of over 100 terms with ones that are known in closed form.
 
 ## How it works, and how far it goes
 The linear program has a variable for each world, but only holds about one world for each
