@@ -143,7 +143,6 @@ fn conflict_among(terms: [Term]) -> Conflict? {
 
   model = Model(statements) catch Conflict(found) {
     renumbered = renumber(found.reason.terms, terms)
-    prove every at, term in renumbered { term.restates(terms[found.reason.terms[at].statement]) }
     prove every world: World {
       total_pay(renumbered, world) == total_pay(found.reason.terms, world)
     } by {

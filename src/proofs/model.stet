@@ -148,13 +148,20 @@ proof fn scaled_pay(
     (total_pay(reason.terms[..count - 1], world), total_pay(scaled.terms[..count - 1], world))
   scale = factor.value()
   prove scaled_term.pays(world).is_worth(term.pays(world).times(scale))
+
+  // The earlier terms and the last are each scaled, so their sum is. Without these three steps, the
+  // proof takes a long search.
   rational.plus_keeps_worth(
     scaled_before,
     pay.times(scale),
     scaled_term.pays(world),
     term.pays(world).times(scale),
   )
+
+  // Take the factor out of the sum.
   rational.times_distributes(pay, term.pays(world), scale)
+
+  // Join the two equalities.
   rational.worth_chains(
     scaled_before.plus(scaled_term.pays(world)),
     pay.times(scale).plus(term.pays(world).times(scale)),
