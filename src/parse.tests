@@ -50,6 +50,11 @@ test "statements can have comments and blank lines between them" {
   expect statements("").is_empty()
 }
 
+test "a comment ends at a carriage return" {
+  expect "{statements("# Risks\rP(a) = 0.7  # from records\rP(b) = 0.6\r")}"
+    == "[P(a) = 7/10, P(b) = 3/5]"
+}
+
 test "nesting that's too deep is refused" {
   (open, close) = each(
     ("(", ")"),
