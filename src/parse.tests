@@ -55,6 +55,23 @@ test "a comment ends at a carriage return" {
     == "[P(a) = 7/10, P(b) = 3/5]"
 }
 
+test "a comment hides nothing but the rest of its own line" (remark: Text) {
+  // These are the characters that Unicode says always end a line.
+  line_end = each("\n", "\r\n", "\r", "\u{b}", "\u{c}", "\u{85}", "\u{2028}", "\u{2029}")
+  words = remark.char_list().filter(c => c is ' '..='~' or Int(c) > 0x2029).map(c => "{c}").join("")
+  tokens = `P ( a or "#b" | at least 1 of ( c , d ) ) in [ 0 , 1% ] P ( e ) = 1`.words().list()
+
+  // Another line end may be refused, but then it's refused with or without the comment.
+  for at in 0..=tokens.size {
+    (before, after) = (tokens[..at].join(" "), tokens[at..].join(" "))
+    expect reading("{before} #{words}{line_end}{after}") == reading("{before} {line_end}{after}")
+  }
+}
+
+fn reading(text: Str) -> List<Statement>? {
+  statements(text) catch _ { none }
+}
+
 test "nesting that's too deep is refused" {
   (open, close) = each(
     ("(", ")"),
