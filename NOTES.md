@@ -29,6 +29,7 @@
   memory.
 - `not`, `and`, `or`, `implies`, `always`, `never`, `at` and `exactly` need quotes to be names, as
   does a name that begins with a digit. Inside quotes, `""` stands for one quote.
+- A comment ends at LF, at CR, or at any other of Unicode's line ends.
 - The same statements and question always give the same examples and reasons. Where several would
   do, which one is given may change from one version to the next.
 - A term's `statement` is its position in the caller's list, counted from 0.

@@ -26,36 +26,37 @@ pub fn statement(text: Str) -> Statement fails ParseError { read_whole(text, rea
 pub fn statements(text: Str) -> List<Statement> fails ParseError {
   read_whole(text, (edit input) => {
     var all = List<Statement>()
-    while input.skip_to_token() is not none { all.push(read_statement(edit input)) }
+    while skip_to_token(edit input) is not none { all.push(read_statement(edit input)) }
     all
   })
 }
 
 fn read_whole<T: Owned>(text: Str, read_part: fn(edit Scanner) -> T fails ParseError) -> T {
-  var input = scan.new(text, scan.Comments { line: "#" })
+  var input = scan.new(text)
   part = read_part(edit input)
+  _ = skip_to_token(edit input)
   input.expect_end()
   part
 }
 
 fn read_statement(edit input: Scanner) -> Statement {
   asked = read_question(edit input)
-  if input.eat_token("=") { return Statement.exact(asked, read_probability(edit input)) }
-  if input.eat_token("<=") {
+  if eat_token(edit input, "=") { return Statement.exact(asked, read_probability(edit input)) }
+  if eat_token(edit input, "<=") {
     return Statement.at_most(asked, read_probability(edit input))
   }
 
-  if input.eat_token(">=") {
+  if eat_token(edit input, ">=") {
     return Statement.at_least(asked, read_probability(edit input))
   }
 
   if not eat_keyword(edit input, "in") { fail input.error("expected =, <=, >= or in [low, high]") }
-  input.expect_token("[")
+  expect_token(edit input, "[")
   start = input.offset()
   low = read_probability(edit input)
-  input.expect_token(",")
+  expect_token(edit input, ",")
   high = read_probability(edit input)
-  input.expect_token("]")
+  expect_token(edit input, "]")
   if low.compare(high) > 0 {
     fail input.error_at(start, "a range's lower end has to come first")
   }
@@ -64,7 +65,7 @@ fn read_statement(edit input: Scanner) -> Statement {
 }
 
 fn read_probability(edit input: Scanner) -> Probability {
-  _ = input.skip_to_token()
+  _ = skip_to_token(edit input)
   start = input.offset()
   number = Fraction.parse(input.eat_while(number_chars))
     else fail input.error_at(start, "expected a number such as 0.25, 1/4, 25% or 2.5e-6")
@@ -74,10 +75,10 @@ fn read_probability(edit input: Scanner) -> Probability {
 
 fn read_question(edit input: Scanner) -> Question {
   if not eat_keyword(edit input, "P") { fail input.error("expected P(…)") }
-  input.expect_token("(")
+  expect_token(edit input, "(")
   asked = read_outer_event(edit input)
-  given = if input.eat_token("|") { read_outer_event(edit input) } else { Event.always() }
-  input.expect_token(")")
+  given = if eat_token(edit input, "|") { read_outer_event(edit input) } else { Event.always() }
+  expect_token(edit input, ")")
   Question { event: asked, given }
 }
 
@@ -108,9 +109,9 @@ fn read_factor(edit input: Scanner, depth: Size) -> Event {
     fail input.error("an event can be nested at most {max_nesting} deep")
   }
 
-  if input.eat_token("(") {
+  if eat_token(edit input, "(") {
     inner = read_event(edit input, depth + 1)
-    input.expect_token(")")
+    expect_token(edit input, ")")
     return inner
   }
 
@@ -133,7 +134,7 @@ fn read_factor(edit input: Scanner, depth: Size) -> Event {
 }
 
 fn read_count(edit input: Scanner) -> Size {
-  _ = input.skip_to_token()
+  _ = skip_to_token(edit input)
   start = input.offset()
   if read_word(edit input).to_int() is some(number) and Size.of(number) is some(count) {
     return count
@@ -144,12 +145,12 @@ fn read_count(edit input: Scanner) -> Size {
 
 fn read_parts(edit input: Scanner, depth: Size) -> List<Event> {
   if not eat_keyword(edit input, "of") { fail input.error("expected of (…)") }
-  input.expect_token("(")
-  if input.eat_token(")") { return [] }
+  expect_token(edit input, "(")
+  if eat_token(edit input, ")") { return [] }
 
   var parts: List<Event> = [read_event(edit input, depth)]
-  while input.eat_token(",") { parts.push(read_event(edit input, depth)) }
-  input.expect_token(")")
+  while eat_token(edit input, ",") { parts.push(read_event(edit input, depth)) }
+  expect_token(edit input, ")")
   parts
 }
 
@@ -165,15 +166,33 @@ fn read_quoted(edit input: Scanner, start: Size) -> Text {
 }
 
 fn read_word(edit input: Scanner) -> Text {
-  _ = input.skip_to_token()
+  _ = skip_to_token(edit input)
   input.eat_chars_while(names.is_word_char)
 }
 
 // Scanner's own `eat_keyword` only knows ASCII, so it would find "or" at the start of "orçamento".
 fn eat_keyword(edit input: Scanner, keyword: Str) -> Bool {
-  _ = input.skip_to_token()
+  _ = skip_to_token(edit input)
   var ahead = copy input
   if read_word(edit ahead) != keyword { return false }
   input = ahead
   true
 }
+
+fn eat_token(edit input: Scanner, token: Str) -> Bool {
+  _ = skip_to_token(edit input)
+  input.eat(token)
+}
+
+fn expect_token(edit input: Scanner, token: Str) {
+  _ = skip_to_token(edit input)
+  input.expect_token(token)
+}
+
+// Scanner's own comments only end at LF, so after any other line end they'd hide statements.
+fn skip_to_token(edit input: Scanner) -> u8? {
+  while input.skip_to_token() == '#' { _ = input.eat_chars_while(c => not is_line_end(c)) }
+  input.peek_byte()
+}
+
+fn is_line_end(c: Char) -> Bool { c is '\n'..='\r' | '\u{85}' | '\u{2028}' | '\u{2029}' }
