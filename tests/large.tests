@@ -105,3 +105,11 @@ test "an event that was built up one name at a time can be asked about" {
   model = Model([Statement.exact(Question { event: any_one }, Fraction(3, 10))])
   expect "{model.range(Question { event: :opposite(:named("e7")) })}" == "[7/10, 1]"
 }
+
+test "a question about two events isn't held up by statements about others" {
+  unrelated = List.filled_by(50, n => {
+    "P(a{n}) = {1 + n * 37 % 99}%  P(b{n} | a{n}) = {1 + n * 61 % 99}%"
+  })
+
+  expect range_text(unrelated + ["P(x) = 0.7  P(y) = 0.6"], "P(x and y)") == "[3/10, 3/5]"
+}
