@@ -236,20 +236,11 @@ test "that's also so when the worlds are guessed" (seed: u64) {
 fn expect_truth_in_range(edit rng: Rng, names: [Text], included: [Question]) {
   worlds = samples.all_worlds(names)
   truth = random_truth(edit rng, worlds)
-
-  var statements = List<Statement>()
-  for question in included + List.filled_by(rng.below(12), _ => random_question(edit rng, names)) {
-    value = chance(truth, question) else random_fraction(edit rng)
-    statements.push(
-      if rng.below(2) == 0 {
-        Statement.exact(question, value)
-      } else {
-        low = value.mul(random_fraction(edit rng))
-        high = value.complement().mul(random_fraction(edit rng)).complement()
-        Statement { question, low, high }
-      }
-    )
-  }
+  statements = true_statements(
+    edit rng,
+    truth,
+    included + List.filled_by(rng.below(12), _ => random_question(edit rng, names)),
+  )
 
   model = Model(statements)
   question = random_question(edit rng, names)
@@ -259,4 +250,44 @@ fn expect_truth_in_range(edit rng: Rng, names: [Text], included: [Question]) {
   }
 
   expect_evidence(statements, question, worlds)
+}
+
+fn true_statements(edit rng: Rng, truth: [Outcome], questions: [Question]) -> List<Statement> {
+  questions.map(question => {
+    value = chance(truth, question) else random_fraction(edit rng)
+    if rng.below(2) == 0 { return Statement.exact(question, value) }
+    low = value.mul(random_fraction(edit rng))
+    high = value.complement().mul(random_fraction(edit rng)).complement()
+    Statement { question, low, high }
+  })
+}
+
+// Each topic has two names of its own, and a few statements about them that can all be true.
+fn statements_on_topics(edit rng: Rng, topics: Size) -> List<List<Statement>> {
+  names = samples.numbered_names(2 * topics)
+  List.filled_by(topics, topic => {
+    own = names[2 * topic..2 * topic + 2]
+    questions = List.filled_by(1 + rng.below(4), _ => random_question(edit rng, own))
+    true_statements(edit rng, random_truth(edit rng, samples.all_worlds(own)), questions)
+  })
+}
+
+// Solved as one problem, these would take the test far past its limit.
+test "statements on 100 other topics are met, and don't change or hold up the answer" (seed: u64) {
+  var rng = random.new(seed)
+  topics = statements_on_topics(edit rng, 101)
+  (statements, names) = (topics.flat_map(topic => topic), samples.numbered_names(2))
+  question = Question { event: samples.random_event(edit rng, names, 2) }
+
+  range = Model(statements).range(question)
+  expect "{range}" == "{Model(topics[0]).range(question)}"
+  expect_bound(range.low, 1, statements, question, samples.all_worlds(names))
+  expect_bound(range.high, -1, statements, question, samples.all_worlds(names))
+}
+
+test "a question can span topics whose statements are listed in any order" (seed: u64) {
+  var rng = random.new(seed), names = samples.numbered_names(6)
+  var statements = statements_on_topics(edit rng, 3).flat_map(topic => topic)
+  rng.shuffle(edit statements)
+  expect_evidence(statements, random_question(edit rng, names), samples.all_worlds(names))
 }
