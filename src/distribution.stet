@@ -2,7 +2,7 @@
 
 import big { Integer }
 import ./event { Event, World, happens }
-import ./fraction { Fraction, Probability }
+import ./fraction { Fraction, Probability, common_denominator, exact_quotient }
 import ./names
 import ./statement { Question, Statement }
 
@@ -35,6 +35,42 @@ internal fn Distribution.of(take shares: List<Share>) -> Distribution {
   var total = Integer.from_int(0)
   for share in shares { total = total.add(share.weight) }
   Distribution { shares, total }
+}
+
+// Returns a distribution that agrees with each of the parts, which have no name in common. Each
+// part's worlds are laid end to end, highest rank first, and those that overlap happen together.
+// So the result has no more worlds than the parts do in all, where a product would multiply them.
+internal fn Distribution.joint(parts: [Distribution], rank: fn(World) -> Int) -> Distribution {
+  ranked = parts.map(part => part.outcomes().sorted_by(outcome => rank(outcome.world)))
+  var left = common_denominator(ranked.flat_map(part => part.map(outcome => outcome.probability)))
+  var stacks = ranked.map(part => part.map(outcome => outcome.share_of(left)))
+
+  var shares = List<Share>()
+  while not left.is_zero() {
+    var overlap = Share { world: Set(), weight: left }
+    for stack in stacks {
+      top = stack[stack.size - 1]
+      overlap.world.add_all(top.world)
+      if top.weight.compare(overlap.weight) < 0 { overlap.weight = top.weight }
+    }
+
+    for edit stack in stacks {
+      rest = stack[stack.size - 1].weight.sub(overlap.weight)
+      if rest.is_zero() { _ = stack.pop() } else { stack[stack.size - 1].weight = rest }
+    }
+
+    left = left.sub(overlap.weight)
+    shares.push(overlap)
+  }
+
+  Distribution.of(shares)
+}
+
+fn Outcome.share_of(self, total: Integer) -> Share {
+  Share {
+    world: @world,
+    weight: exact_quotient(total, @probability.denominator).mul(@probability.numerator),
+  }
 }
 
 // Lists the worlds that have some probability.

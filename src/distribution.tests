@@ -44,3 +44,38 @@ test "a statement is met from one end of its range to the other, and nowhere els
 test "a statement whose condition never happens is met" {
   expect weather().meets(Statement.exact(flood_given("quake"), Fraction(9, 10)))
 }
+
+test "a joint distribution lines its parts' worlds up by rank" {
+  quake = Distribution.of([
+    Share { world: Set.of(["quake"]), weight: Integer.from_int(1) },
+    Share { world: Set(), weight: Integer.from_int(3) },
+  ])
+
+  expect "{Distribution.joint([weather(), quake], world => world.size)}"
+    == "1/10: flood, quake, storm\n3/20: quake, storm\n1/20: storm\n7/10: (nothing)"
+  expect "{Distribution.joint([], world => world.size)}" == "1: (nothing)"
+}
+
+type Weight = u8 where it > 0
+type Weights = List<Weight> where 1 <= it.size <= 5
+
+test "a joint distribution agrees with each of its parts, and has few worlds" (
+  weights: List<Weights>,
+) {
+  parts = List.filled_by(
+    weights.size,
+    part => Distribution.of(List.filled_by(weights[part].size, at => Share {
+      world: Set.of(["e{part}_{at}"]),
+      weight: Integer.from_int(weights[part][at]),
+    })),
+  )
+
+  joint = Distribution.joint(parts, _ => 0)
+  expect joint.outcomes().size <= 1 + weights.sum(part => part.size - 1)
+  for part, own in weights {
+    for at, weight in own {
+      expect joint.probability(Question { event: :named("e{part}_{at}") })
+        == Fraction(weight, own.sum(other => Int(other)))
+    }
+  }
+}
