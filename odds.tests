@@ -114,7 +114,11 @@ test "a conflict's weights are the same least whole numbers, whichever statement
 }
 
 test "two conflicts that were found together can be narrowed to one" {
-  both = conflict_of("P(a) = 0.7  P(b) = 0.6  P(a and b) <= 0.2  P(u) = 0.1  P(u and v) = 0.2")
+  known = "P(a) = 0.7  P(b) = 0.6  P(a and b) <= 0.2  P(u) = 0.1  P(u and v) = 0.2"
+  expect conflict_of(known).reason.terms.map(term => term.statement) == [0, 1, 2]
+
+  // They're only solved together if some statement links their names.
+  both = conflict_of("{known}  P(a or u) <= 1")
   expect both.reason.terms.size == 5
   expect both.minimal().reason.terms.map(term => term.statement) == [3, 4]
 }

@@ -54,6 +54,27 @@ fn count_happening(parts: [Event], world: World) -> Int {
   count
 }
 
+// Returns each name in the event, with a count of the places where it helps the event to happen,
+// less those where it hinders it. That only guides the solver, so `exactly` may count as helping.
+internal fn Event.leanings(self) -> Map<Text, Int> {
+  var leanings = Map<Text, Int>()
+  @add_leanings(edit leanings, 1)
+  leanings
+}
+
+fn Event.add_leanings(self, edit leanings: Map<Text, Int>, sign: Int) {
+  match self {
+    :named(name) => leanings.get_or_insert(name, 0) += sign
+    :opposite(inner) => inner.add_leanings(edit leanings, -sign)
+    :all_of(parts) | :any_of(parts) | :at_least(_, parts) | :exactly(_, parts) => {
+      for part in parts { part.add_leanings(edit leanings, sign) }
+    }
+    :at_most(_, parts) => {
+      for part in parts { part.add_leanings(edit leanings, -sign) }
+    }
+  }
+}
+
 // Prints an event in the notation that the package reads.
 Event is Shown {
   fn text(self) -> Text {

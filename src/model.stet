@@ -3,6 +3,7 @@
 part proofs/model
 
 import ./argument { Critic }
+import ./cluster { Cluster, Focus }
 import ./combination { Combination, Side, Term, bet, total_pay }
 import ./distribution { Distribution, is_lower_bound, is_upper_bound }
 import ./event { Event, World, happens }
@@ -15,7 +16,7 @@ import ./statement { Question, Statement }
 pub type Model {
   pub readonly statements: List<Statement>,
   pub readonly example: Distribution,
-  program: Program,
+  clusters: List<Cluster>,
 }
   claim @example.satisfies_all(@statements)
 
@@ -59,24 +60,29 @@ pub fn Model.new(take statements: List<Statement>) -> Model fails Conflict {
     every term in found.reason.terms { not term.is_idle() }
   }
 
-  var program = Program(statements)
   critic = Critic(statements, Question { event: :any_of([]) })
-  if program.meet_statements(critic) is some(argument) {
-    prove every other: Distribution { not other.satisfies_all(statements) } by {
-      never_is_not_certain(other, argument.limit)
+  var clusters = List<Cluster>()
+  for members in cluster.linked(statements) {
+    var program = Program(statements, members)
+    if program.meet_statements(critic) is some(argument) {
+      prove every other: Distribution { not other.satisfies_all(statements) } by {
+        never_is_not_certain(other, argument.limit)
+      }
+
+      reason = argument.combination(statements)
+      conflict = in_whole_numbers(reason)
+      proof {
+        bet_on_never_loses(reason, argument.limit)
+        scaled_conflict_is_shown(reason, conflict, statements)
+      }
+
+      fail conflict
     }
 
-    reason = argument.combination(statements)
-    conflict = in_whole_numbers(reason)
-    proof {
-      bet_on_never_loses(reason, argument.limit)
-      scaled_conflict_is_shown(reason, conflict, statements)
-    }
-
-    fail conflict
+    clusters.push(Cluster(statements, members, program))
   }
 
-  Model { example: checked_example(program, statements), statements, program }
+  Model { example: checked(cluster.joint_example(clusters), statements), statements, clusters }
 }
 
 // Rescales a combination that loses at least 1, so that its weights are the least whole numbers.
@@ -200,7 +206,7 @@ pub fn Model.range(self, question: Question) -> Range fails ImpossibleCondition 
     found.condition == question.given and found.is_shown(@statements)
   }
 
-  start = @program_where_possible(question.given)
+  start = @focus_where_possible(question)
   low = lower_bound(start, @statements, question)
   opposite = lower_bound(start, @statements, question.opposite())
   high = opposite.probability.complement()
@@ -242,7 +248,9 @@ pub fn Model.impossible_conditions(self) -> List<ImpossibleCondition> {
         }
     }
 
-    _ = @program_where_possible(condition) catch ImpossibleCondition(impossible) {
+    if @example.allows(condition) { continue }
+    question = Question { event: Event.always(), given: condition }
+    _ = @focus_where_possible(question) catch ImpossibleCondition(impossible) {
       found.push(impossible)
     }
   }
@@ -250,17 +258,18 @@ pub fn Model.impossible_conditions(self) -> List<ImpossibleCondition> {
   found
 }
 
-// Returns the program at a distribution that gives the condition some probability.
-fn Model.program_where_possible(self, condition: Event) -> Program {
-  claim fails == is_impossible(condition, @statements)
+// Returns a focus on the question, at a distribution that gives its condition some probability.
+fn Model.focus_where_possible(self, question: Question) -> Focus {
+  claim fails == is_impossible(question.given, @statements)
   claim if fails ImpossibleCondition(found) {
-    found.condition == condition and found.is_shown(@statements)
+    found.condition == question.given and found.is_shown(@statements)
   }
 
-  var program = copy @program
-  if @example.allows(condition) { return program }
+  condition = question.given
+  var focus = Focus(@clusters, @statements, question)
+  if checked(focus.distribution(), @statements).allows(condition) { return focus }
 
-  argument = program.minimize(Critic(@statements, Question { event: :opposite(condition) }))
+  argument = focus.program.minimize(Critic(@statements, Question { event: :opposite(condition) }))
   if argument.limit == Fraction(1) {
     prove every other: Distribution {
       if other.satisfies_all(@statements) {
@@ -275,29 +284,28 @@ fn Model.program_where_possible(self, condition: Event) -> Program {
     fail ImpossibleCondition { condition, reason }
   }
 
-  if not checked_example(program, @statements).allows(condition) {
+  if not checked(focus.distribution(), @statements).allows(condition) {
     panic("the example gives the condition a chance")
   }
 
-  program
+  focus
 }
 
-fn lower_bound(take program: Program, statements: [Statement], question: Question) -> Bound {
+fn lower_bound(take focus: Focus, statements: [Statement], question: Question) -> Bound {
   claim is_lower_bound(result.probability, question, statements)
   claim result.is_reached(question, statements)
   claim result.is_shown(question, :at_least, statements)
 
-  argument = program.minimize(Critic(statements, question))
-  example = checked_example(program, statements)
+  argument = focus.program.minimize(Critic(statements, question))
+  example = checked(focus.distribution(), statements)
   if example.probability(question) != argument.limit { panic("the example is at the bound") }
   Bound { probability: argument.limit, example, reason: argument.combination(statements) }
 }
 
 // The simplex method isn't proved, so what it finds is checked against the statements themselves.
-fn checked_example(program: Program, statements: [Statement]) -> Distribution {
+fn checked(take example: Distribution, statements: [Statement]) -> Distribution {
   claim result.satisfies_all(statements)
 
-  example = program.distribution()
   for statement in statements {
     if not example.meets(statement) { panic("the example meets every statement") }
   }

@@ -22,9 +22,11 @@ data Limit { statement: Size, question: Question, value: Probability, sign: Int,
 // only 0 and ±1, which keeps the determinant small.
 pub type Program { limits: List<Limit>, total: Integer, tableau: Tableau<World> }
 
-pub fn Program.new(statements: [Statement]) -> Program {
+// Makes a program for just the statements at these positions.
+pub fn Program.new(statements: [Statement], members: [Size]) -> Program {
   var limits = List<Limit>()
-  for at, statement in statements {
+  for at in members {
+    statement = statements[at]
     is_exact = statement.low == statement.high
     lower = Limit {
       statement: at,
@@ -83,6 +85,26 @@ pub fn Program.meet_statements(edit self, critic: Critic) -> Argument? {
   }
 }
 
+// Finds a distribution that meets the statements using only these worlds, which have to be enough.
+pub fn Program.meet_statements_among(edit self, worlds: [World]) {
+  columns = worlds.map(world => @column(world, [false]))
+  var next = 0
+  loop {
+    shortfall = @tableau.prices(0)
+    if shortfall.value.is_zero() { return }
+    if @tableau.loosen(shortfall.by_constraint) { continue }
+
+    // Taken in turn, the worlds usually need one pivot each.
+    last = next
+    while not shortfall.falls_with(columns[next]) {
+      next = (next + 1) % columns.size
+      if next == last { panic("these worlds can meet the statements") }
+    }
+
+    @tableau.enter(worlds[next], columns[next])
+  }
+}
+
 // Moves to a distribution in which the critic's question has its least probability, and returns a
 // sound argument for that. The present distribution has to meet the statements, and give the
 // question's condition some probability.
@@ -136,12 +158,13 @@ pub fn Program.distribution(self) -> Distribution {
 }
 
 fn Program.enter(edit self, world: World, is_counted: [Bool]) {
+  @tableau.enter(world, @column(world, is_counted))
+}
+
+fn Program.column(self, world: World, is_counted: [Bool]) -> Column {
   var entries = @limits.map(limit => limit.entry(world))
   entries.push(Integer.from_int(1))
-  @tableau.enter(world, Column {
-    entries,
-    costs: is_counted.map(counts => Integer.from_int(Int(counts))),
-  })
+  Column { entries, costs: is_counted.map(counts => Integer.from_int(Int(counts))) }
 }
 
 // Turns the constraints' prices into multiples of the statements' margins, all times `total`.

@@ -31,6 +31,23 @@ test "the search agrees with trying every world" (seed: u64, has_little_memory: 
   }
 }
 
+test "a name that makes no difference is left out" (seed: u64, has_little_memory: Bool) {
+  var rng = random.new(seed), used = samples.numbered_names(4), names = used + ["x", "y"]
+  rng.shuffle(edit names)
+  var diagram = Diagram(names), penalties = List<Penalty>()
+  for _ in 0..rng.below(8) {
+    node = diagram.add(samples.random_event(edit rng, used, 2))
+    penalties.push(Penalty { node, cost: Integer.from_int(rng.below(4)) })
+  }
+
+  words = if has_little_memory { 60 } else { memory_words }
+  for budget in 1..8 {
+    if cheapest_world(diagram, penalties, Integer.from_int(budget), words) is some(is_present) {
+      expect Set.of(used).has_all(diagram.world(is_present))
+    }
+  }
+}
+
 test "a diagram with no names has one world" {
   penalties = [Penalty { node: always_node, cost: Integer.from_int(2) }]
   expect cheapest_world(Diagram([]), penalties, Integer.from_int(2)) is none

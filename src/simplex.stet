@@ -40,6 +40,11 @@ pub type Tableau<Label: Owned> {
 // An objective's value and its price for each constraint, all times the determinant.
 pub data Prices { value: Integer, by_constraint: List<Integer> }
 
+// Whether the objective would fall if this column, which costs nothing, were entered.
+pub fn Prices.falls_with(self, column: Column) -> Bool {
+  dot(@by_constraint, column.entries).sign() > 0
+}
+
 // Starts with no columns, and one objective, which is the total shortfall. Columns cost 0 in that.
 pub fn Tableau.new(take constraints: List<Constraint>) -> Tableau<Label> {
   var basis = List<Variable<Label>>(), rows = List<Row>()
@@ -210,9 +215,11 @@ fn Row.zeros(size: Size, denominator: Integer) -> Row {
   Row { entries: List.filled(size, zero), value: zero, nudge: zero, denominator }
 }
 
-fn Row.times(self, column: [Integer]) -> Integer {
+fn Row.times(self, column: [Integer]) -> Integer { dot(@entries, column) }
+
+fn dot(row: [Integer], column: [Integer]) -> Integer {
   var sum = Integer.from_int(0)
-  for at, entry in @entries {
+  for at, entry in row {
     if not entry.is_zero() and not column[at].is_zero() { sum = sum.add(entry.mul(column[at])) }
   }
 

@@ -14,6 +14,9 @@ Question is Shown {
 
 pub fn Question.is_conditional(self) -> Bool { @given is not :all_of([]) }
 
+// Has every name in the event or its condition.
+internal fn Question.leanings(self) -> Map<Text, Int> { Event.all_of([@event, @given]).leanings() }
+
 // Asks about the opposite event, under the same condition.
 pub fn Question.opposite(self) -> Question {
   claim result.given == @given

@@ -1,0 +1,65 @@
+// Statements that share no name, even through others, can't constrain each other. So each cluster
+// of linked statements gets a program of its own, and a question only uses the clusters that it
+// mentions. In one program for them all, each pivot would disturb the rest.
+
+import graph { UnionFind }
+import ./distribution { Distribution }
+import ./program { Program }
+import ./statement { Question, Statement }
+
+// Returns the positions of each cluster's statements.
+pub fn linked(statements: [Statement]) -> List<List<Size>> {
+  var links = UnionFind(), first_uses = Map<Text, Size>()
+  for at, statement in statements {
+    for name, _ in statement.question.leanings() {
+      _ = links.union(at, first_uses.get_or_insert(name, at))
+    }
+  }
+
+  var clusters = Map<Size, List<Size>>()
+  for at in 0..statements.size { clusters.get_or_insert(links.find(at), []).push(at) }
+  clusters.values()
+}
+
+pub type Cluster { members: List<Size>, names: Set<Text>, program: Program, example: Distribution }
+
+// The program has to meet the statements at these positions already.
+pub fn Cluster.new(
+  statements: [Statement],
+  take members: List<Size>,
+  take program: Program,
+) -> Cluster {
+  names = Set.of(members.flat_map(at => statements[at].question.leanings().keys()))
+  Cluster { members, names, example: program.distribution(), program }
+}
+
+pub fn joint_example(clusters: [Cluster]) -> Distribution {
+  Distribution.joint(clusters.map(cluster => cluster.example), world => world.size)
+}
+
+// A program that meets the statements which are linked to one question, and an example that meets
+// all of the others.
+pub type Focus { pub program: Program, others: Distribution }
+
+pub fn Focus.new(clusters: [Cluster], statements: [Statement], question: Question) -> Focus {
+  leanings = question.leanings()
+  names = Set.of(leanings.keys())
+  mentioned = clusters.filter(cluster => cluster.names.has_any(names))
+  others = joint_example(clusters.filter(cluster => not cluster.names.has_any(names)))
+  if mentioned is [only] { return Focus { program: only.program, others } }
+
+  // Lining up the worlds that favor the event often starts the program at one end of its range.
+  start = Distribution.joint(mentioned.map(cluster => cluster.example), world => {
+    world.keys().sum(name => leanings.get(name) else 0)
+  })
+
+  var program = Program(statements, mentioned.flat_map(cluster => cluster.members).sorted())
+  program.meet_statements_among(start.shares.map(share => share.world))
+  Focus { program, others }
+}
+
+// The program's worlds have none of the others' names, since the search leaves out a name that
+// makes no difference.
+pub fn Focus.distribution(self) -> Distribution {
+  Distribution.joint([@program.distribution(), @others], _ => 0)
+}
