@@ -113,3 +113,14 @@ test "a question about two events isn't held up by statements about others" {
 
   expect range_text(unrelated + ["P(x) = 0.7  P(y) = 0.6"], "P(x and y)") == "[3/10, 3/5]"
 }
+
+test "300 reliable parts are as easy as 300 unreliable ones" {
+  singles = List.filled_by(300, n => "P(e{n}) = {100_000 - (n + 1)}/100000")
+  expect range_text(singles, "P({listed(300, " and ")})") == "[1097/2000, 997/1000]"
+}
+
+test "120 linked events are as easy when each is stated by its opposite" {
+  singles = List.filled_by(120, n => "P(not e{n}) = {n + 1}/10000")
+  union = "P(not {listed(120, " or not ")})"
+  expect range_text(singles + ["{union} <= 0.5"], "P(e119)") == "[247/250, 247/250]"
+}
