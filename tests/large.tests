@@ -2,6 +2,7 @@
 // form.
 
 import odds { Conflict, Event, Fraction, Model, Question, Statement, World }
+import random
 
 fn model_of(statements: [Text]) -> Model { Model(odds.parse_statements(statements.join("\n"))) }
 
@@ -123,4 +124,41 @@ test "120 linked events are as easy when each is stated by its opposite" {
   singles = List.filled_by(120, n => "P(not e{n}) = {n + 1}/10000")
   union = "P(not {listed(120, " or not ")})"
   expect range_text(singles + ["{union} <= 0.5"], "P(e119)") == "[247/250, 247/250]"
+}
+
+type Shape = union | intersection | vote | linked | chain
+
+// Returns statements about some of these 150 events, which are written as given, and a question.
+fn problem(shape: Shape, events: [Text]) -> (List<Text>, Text) {
+  require events.size == 150
+
+  rare = List.filled_by(150, n => "P({events[n]}) = {1 + n * 37 % 150}/100000")
+  match shape {
+    :union => (rare, "P({events.join(" or ")})")
+    :intersection => (
+      List.filled_by(150, n => "P({events[n]}) >= {99_999 - n * 37 % 150}/100000"),
+      "P({events.join(" and ")})",
+    )
+    :vote => (rare, "P(at least 5 of ({events[..50].join(", ")}))")
+    :linked => (rare + ["P({events.join(" or ")}) <= 0.1"], "P({events[0]} or {events[1]})")
+    :chain => (
+      ["P({events[0]}) = 0.5"] + List.filled_by(40, n => {
+        (cause, effect) = (events[n], events[n + 1])
+        "P({effect} | {cause}) in [0.99, 0.999]  P({effect} | not {cause}) <= 0.00{1 + n % 5}"
+      }),
+      "P({events[40]} | {events[0]})",
+    )
+  }
+}
+
+// Calling a pump's failure `not works` can't change a range, and it mustn't take the test past its
+// limit either.
+test "a large problem is as easy with some or all of its names turned round" {
+  (shape, turned_in_4) = (each(Shape.all), each(1, 2, 4))
+  var rng = random.new(u64(turned_in_4))
+  turned = List.filled_by(150, n => if rng.below(4) < turned_in_4 { "not e{n}" } else { "e{n}" })
+
+  (statements, question) = problem(shape, turned)
+  (plain_statements, plain_question) = problem(shape, List.filled_by(150, n => "e{n}"))
+  expect range_text(statements, question) == range_text(plain_statements, plain_question)
 }
