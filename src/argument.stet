@@ -58,8 +58,14 @@ pub fn Critic.new(take statements: List<Statement>, take question: Question) -> 
 }
 
 // Returns a world in which the argument is false, or none if it's sound. A guess, which says
-// whether the name at each level happens, is tried before the full search.
-pub fn Critic.refute(self, argument: Argument, guess: List<Bool>? = none) -> World? {
+// whether the name at each level happens, is tried before the full search, which breaks
+// ties towards the usual world.
+pub fn Critic.refute(
+  self,
+  argument: Argument,
+  guess: List<Bool>? = none,
+  usual: World = Set(),
+) -> World? {
   claim if result is none { is_lower_bound(argument.limit, @question, @statements) }
   claim if result is none { argument.is_sound(@question, @statements) }
 
@@ -68,7 +74,7 @@ pub fn Critic.refute(self, argument: Argument, guess: List<Bool>? = none) -> Wor
     return @diagram.world(is_present)
   }
 
-  is_present = search.cheapest_world(@diagram, slack.penalties, slack.budget) else {
+  is_present = search.cheapest_world(@diagram, slack.penalties, slack.budget, usual: usual) else {
     proof sound_argument_is_bound(argument, @question, @statements)
     return none
   }

@@ -58,8 +58,8 @@ pub fn Focus.new(clusters: [Cluster], statements: [Statement], question: Questio
   Focus { program, others }
 }
 
-// The program's worlds have none of the others' names, since the search leaves out a name that
-// makes no difference.
+// The program's worlds have none of the others' names. Those make no difference to the search, so
+// it leaves them as they are in a world of the program's own.
 pub fn Focus.distribution(self) -> Distribution {
   Distribution.joint([@program.distribution(), @others], _ => 0)
 }

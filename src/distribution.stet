@@ -89,6 +89,15 @@ pub fn Distribution.outcomes(self) -> List<Outcome> {
   })
 }
 
+internal fn Distribution.likeliest_world(self) -> World {
+  var likeliest = 0
+  for at, share in @shares {
+    if share.weight.compare(@shares[likeliest].weight) > 0 { likeliest = at }
+  }
+
+  @shares[likeliest].world
+}
+
 // Returns none if the question's condition has probability 0.
 pub fn Distribution.probability(self, question: Question) -> Probability? {
   claim (result is none) == (@weight_given(question) == 0)

@@ -20,7 +20,7 @@ data Limit { statement: Size, question: Question, value: Probability, sign: Int,
 // The tableau has a constraint for each limit, and a last one that makes the amounts add up to
 // `total`. That's a common denominator, so that plain statements have whole targets, and entries of
 // only 0 and ±1, which keeps the determinant small.
-pub type Program { limits: List<Limit>, total: Integer, tableau: Tableau<World> }
+pub type Program { limits: List<Limit>, total: Integer, tableau: Tableau<World>, quiet: World }
 
 // Makes a program for just the statements at these positions.
 pub fn Program.new(statements: [Statement], members: [Size]) -> Program {
@@ -46,7 +46,23 @@ pub fn Program.new(statements: [Statement], members: [Size]) -> Program {
   total = common_denominator(plain.map(limit => limit.value))
   var constraints = limits.map(limit => limit.constraint(total))
   constraints.push(Constraint { target: total, is_exact: true })
-  Program { limits, total, tableau: Tableau<World>.new(constraints) }
+  quiet = quiet_world(members.map(at => statements[at]))
+  Program { limits, total, tableau: Tableau<World>.new(constraints), quiet }
+}
+
+// Guesses a world in which none of the unlikely events happens. It's the empty world, unless some
+// of them are written the other way round, as in P(not works) = 1%.
+fn quiet_world(statements: [Statement]) -> World {
+  var leanings = Map<Text, Int>()
+  for statement in statements {
+    if statement.low.compare(statement.high.complement()) > 0 { continue }
+    for name, leaning in statement.question.event.leanings() {
+      leanings.get_or_insert(name, 0) += leaning
+    }
+  }
+
+  leanings.retain((_, leaning) => leaning < 0)
+  Set.of(leanings.keys())
 }
 
 // Finds a distribution that meets the statements, or else returns a sound argument that the
@@ -58,6 +74,7 @@ pub fn Program.meet_statements(edit self, critic: Critic) -> Argument? {
       and argument.is_sound(critic.question, critic.statements)
   }
 
+  starts = [@quiet]
   var scout = @scout(critic)
   loop {
     shortfall = @tableau.prices(0)
@@ -74,13 +91,13 @@ pub fn Program.meet_statements(edit self, critic: Critic) -> Argument? {
     if scout.takes_turn() {
       features = @features(critic, shortfall.by_constraint, Fraction(0))
 
-      // Climbing from the empty world adds only the names that are short. Those worlds are nested,
-      // which meets a list of single probabilities in one pivot each.
-      guess = scout.guess(critic.diagram, features, [Set<Text>()])
+      // Climbing from the quiet world changes only the names that are short. Those worlds are
+      // nested, which meets a list of single probabilities in one pivot each.
+      guess = scout.guess(critic.diagram, features, starts)
         else scout.guess(critic.diagram, features, @tableau.labels())
     }
 
-    world = critic.refute(argument, guess) else return argument
+    world = critic.refute(argument, guess, @quiet) else return argument
     @enter(world, [false])
   }
 }
@@ -122,6 +139,8 @@ pub fn Program.minimize(edit self, critic: Critic) -> Argument {
   )
   @tableau.add_objective(world => question.given.happens_in(world))
 
+  // Staying close to the likeliest world keeps the tableau sparse.
+  usual = @distribution().likeliest_world()
   var scout = @scout(critic)
   loop {
     (both, given) = (@tableau.prices(0), @tableau.prices(1))
@@ -147,7 +166,7 @@ pub fn Program.minimize(edit self, critic: Critic) -> Argument {
       guess = scout.guess(critic.diagram, @features(critic, prices, ratio), @tableau.labels())
     }
 
-    world = critic.refute(argument, guess) else return argument
+    world = critic.refute(argument, guess, usual) else return argument
     is_given = question.given.happens_in(world)
     @enter(world, [is_given and question.event.happens_in(world), is_given])
   }
@@ -157,8 +176,9 @@ pub fn Program.distribution(self) -> Distribution {
   Distribution.of(@tableau.amounts().map(((world, weight)) => Share { world, weight }))
 }
 
-fn Program.enter(edit self, world: World, is_counted: [Bool]) {
-  @tableau.enter(world, @column(world, is_counted))
+fn Program.enter(edit self, take world: World, is_counted: [Bool]) {
+  column = @column(world, is_counted)
+  @tableau.enter(world, column)
 }
 
 fn Program.column(self, world: World, is_counted: [Bool]) -> Column {

@@ -30,6 +30,7 @@ data Branch { is_present: Bool, paid: Integer, open: List<Open> }
 
 type Search {
   costs: List<Cost>,
+  is_usual: List<Bool>,
   // These two have an item for each level, including that of the constants.
   starting: List<List<Open>>,
   floors: List<Integer>,
@@ -39,18 +40,19 @@ type Search {
 }
 
 // Returns the world that pays least, as whether the name at each level happens, or none if no world
-// pays less than the budget.
+// pays less than the budget. A name that makes no difference is as it is in the usual world.
 pub fn cheapest_world(
   diagram: Diagram,
   penalties: [Penalty],
   budget: Integer,
   words: Size = memory_words,
+  usual: World = Set(),
 ) -> List<Bool>? {
   claim if result is none {
     every world: World { total_paid(diagram, penalties, world) >= budget.value() }
   }
 
-  var search = Search(diagram, penalties, words)
+  var search = Search(diagram, penalties, words, usual)
   for level in reverse 1..=diagram.names.size {
     search.floors[level] = search.explore(diagram, level, [], budget).floor
   }
@@ -65,7 +67,7 @@ pub fn cheapest_world(
   is_present
 }
 
-fn Search.new(diagram: Diagram, penalties: [Penalty], words: Size) -> Search {
+fn Search.new(diagram: Diagram, penalties: [Penalty], words: Size, usual: World) -> Search {
   claim result.is_sound(diagram)
   claim every world: World {
     owed_from(diagram, result.costs, result.starting, 0, world)
@@ -86,6 +88,7 @@ fn Search.new(diagram: Diagram, penalties: [Penalty], words: Size) -> Search {
 
   Search {
     costs,
+    is_usual: diagram.names.map(name => usual.has(name)),
     starting,
     floors: List.filled(starting.size, Integer.from_int(0)),
     words_left: words,
@@ -121,8 +124,8 @@ fn Search.explore(
     limit = none
   }
 
-  var first = @branch(diagram, level, state.1, false)
-  var second = @branch(diagram, level, state.1, true)
+  var first = @branch(diagram, level, state.1, @is_usual[level])
+  var second = @branch(diagram, level, state.1, not @is_usual[level])
   if second.paid.compare(first.paid) < 0 { swap(edit first, edit second) }
 
   // allow(may-not-terminate): Each call is on the next level, and the last level makes none.

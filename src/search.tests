@@ -21,8 +21,9 @@ test "the search agrees with trying every world" (seed: u64, has_little_memory: 
 
   least = costs.min() else panic("there's always a world")
   words = if has_little_memory { 60 } else { memory_words }
+  usual = worlds[rng.below(worlds.size)]
   for budget in [-1, 0, least - 1, least, least + 1, least + 3, 1000] {
-    found = cheapest_world(diagram, penalties, Integer.from_int(budget), words)
+    found = cheapest_world(diagram, penalties, Integer.from_int(budget), words, usual)
     expect (found is none) == (budget <= least)
     if found is some(is_present) {
       at = worlds.find_where(world => names.map(name => world.has(name)) == is_present)
@@ -31,7 +32,10 @@ test "the search agrees with trying every world" (seed: u64, has_little_memory: 
   }
 }
 
-test "a name that makes no difference is left out" (seed: u64, has_little_memory: Bool) {
+test "a name that makes no difference is as it is in the usual world" (
+  seed: u64,
+  has_little_memory: Bool,
+) {
   var rng = random.new(seed), used = samples.numbered_names(4), names = used + ["x", "y"]
   rng.shuffle(edit names)
   var diagram = Diagram(names), penalties = List<Penalty>()
@@ -41,9 +45,12 @@ test "a name that makes no difference is left out" (seed: u64, has_little_memory
   }
 
   words = if has_little_memory { 60 } else { memory_words }
+  usual = Set.of(names.filter(_ => rng.below(2) == 0))
   for budget in 1..8 {
-    if cheapest_world(diagram, penalties, Integer.from_int(budget), words) is some(is_present) {
-      expect Set.of(used).has_all(diagram.world(is_present))
+    found = cheapest_world(diagram, penalties, Integer.from_int(budget), words, usual)
+    if found is some(is_present) {
+      world = diagram.world(is_present)
+      expect ["x", "y"].all(name => world.has(name) == usual.has(name))
     }
   }
 }
