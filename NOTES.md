@@ -8,6 +8,15 @@
   themselves. They force `P(b)` to 0.
 - **May a question be conditional too?** Here it may. Its range is over the distributions that give
   the condition some chance, and it's refused if there are none.
+- **How large a problem has to be quick?** The spec gives no size, and nothing limits a call's time
+  or memory. Some 100 to 300 linked statements can take minutes, as README.md lists. The alternatives
+  are a limit on work that a call can fail with, or a first pass in floats, which is a new solver.
+- **May a quoted name run over several lines?** Here it may, so that any name can be printed and read
+  back. But then `P("a) = 0.1` on one line and `P(b") = 0.2` on the next are one statement about one
+  odd name, with no warning. Refusing that would need some way to write a line end in a name.
+- **Should a question about a name that no statement mentions be refused?** Here the name is unknown,
+  so a slip such as `Storm` for `storm` gives a wider range with no warning. Names are compared byte
+  by byte, so the two ways to encode "é" also make two names.
 
 ## Rules that must always hold
 1. Each example distribution uses exact fractions, adds up to one and meets every statement.

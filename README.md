@@ -103,9 +103,9 @@ Stet's own libraries as given.
 - Reducing a fraction doesn't change its value. Given that, `Fraction`'s arithmetic and `compare`
   are proved exact, as is turning a decimal's digits and exponent into a fraction.
 
-The simplex method that finds the examples isn't proved, and nor is the gcd that reduces fractions.
-A bug in the simplex method could cause a panic or a call that never ends, but not a wrong range or
-a false reason.
+The code that finds the examples isn't proved: that's the simplex method, and the splitting of
+statements into clusters. A bug there could cause a panic or a call that never ends, but not a wrong
+range or a false reason. The gcd that reduces fractions isn't proved either.
 
 **Only tested:**
 - That calls finish without a panic, and that asking again gives the same examples and reasons.
@@ -121,13 +121,17 @@ The linear program has a variable for each world, but only holds about one world
 statement. The simplex method's prices say what a useful world would look like, and a quick climb
 or a full branch-and-bound search finds one, until the search shows that there's none left.
 
+Statements are solved in *clusters*, which are linked by the names that they share, and a question
+only uses the clusters that it mentions. So the time depends mostly on how many statements are
+linked, and thousands about separate things take seconds.
+
 The problem is NP-hard, and nothing limits a call's time or memory, so set your own limit if the
 statements come from someone you don't trust. These are rough times on one core, from
 [bench/main.stet](bench/main.stet):
 
 | Problem | Named events | Statements | Seconds |
 |-|-:|-:|-:|
-| Any of the events | 400 | 400 | 0.5 |
+| Any of the events | 400 | 400 | 0.3 |
 | A fault tree | 100 | 100 | 2 |
 | At least a quarter of the events | 100 | 100 | 3 |
 | A chain of conditional ranges | 100 | 199 | 4 |
@@ -137,3 +141,14 @@ statements come from someone you don't trust. These are rough times on one core,
 | The same | 18 | 171 | 60 |
 | Random clauses | 60 | 120 | 10 |
 | The same | 80 | 160 | over 90 |
+
+Some problems that look easy are slow too:
+- A chain or a tree of 100 exact conditionals takes about 25 seconds.
+- One statement about 200 events that each have a statement of their own can take over 30 seconds.
+- 300 linked statements such as `P(a implies b) = 1` take about a minute, and 120 can take two if
+  their names are written with `not`.
+- Ruling out each pair of 30 events takes minutes. `P(at most 1 of (…)) = 1` says the same, and
+  takes under a second.
+- 2,000 ranges for the same event take two minutes, so give only the tightest.
+- An event that's built in code by wrapping it once for each of 3,000 names takes half a minute. Put
+  them all in one `any_of` or `all_of`. Nesting in code has no limit but the stack.
