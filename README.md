@@ -42,9 +42,13 @@ P(at least 2 of (a, b, c)) <= 5%        # There's also "at most" and "exactly".
 ```
 
 `not` binds tightest, then `and`, `or` and `implies`. `always` and `never` are events too. A name has
-letters, digits and underscores, or else goes in double quotes. Case matters, and a name that no
-statement mentions is simply unknown. You can also build an `Event`, a `Question` or a `Statement`
-in code, as in `odds.Statement.at_most(odds.Question { event: :named("flood") }, odds.Fraction(1, 8))`.
+letters, digits and underscores, or else goes in double quotes. Case matters. You can also build an
+`Event`, a `Question` or a `Statement` in code, as in
+`odds.Statement.at_most(odds.Question { event: :named("flood") }, odds.Fraction(1, 8))`.
+
+**A question may use a name that no statement mentions,** but that's often a misspelling, and it can
+widen the range. So a range lists such names in `unknown_names`, and prints them after its ends:
+`[0, 1/10] (no statement mentions flod)`.
 
 **A conditional statement says nothing if its condition has probability 0.** So `P(a | b) = 0.9` and
 `P(a | b) = 0.1` don't conflict, but force `P(b)` to 0. `impossible_conditions` finds such cases.
@@ -55,7 +59,7 @@ in code, as in `odds.Statement.at_most(odds.Question { event: :named("flood") },
 |-|-|
 | `parse_statements`, `parse_statement`, `parse_question`, `parse_event` | What the text says, or a `ParseError` with its line and column |
 | `Model(statements)` | A model to ask any number of questions, or it fails with a `Conflict` |
-| `model.range(question)` | The bounds `low` and `high`, each with a `probability`, an `example` and a `reason`. It fails with `ImpossibleCondition` if the question's condition can't happen |
+| `model.range(question)` | The bounds `low` and `high`, each with a `probability`, an `example` and a `reason`, and the question's `unknown_names`. It fails with `ImpossibleCondition` if the question's condition can't happen |
 | `model.example` | Some distribution that meets every statement |
 | `model.impossible_conditions()` | The statements' conditions that are forced to have probability 0 |
 | `conflict.reason`, `conflict.loss` | The weighted combination of statements that shows the conflict |

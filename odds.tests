@@ -27,10 +27,40 @@ test range_text {
   // Conditionals don't chain.
   "P(b | a) = 0.99  P(c | b) = 0.99", "P(c | a)" => "[0, 1]"
   "P(a) <= 1e-30  P(b) <= 1/3", "P(a or b)"      => "[0, 1000000000000000000000000000003/3000000000000000000000000000000]"
-  "", "P(a)"                                     => "[0, 1]"
-  "", "P(a or not a)"                            => "[1, 1]"
+  "", "P(a)"                                     => "[0, 1] (no statement mentions a)"
+  "", "P(a or not a)"                            => "[1, 1] (no statement mentions a)"
   "", "P(never)"                                 => "[0, 0]"
   "P(a) = 1/2  P(a) = 1/2  P(not a) = 1/2  P(b) in [0, 1]", "P(a and b)" => "[0, 1/2]"
+}
+
+const floods = "P(storm) = 0.1  P(flood | storm) in [0.2, 0.4]  P(flood | not storm) <= 0.01"
+
+test "a range says which names in the question no statement mentions" {
+  expect model_of(floods).range(parse_question("P(flood)")).unknown_names.is_empty()
+  expect range_text(floods, "P(flood)") == "[1/50, 49/1000]"
+  expect range_text(floods, "P(Flood)") == "[0, 1] (no statement mentions Flood)"
+  expect range_text(floods, "P(flod and storm)") == "[0, 1/10] (no statement mentions flod)"
+}
+
+test "unknown names are listed once each, in order, and printed as they'd be written" {
+  question = parse_question(`P("pump 2" or Flood or "pump 2" | strom and storm)`)
+  range = model_of(floods).range(question)
+  expect range.unknown_names == ["pump 2", "Flood", "strom"]
+  expect "{range}" == `[0, 1] (no statement mentions "pump 2", Flood, strom)`
+  expect range_text("", `P("not" or "6"" pipe" or "")`)
+    == `[0, 1] (no statement mentions "not", "6"" pipe", "")`
+}
+
+test "a statement mentions its names even if it limits nothing" {
+  known =
+    each("P(a | b) in [0, 1]", "P(a or not a | b or not b) = 1", "P(at least 0 of (a, b)) = 1")
+  range = model_of(known).range(parse_question("P(a and b)"))
+  expect "{range}" == "[0, 1]" and range.unknown_names.is_empty()
+}
+
+test "two ways to encode a letter make two names" {
+  expect range_text("P(caf\u{e9}) = 0.1", "P(\"cafe\u{301}\")")
+    == "[0, 1] (no statement mentions \"cafe\u{301}\")"
 }
 
 test "each end has an example and a reason" {
@@ -45,7 +75,8 @@ test "statements can be built in code, and a bound may need none of them" {
   either = Question { event: parse_event("a or b") }
   model = Model([Statement.at_least(Question { event: :named("a") }, Fraction(1, 3))])
   range = model.range(either)
-  expect "{range}" == "[1/3, 1]" and "{range.high.reason}" == "(no statement is needed)"
+  expect "{range}" == "[1/3, 1] (no statement mentions b)"
+  expect "{range.high.reason}" == "(no statement is needed)"
 }
 
 test "a statement that's built in code panics if its ends are out of order, or beyond 0 to 1" {

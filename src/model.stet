@@ -8,6 +8,7 @@ import ./combination { Combination, Side, Term, bet, total_pay }
 import ./distribution { Distribution, is_lower_bound, is_upper_bound }
 import ./event { Event, World, happens }
 import ./fraction { Fraction, Probability, common_denominator }
+import ./names
 import ./program { Program }
 import ./rational { Rational }
 import ./statement { Question, Statement }
@@ -43,10 +44,16 @@ ImpossibleCondition is Shown {
 // than a bet of weight 1 that the question is at least (or, at the high end, at most) this.
 pub data Bound { probability: Probability, example: Distribution, reason: Combination }
 
-pub data Range { low: Bound, high: Bound }
+// The unknown names are those in the question that no statement mentions, which are often
+// misspelled. Each is listed once, in the order in which they first appear.
+pub data Range { low: Bound, high: Bound, unknown_names: List<Text> }
 
 Range is Shown {
-  fn text(self) -> Text { "[{@low.probability}, {@high.probability}]" }
+  fn text(self) -> Text {
+    ends = "[{@low.probability}, {@high.probability}]"
+    if @unknown_names.is_empty() { return ends }
+    "{ends} (no statement mentions {@unknown_names.map(name => names.written(name)).join(", ")})"
+  }
 }
 
 pub fn Model.new(take statements: List<Statement>) -> Model fails Conflict {
@@ -218,7 +225,17 @@ pub fn Model.range(self, question: Question) -> Range fails ImpossibleCondition 
   }
 
   proof opposite_is_backed(opposite.reason, question, opposite.probability, high)
-  Range { low, high: Bound { ..opposite, probability: high } }
+  Range {
+    low,
+    high: Bound { ..opposite, probability: high },
+    unknown_names: unknown_names(question, @statements),
+  }
+}
+
+fn unknown_names(question: Question, statements: [Statement]) -> List<Text> {
+  var mentioned = Set<Text>()
+  for statement in statements { mentioned.extend(statement.question.leanings().keys()) }
+  question.leanings().keys().filter(name => not mentioned.has(name))
 }
 
 // Lists the statements' conditions that the statements force to have probability 0. That's how

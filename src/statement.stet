@@ -14,7 +14,7 @@ Question is Shown {
 
 pub fn Question.is_conditional(self) -> Bool { @given is not :all_of([]) }
 
-// Has every name in the event or its condition.
+// Has every name in the event and then its condition, in the order in which they first appear.
 internal fn Question.leanings(self) -> Map<Text, Int> { Event.all_of([@event, @given]).leanings() }
 
 // Asks about the opposite event, under the same condition.

@@ -176,6 +176,31 @@ test "every answer to arbitrary statements comes with evidence that holds" (seed
   expect_evidence(statements, random_question(edit rng, names), samples.all_worlds(names))
 }
 
+// The names are read from the printed question, where each begins with an e and no other word but
+// `exactly` does.
+fn names_as_printed(question: Question) -> List<Text> {
+  "{question}".split_in(ascii_set(" (),|"))
+    .filter(word => word.starts_with("e") and word != "exactly")
+    .map(word => "{word}")
+}
+
+test "a range lists the names that no statement mentions, as they first appear" (seed: u64) {
+  var rng = random.new(seed), names = samples.numbered_names(8)
+  questions = List.filled_by(rng.below(4), _ => random_question(edit rng, names))
+  statements =
+    true_statements(edit rng, random_truth(edit rng, samples.all_worlds(names)), questions)
+  question = random_question(edit rng, names)
+  range = Model(statements).range(question) catch ImpossibleCondition(_) { return }
+
+  mentioned = questions.flat_map(names_as_printed)
+  var expected = List<Text>()
+  for name in names_as_printed(question) {
+    if not mentioned.has(name) { _ = expected.push_unique(name) }
+  }
+
+  expect range.unknown_names == expected
+}
+
 // Every statement here is conditional, and some share a condition, so several often disagree.
 test "each condition is listed once with a reason, or else has an example" (seed: u64) {
   var rng = random.new(seed), names = samples.numbered_names(4), statements = List<Statement>()
