@@ -93,6 +93,8 @@ pays `w × (1 - p)` if `e` happens and `-w × p` if it doesn't, and is off unles
 - Such a reason can't back a false bound, conflict or impossible condition, whoever made it. So
   someone who checks one needn't trust the solver.
 - `impossible_conditions` lists only conditions of your statements that can't happen, each once.
+- A range's `unknown_names` has each name in the question that no statement mentions, once, and no
+  other name.
 
 "Distribution" there means one over finitely many worlds, with fractions for probabilities. The
 proofs begin after the text is read and end before anything is printed, and they take the claims of
@@ -114,6 +116,7 @@ range or a false reason. The gcd that reduces fractions isn't proved either.
 **Only tested:**
 - That calls finish without a panic, and that asking again gives the same examples and reasons.
 - Reading and printing text, including percentages, ratios and the limits on exponents and nesting.
+- That `unknown_names` is in the order in which the names first appear.
 - That a fraction is in lowest terms, which `==` relies on, and `to_float`.
 - That a conflict's weights are whole numbers, and the least in their proportions.
 

@@ -29,6 +29,19 @@ pub spec fn happens(event: Event, world: World) -> Bool {
   }
 }
 
+// The name is written somewhere in the event, whether or not it makes any difference there.
+pub spec fn mentions(event: Event, name: Text) -> Bool {
+  match event {
+    :named(own) => own == name
+    :opposite(inner) => mentions(inner, name)
+    :all_of(parts)
+      | :any_of(parts)
+      | :at_least(_, parts)
+      | :at_most(_, parts)
+      | :exactly(_, parts) => parts.any(part => mentions(part, name))
+  }
+}
+
 pub fn Event.happens_in(self, world: World) -> Bool {
   claim result == happens(self, world)
 
@@ -57,12 +70,18 @@ fn count_happening(parts: [Event], world: World) -> Int {
 // Returns each name in the event, with a count of the places where it helps the event to happen,
 // less those where it hinders it. That only guides the solver, so `exactly` may count as helping.
 internal fn Event.leanings(self) -> Map<Text, Int> {
+  claim every name: Text { result.has(name) == mentions(self, name) }
+
   var leanings = Map<Text, Int>()
   @add_leanings(edit leanings, 1)
   leanings
 }
 
 fn Event.add_leanings(self, edit leanings: Map<Text, Int>, sign: Int) {
+  claim every name: Text {
+    leanings.has(name) == ((old leanings).has(name) or mentions(self, name))
+  }
+
   match self {
     :named(name) => leanings.get_or_insert(name, 0) += sign
     :opposite(inner) => inner.add_leanings(edit leanings, -sign)

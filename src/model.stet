@@ -18,8 +18,10 @@ pub type Model {
   pub readonly statements: List<Statement>,
   pub readonly example: Distribution,
   clusters: List<Cluster>,
+  mentioned: Set<Text>,
 }
   claim @example.satisfies_all(@statements)
+  claim every name: Text { @mentioned.has(name) == is_mentioned(name, @statements) }
 
 // No distribution meets the statements. If one did, the reason's payoff would average at least 0,
 // but it loses at least `loss` in every world.
@@ -89,7 +91,23 @@ pub fn Model.new(take statements: List<Statement>) -> Model fails Conflict {
     clusters.push(Cluster(statements, members, program))
   }
 
-  Model { example: checked(cluster.joint_example(clusters), statements), statements, clusters }
+  example = checked(cluster.joint_example(clusters), statements)
+  Model { example, mentioned: mentioned_names(statements), statements, clusters }
+}
+
+fn mentioned_names(statements: [Statement]) -> Set<Text> {
+  claim every name: Text { result.has(name) == is_mentioned(name, statements) }
+
+  var mentioned = Set<Text>()
+  for done, statement in statements {
+    invariant every name: Text {
+      mentioned.has(name) == is_mentioned(name, statements[..done])
+    }
+
+    mentioned.extend(statement.question.leanings().keys())
+  }
+
+  mentioned
 }
 
 // Rescales a combination that loses at least 1, so that its weights are the least whole numbers.
@@ -208,6 +226,11 @@ pub fn Model.range(self, question: Question) -> Range fails ImpossibleCondition 
       and result.high.is_shown(question, :at_most, @statements)
   }
 
+  // Each name in the question that no statement mentions is listed once, and no other name is.
+  claim if succeeds {
+    are_unknown_names(result.unknown_names, question, @statements)
+  }
+
   claim if fails { is_impossible(question.given, @statements) }
   claim if fails ImpossibleCondition(found) {
     found.condition == question.given and found.is_shown(@statements)
@@ -228,14 +251,14 @@ pub fn Model.range(self, question: Question) -> Range fails ImpossibleCondition 
   Range {
     low,
     high: Bound { ..opposite, probability: high },
-    unknown_names: unknown_names(question, @statements),
+    unknown_names: @unknown_names(question),
   }
 }
 
-fn unknown_names(question: Question, statements: [Statement]) -> List<Text> {
-  var mentioned = Set<Text>()
-  for statement in statements { mentioned.extend(statement.question.leanings().keys()) }
-  question.leanings().keys().filter(name => not mentioned.has(name))
+fn Model.unknown_names(self, question: Question) -> List<Text> {
+  claim are_unknown_names(result, question, @statements)
+
+  question.leanings().keys().filter(name => not @mentioned.has(name))
 }
 
 // Lists the statements' conditions that the statements force to have probability 0. That's how
@@ -340,6 +363,16 @@ pub spec fn Bound.is_reached(self, question: Question, statements: [Statement]) 
 // The reason quotes the statements, and never pays more than a bet on the bound does.
 pub spec fn Bound.is_shown(self, question: Question, side: Side, statements: [Statement]) -> Bool {
   @reason.quotes(statements) and @reason.backs(question, side, @probability)
+}
+
+pub spec fn is_mentioned(name: Text, statements: [Statement]) -> Bool {
+  any statement in statements { statement.question.has_name(name) }
+}
+
+pub spec fn are_unknown_names(listed: [Text], question: Question, statements: [Statement]) -> Bool {
+  (every at, name in listed { not listed[..at].has(name) }) and every name: Text {
+    listed.has(name) == (question.has_name(name) and not is_mentioned(name, statements))
+  }
 }
 
 // The reason quotes the statements, and loses in every world.

@@ -1,6 +1,6 @@
 // What a user asks, and what they know.
 
-import ./event { Event, World, happens }
+import ./event { Event, World, happens, mentions }
 import ./fraction { Fraction, Probability }
 
 // The probability of an event given a condition, P(event | given).
@@ -14,8 +14,16 @@ Question is Shown {
 
 pub fn Question.is_conditional(self) -> Bool { @given is not :all_of([]) }
 
+pub spec fn Question.has_name(self, name: Text) -> Bool {
+  mentions(@event, name) or mentions(@given, name)
+}
+
 // Has every name in the event and then its condition, in the order in which they first appear.
-internal fn Question.leanings(self) -> Map<Text, Int> { Event.all_of([@event, @given]).leanings() }
+internal fn Question.leanings(self) -> Map<Text, Int> {
+  claim every name: Text { result.has(name) == @has_name(name) }
+
+  Event.all_of([@event, @given]).leanings()
+}
 
 // Asks about the opposite event, under the same condition.
 pub fn Question.opposite(self) -> Question {
