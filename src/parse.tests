@@ -72,6 +72,12 @@ fn reading(text: Str) -> List<Statement>? {
   statements(text) catch _ { none }
 }
 
+test "two stray quotes don't swallow the lines between them" {
+  text = [`P("pump A) = 0.1`, "P(b) = 0.2", `P(valve") = 0.3`].join(each("\n", "\r", "\r\n"))
+  expect complaint(text) == "1:3 this quote isn't closed on its line"
+  expect "{statements(`P("pump #2") = 0.1`)}" == `[P("pump #2") = 1/10]`
+}
+
 test "nesting that's too deep is refused" {
   (open, close) = each(
     ("(", ")"),
