@@ -55,9 +55,17 @@ test "a comment ends at a carriage return" {
     == "[P(a) = 7/10, P(b) = 3/5]"
 }
 
+// These are the characters that Unicode says always end a line.
+const line_ends = ["\n", "\r\n", "\r", "\u{b}", "\u{c}", "\u{85}", "\u{2028}", "\u{2029}"]
+
+fn on_one_line(text: Str) -> Text {
+  var line: Text = text
+  for line_end in line_ends { line = line.replace(line_end, " ") }
+  line
+}
+
 test "a comment hides nothing but the rest of its own line" (remark: Text) {
-  // These are the characters that Unicode says always end a line.
-  line_end = each("\n", "\r\n", "\r", "\u{b}", "\u{c}", "\u{85}", "\u{2028}", "\u{2029}")
+  line_end = each(line_ends)
   words = remark.char_list().filter(c => c is ' '..='~' or Int(c) > 0x2029).map(c => "{c}").join("")
   tokens = `P ( a or "#b" | at least 1 of ( c , d ) ) in [ 0 , 1% ] P ( e ) = 1`.words().list()
 
@@ -76,6 +84,32 @@ test "two stray quotes don't swallow the lines between them" {
   text = [`P("pump A) = 0.1`, "P(b) = 0.2", `P(valve") = 0.3`].join(each("\n", "\r", "\r\n"))
   expect complaint(text) == "1:3 this quote isn't closed on its line"
   expect "{statements(`P("pump #2") = 0.1`)}" == `[P("pump #2") = 1/10]`
+}
+
+// Either of a name's quotes may be missing, and the name may have quotes or a # of its own.
+data TypedLine { opens: Bool, name: Text, closes: Bool, remark: Text? }
+
+fn TypedLine.text(self) -> Text {
+  (open, close) = (if @opens { `"` } else { "" }, if @closes { `"` } else { "" })
+  comment = if @remark is some(remark) { " #{remark}" } else { "" }
+  on_one_line("P({open}{@name}{close}) = 0.1{comment}")
+}
+
+test "two lines are only accepted if each is, and then say what each does" (
+  first: TypedLine,
+  second: TypedLine,
+) {
+  found = reading("{first.text()}{each(line_ends)}{second.text()}") else return
+  expect reading(first.text()) is some(one)
+    and reading(second.text()) is some(other)
+    and found == one + other
+}
+
+test "a name with a line end prints, but is refused at its quote" (before: Text, after: Text) {
+  name = "{before}{each(line_ends)}{after}"
+  printed = "{Event.named(name)}"
+  expect printed == "\"{name.replace(`"`, `""`)}\""
+  expect complaint("P(a or {printed}) = 1") == "1:8 this quote isn't closed on its line"
 }
 
 test "nesting that's too deep is refused" {
