@@ -46,6 +46,10 @@ letters, digits and underscores, or else goes in double quotes. Case matters. Yo
 `Event`, a `Question` or a `Statement` in code, as in
 `odds.Statement.at_most(odds.Question { event: :named("flood") }, odds.Fraction(1, 8))`.
 
+**A quoted name has to close on the line where it opens,** so that a stray quote can't swallow other
+statements. A name with a line end in it (LF, CR, or any other of Unicode's) can be built, used and
+printed in code, but that text is refused when it's read. Every other name reads back as it's printed.
+
 **A question may use a name that no statement mentions,** but that's often a misspelling, and it can
 widen the range. So a range lists such names in `unknown_names`, and prints them after its ends:
 `[0, 1/10] (no statement mentions flod)`.

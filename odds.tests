@@ -79,6 +79,15 @@ test "statements can be built in code, and a bound may need none of them" {
   expect "{range.high.reason}" == "(no statement is needed)"
 }
 
+test "a name with a line end can be used in code, though its text can't be read" {
+  asked = Question { event: :named("pump\nA") }
+  known = Statement.exact(asked, Fraction(1, 10))
+  expect "{Model([known]).range(asked)}" == "[1/10, 1/10]"
+  expect "{Model([]).range(asked)}" == "[0, 1] (no statement mentions \"pump\nA\")"
+  expect "{known}" == "P(\"pump\nA\") = 1/10"
+  expect parse_statement("{known}") fails ParseError { line: 1, column: 3, .. }
+}
+
 test "a statement that's built in code panics if its ends are out of order, or beyond 0 to 1" {
   (low, high) = (each(-1..=3), each(-1..=3))
   sim.allow_panics(1)

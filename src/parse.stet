@@ -155,11 +155,16 @@ fn read_parts(edit input: Scanner, depth: Size) -> List<Event> {
 }
 
 // Reads the rest of a name whose opening quote is at `start`. Two quotes in a row stand for one.
+// It has to close on its own line, or a stray quote could swallow the statements after it.
 fn read_quoted(edit input: Scanner, start: Size) -> Text {
   var name = ""
   loop {
-    name.add(input.eat_until('"'))
-    if not input.eat("\"") { fail input.error_at(start, "this quote is never closed") }
+    name.add(input.eat_chars_while(c => c != '"' and not is_line_end(c)))
+    if input.is_at_end() { fail input.error_at(start, "this quote is never closed") }
+    if not input.eat("\"") {
+      fail input.error_at(start, "this quote isn't closed on its line")
+    }
+
     if not input.eat("\"") { return name }
     name.push('"')
   }

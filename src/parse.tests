@@ -127,15 +127,29 @@ test "nesting that's too deep is refused" {
   expect complaint("P({open.repeat(50_000)}").ends_with("can be nested at most 200 deep")
 }
 
-test "a printed event reads back with the same meaning" (
+fn has_line_end(text: Str) -> Bool { line_ends.any(line_end => text.contains(line_end)) }
+
+test "a printed event reads back with the same meaning, unless a name has a line end" (
   original: Event,
   names_in_world: List<Text>,
 ) {
   world = Set.of(names_in_world)
-  expect event("{original}").happens_in(world) == original.happens_in(world)
+  if has_line_end("{original}") {
+    expect event("{original}") fails ParseError { .. }
+  } else {
+    expect event("{original}").happens_in(world) == original.happens_in(world)
+  }
 }
 
-test "any name can be written" (name: Text) { expect event("{Event.named(name)}") == :named(name) }
+test "any name without a line end can be written" (drawn: Text) {
+  name = on_one_line(drawn)
+  expect event("{Event.named(name)}") == :named(name)
+}
+
+test "the characters beside the line ends can be in a name" {
+  name = "a{each("\t", "\u{e}", "\u{84}", "\u{86}", "\u{2027}", "\u{202a}")}b"
+  expect event("{Event.named(name)}") == :named(name)
+}
 
 test "a keyword, or a name that begins with a digit, needs quotes" {
   name = each("not", "and", "or", "implies", "always", "never", "at", "exactly", "2nd")
@@ -156,10 +170,11 @@ test "each statement is read as it's written, and reads back as it's printed" (l
   var text = "", expected = List<Statement>()
   for line in lines {
     (low, high) = (min(line.ends.0, line.ends.1), max(line.ends.0, line.ends.1))
-    var asked = Question { event: event("{line.asked}") }, inside = "{line.asked}"
+    var inside = on_one_line("{line.asked}"), asked = Question { event: event(inside) }
     if line.given is some(given) {
-      asked.given = event("{given}")
-      inside.add(" | {given}")
+      condition = on_one_line("{given}")
+      asked.given = event(condition)
+      inside.add(" | {condition}")
     }
 
     text.add("P({inside}) in [{low}e-3, {high}/1000]\n")
