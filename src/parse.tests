@@ -39,6 +39,17 @@ test complaint {
   `P("a) = 1`                 => "1:3 this quote is never closed"
 }
 
+test "LF, CR and CR LF each count as one line end in an error" {
+  text = each(
+    "P(a) = 0.1\nP(b) = 0.2\nP(c) = x\n",
+    "P(a) = 0.1\rP(b) = 0.2\rP(c) = x\r",
+    "P(a) = 0.1\r\nP(b) = 0.2\r\nP(c) = x\r\n",
+    "P(a) = 0.1\r\n\rP(c) = x",
+  )
+
+  expect statements(text) fails ParseError { line: 3, column: 8, .. }
+}
+
 test "a bar is only read as a condition, and never as or" {
   expect question(each("P(a | b | c)", "P((a | b))", "P(a || b)")) fails ParseError { .. }
   expect event(each("a | b", "a orçamento")) fails ParseError { .. }
