@@ -50,6 +50,66 @@ test "LF, CR and CR LF each count as one line end in an error" {
   expect statements(text) fails ParseError { line: 3, column: 8, .. }
 }
 
+type Call = event | question | statement | statements
+
+// Prints what the call reads.
+fn Call.read(self, text: Str) -> Text {
+  match self {
+    :event => "{event(text)}"
+    :question => "{question(text)}"
+    :statement => "{statement(text)}"
+    :statements => "{statements(text)}"
+  }
+}
+
+fn Call.error(self, text: Str) -> ParseError? {
+  _ = @read(text) catch e { return e }
+  none
+}
+
+// Every call refuses each of these, and some of the errors are worded by the scanner.
+const mistakes = [
+  "?",
+  "é é",
+  "P(a",
+  `P("é) = 1`,
+  "P(é and) = 1",
+  "P(é) = x",
+  "P(é) = 2",
+  "P(é) in [1, 0]",
+  "P(é) = 1 )",
+]
+
+table LineEnd | text: Str {
+  lf          | "\n"
+  cr          | "\r"
+  cr_lf       | "\r\n"
+}
+
+test "each line before a mistake adds one to its line, and nothing to its column" (
+  lines: List<(Text?, LineEnd)>,
+) {
+  var before = ""
+  for (remark, end) in lines {
+    if remark is some(words) { before.add("#{on_one_line(words)}") }
+
+    // An empty line's LF would join the CR before it.
+    if before.ends_with("\r") and end == :lf { before.add(" ") }
+    before.add(end.text)
+  }
+
+  call = each(Call.all)
+  for mistake in mistakes {
+    alone = call.error(mistake) else panic("{mistake} should be refused")
+    expect call.error("{before}{mistake}")
+      == ParseError { ..alone, line: 1 + lines.size, offset: before.size + alone.offset }
+  }
+}
+
+test "an error's column counts characters, and a form feed doesn't begin a line" {
+  expect statements("P(a) = 1\r\u{c}P(é) = x") fails ParseError { line: 2, column: 9, .. }
+}
+
 test "a bar is only read as a condition, and never as or" {
   expect question(each("P(a | b | c)", "P((a | b))", "P(a || b)")) fails ParseError { .. }
   expect event(each("a | b", "a orçamento")) fails ParseError { .. }
