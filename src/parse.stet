@@ -33,10 +33,21 @@ pub fn statements(text: Str) -> List<Statement> fails ParseError {
 
 fn read_whole<T: Owned>(text: Str, read_part: fn(edit Scanner) -> T fails ParseError) -> T {
   var input = scan.new(text)
-  part = read_part(edit input)
-  _ = skip_to_token(edit input)
-  input.expect_end()
-  part
+  {
+    part = read_part(edit input)
+    _ = skip_to_token(edit input)
+    input.expect_end()
+    part
+  } catch error {
+    fail located(error, text)
+  }
+}
+
+// Scanner's own lines only end at LF, so its errors are placed again as an editor would show them.
+fn located(error: ParseError, text: Str) -> ParseError {
+  before = text[..error.offset].replace("\r\n", "\n").replace("\r", "\n")
+  position = scan.position(before, before.size)
+  ParseError { ..error, line: position.line, column: position.column }
 }
 
 fn read_statement(edit input: Scanner) -> Statement {
