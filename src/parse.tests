@@ -110,6 +110,15 @@ test "an error's column counts characters, and a form feed doesn't begin a line"
   expect statements("P(a) = 1\r\u{c}P(é) = x") fails ParseError { line: 2, column: 9, .. }
 }
 
+const mark = "\u{feff}"
+
+test "one byte order mark at the start is skipped" {
+  expect "{statements("{mark}# risks\nP(a) = 0.1")}" == "[P(a) = 1/10]"
+  expect statements("{mark}P(a) = x") fails ParseError { line: 1, column: 8, .. }
+  expect question("{mark}P(a)") == Question { event: :named("a") }
+  expect complaint("{mark}{mark}P(a) = 0.1") == "1:1 expected P(…)"
+}
+
 test "a bar is only read as a condition, and never as or" {
   expect question(each("P(a | b | c)", "P((a | b))", "P(a || b)")) fails ParseError { .. }
   expect event(each("a | b", "a orçamento")) fails ParseError { .. }
