@@ -119,6 +119,26 @@ test "one byte order mark at the start is skipped" {
   expect complaint("{mark}{mark}P(a) = 0.1") == "1:1 expected P(…)"
 }
 
+test "a mark at the start changes nothing but an error's offset" (asked: Event, drawn: Text) {
+  call = each(Call.all)
+  for start in ["", "{asked}", "P({asked})", "P({asked}) = 1", "# é\r\nP({asked}) = 1\r"] {
+    for text in ["{start}", "{start} {drawn}"] {
+      if call.error(text) is some(plain) {
+        expect call.error("{mark}{text}") == ParseError { ..plain, offset: plain.offset + 3 }
+      } else {
+        expect call.read("{mark}{text}") == call.read(text)
+      }
+    }
+  }
+}
+
+test "a mark anywhere else is a character like any other" {
+  expect complaint(" {mark}P(a) = 1") == "1:2 expected P(…)"
+  expect complaint("P(a) = 1\n{mark}P(b) = 1") == "2:1 expected P(…)"
+  expect complaint("P(\"{mark}\") = x").starts_with("1:10 ")
+  expect event("\"{mark}a\" # {mark}") == :named("{mark}a")
+}
+
 test "a bar is only read as a condition, and never as or" {
   expect question(each("P(a | b | c)", "P((a | b))", "P(a || b)")) fails ParseError { .. }
   expect event(each("a | b", "a orçamento")) fails ParseError { .. }
