@@ -46,6 +46,8 @@ letters, digits and underscores, or else goes in double quotes. Case matters. Yo
 `Event`, a `Question` or a `Statement` in code, as in
 `odds.Statement.at_most(odds.Question { event: :named("flood") }, odds.Fraction(1, 8))`.
 
+Lines may end with LF, CR or CR LF, in any mixture, and a text may begin with one byte order mark.
+
 **A quoted name has to close on the line where it opens,** so that a stray quote can't swallow other
 statements. A name with a line end in it (LF, CR, or any other of Unicode's) can be built, used and
 printed in code, but that text is refused when it's read. Every other name reads back as it's printed.

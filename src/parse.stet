@@ -16,6 +16,7 @@ import ./statement { Question, Statement }
 
 const max_nesting = 200
 const number_chars = ascii_set("0123456789.eE+-/%")
+const byte_order_mark = "\u{feff}"
 
 pub fn event(text: Str) -> Event fails ParseError { read_whole(text, read_outer_event) }
 
@@ -33,6 +34,7 @@ pub fn statements(text: Str) -> List<Statement> fails ParseError {
 
 fn read_whole<T: Owned>(text: Str, read_part: fn(edit Scanner) -> T fails ParseError) -> T {
   var input = scan.new(text)
+  _ = input.eat(byte_order_mark)
   {
     part = read_part(edit input)
     _ = skip_to_token(edit input)
@@ -43,9 +45,11 @@ fn read_whole<T: Owned>(text: Str, read_part: fn(edit Scanner) -> T fails ParseE
   }
 }
 
-// Scanner's own lines only end at LF, so its errors are placed again as an editor would show them.
+// Places an error as an editor would show it. Scanner's own lines only end at LF, and it gives a
+// byte order mark a column.
 fn located(error: ParseError, text: Str) -> ParseError {
-  before = text[..error.offset].replace("\r\n", "\n").replace("\r", "\n")
+  before =
+    text[..error.offset].trim_prefix(byte_order_mark).replace("\r\n", "\n").replace("\r", "\n")
   position = scan.position(before, before.size)
   ParseError { ..error, line: position.line, column: position.column }
 }
