@@ -21,22 +21,24 @@ fn complaint(text: Str) -> Text {
 }
 
 test complaint {
-  "P(a) = 1.01"               => "1:8 a probability has to be from 0 to 1"
-  "P(a) = -0.1"               => "1:8 a probability has to be from 0 to 1"
-  "P(a) = 1/0"                => "1:8 expected a number such as 0.25, 1/4, 25% or 2.5e-6"
-  "P(a) in [0.3, 0.2]"        => "1:10 a range's lower end has to come first"
-  "P(a) < 0.3"                => "1:6 expected =, <=, >= or in [low, high]"
-  "P(a) > 0.3"                => "1:6 expected =, <=, >= or in [low, high]"
-  "P(a) in [0.3, 0.3]"        => "accepted"
-  "P(a) in [0.3, 1.01]"       => "1:15 a probability has to be from 0 to 1"
-  "P(a) = 1e-9999"            => "accepted"
-  "P(a) = 1e-10000"           => "1:8 expected a number such as 0.25, 1/4, 25% or 2.5e-6"
-  "P(a) = 1\nP(a and or) = 1" => "2:9 expected an event"
-  "P(a) = 0,5"                => "1:9 expected P(…)"
-  "P(at 2 of (a)) = 1"        => "1:3 expected at least or at most"
-  "P(exactly two of (a)) = 1" => "1:11 expected a count"
-  "P(exactly 2 (a)) = 1"      => "1:13 expected of (…)"
-  `P("a) = 1`                 => "1:3 this quote is never closed"
+  "P(a) = 1.01"                    => "1:8 a probability has to be from 0 to 1"
+  "P(a) = -0.1"                    => "1:8 a probability has to be from 0 to 1"
+  "P(a) = 1/0"                     => "1:8 expected a number such as 0.25, 1/4, 25% or 2.5e-6"
+  "P(a) in [0.3, 0.2]"             => "1:10 a range's lower end has to come first"
+  "P(a) < 0.3"                     => "1:6 expected =, <=, >= or in [low, high]"
+  "P(a) > 0.3"                     => "1:6 expected =, <=, >= or in [low, high]"
+  "P(a) in [0.3, 0.3]"             => "accepted"
+  "P(a) in [0.3, 1.01]"            => "1:15 a probability has to be from 0 to 1"
+  "P(a) = 1e-9999"                 => "accepted"
+  "P(a) = 1e-10000"                => "1:8 an exponent can be at most 9999 either way"
+  "P(a) = 1e-99999999999999999999" => "1:8 an exponent can be at most 9999 either way"
+  "P(a) = 1e"                      => "1:8 expected a number such as 0.25, 1/4, 25% or 2.5e-6"
+  "P(a) = 1\nP(a and or) = 1"      => "2:9 expected an event"
+  "P(a) = 0,5"                     => "1:9 expected P(…)"
+  "P(at 2 of (a)) = 1"             => "1:3 expected at least or at most"
+  "P(exactly two of (a)) = 1"      => "1:11 expected a count"
+  "P(exactly 2 (a)) = 1"           => "1:13 expected of (…)"
+  `P("a) = 1`                      => "1:3 this quote is never closed"
 }
 
 test "LF, CR and CR LF each count as one line end in an error" {
