@@ -41,6 +41,40 @@ test complaint {
   `P("a) = 1`                      => "1:3 this quote is never closed"
 }
 
+type NumberPiece = zero | one | point | slash | percent | minus | letter_e
+type NumberPieces = List<NumberPiece> where it.size <= 3
+
+fn spelled(pieces: [NumberPiece]) -> Text {
+  pieces.map(piece => ["0", "1", ".", "/", "%", "-", "e"][Int(piece)]).join("")
+}
+
+// A number with another fault is still refused when its exponent is small, and gets that message.
+test "the limit is named just where a smaller exponent would make a number" (
+  before: NumberPieces,
+  after: NumberPieces,
+) {
+  (start, end) = ("{spelled(before)}{each("e", "e-", "E+")}", spelled(after))
+  (small, large) = ("{start}0{end}", "{start}{each("10000", "18446744073709551617")}{end}")
+  expected = if Fraction.parse(small) is none {
+    "expected a number such as 0.25, 1/4, 25% or 2.5e-6"
+  } else {
+    "an exponent can be at most 9999 either way"
+  }
+
+  expect complaint("P(a) = {large}") == "1:8 {expected}"
+  expect complaint("P(a) in [0, {large}]") == "1:13 {expected}"
+}
+
+test "an exponent's size can be the only fault in a percentage, or either side of a ratio" {
+  number = each("1e10000", "1e-10000%", "1e-10000/2", "1/2e10000", "1e10000/2e10000")
+  expect complaint("P(a) = {number}") == "1:8 an exponent can be at most 9999 either way"
+}
+
+test "a number with another fault as well isn't told the limit" {
+  number = each("1e-10000/0", "1/0e10000", "1e-10000/2%", "1e-10000/2/3", "1.2.3e-10000")
+  expect complaint("P(a) = {number}").starts_with("1:8 expected a number")
+}
+
 test "LF, CR and CR LF each count as one line end in an error" {
   text = each(
     "P(a) = 0.1\nP(b) = 0.2\nP(c) = x\n",
