@@ -6,7 +6,7 @@ import system
 import ./rational { Rational }
 
 // A few characters such as 1e-999999999 would otherwise ask for a number that fills the memory.
-const max_exponent = 9_999
+internal const max_exponent = 9_999
 
 // A fraction is always in lowest terms, so `==` compares values.
 pub type Fraction { pub readonly numerator: Integer, pub readonly denominator: Integer }
@@ -58,14 +58,22 @@ pub fn Fraction.ratio(numerator: Integer, denominator: Integer) -> Fraction {
 
 // Reads a fraction such as 1/3, a decimal such as 0.25 or 2.5e-6, or a percentage such as 12.5%.
 // Returns none for anything else, or for an exponent beyond 9,999.
-pub fn Fraction.parse(text: Str) -> Fraction? {
+pub fn Fraction.parse(text: Str) -> Fraction? { parse_with(text, parse_decimal) }
+
+// Whether the text would be read if exponents had no limit. Only a decimal's digits decide whether
+// it's 0, so they're enough to find a division by 0.
+internal fn is_well_formed(text: Str) -> Bool {
+  parse_with(text, part => parse_decimal((try decimal.split(part)).digits())) is not none
+}
+
+fn parse_with(text: Str, parse_part: fn(Str) -> Fraction?) -> Fraction? {
   if text.strip_suffix("%") is some(percent) {
-    return (try parse_decimal(percent)).mul(Fraction(1, 100))
+    return (try parse_part(percent)).mul(Fraction(1, 100))
   }
 
   (above, rest) = text.cut('/')
-  below = rest else return parse_decimal(text)
-  (try parse_decimal(above)).div(try parse_decimal(below))
+  below = rest else return parse_part(text)
+  (try parse_part(above)).div(try parse_part(below))
 }
 
 fn parse_decimal(text: Str) -> Fraction? {

@@ -82,10 +82,17 @@ fn read_statement(edit input: Scanner) -> Statement {
 fn read_probability(edit input: Scanner) -> Probability {
   _ = skip_to_token(edit input)
   start = input.offset()
-  number = Fraction.parse(input.eat_while(number_chars))
-    else fail input.error_at(start, "expected a number such as 0.25, 1/4, 25% or 2.5e-6")
-
+  written = input.eat_while(number_chars)
+  number = Fraction.parse(written) else fail input.error_at(start, why_refused(written))
   Probability.of(number) else fail input.error_at(start, "a probability has to be from 0 to 1")
+}
+
+fn why_refused(number: Str) -> Text {
+  if fraction.is_well_formed(number) {
+    "an exponent can be at most {fraction.max_exponent} either way"
+  } else {
+    "expected a number such as 0.25, 1/4, 25% or 2.5e-6"
+  }
 }
 
 fn read_question(edit input: Scanner) -> Question {
