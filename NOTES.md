@@ -30,8 +30,8 @@
 - In text, an event can be nested at most 200 deep, and an exponent can be at most 9,999 either way.
   That's the exponent as it's written. More would let a short text overflow the stack or fill the
   memory.
-- A number whose only fault is its exponent's size is told the limit, whether or not it would be from
-  0 to 1. So `1e10000` is, but `1e-10000/0` still gets "expected a number".
+- Where a number's only fault is its exponent's size, the error names the limit, whether or not the
+  number would be from 0 to 1. So it does for `1e10000`, but `1e-10000/0` gets "expected a number".
 - `not`, `and`, `or`, `implies`, `always`, `never`, `at` and `exactly` need quotes to be names, as
   does a name that begins with a digit. Inside quotes, `""` stands for one quote.
 - A comment ends at LF, at CR, or at any other of Unicode's line ends. A quoted name has to close

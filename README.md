@@ -121,7 +121,8 @@ range or a false reason. The gcd that reduces fractions isn't proved either.
 
 **Only tested:**
 - That calls finish without a panic, and that asking again gives the same examples and reasons.
-- Reading and printing text, including percentages, ratios and the limits on exponents and nesting.
+- Reading and printing text, including percentages, ratios and the limits on exponents and nesting,
+  an error's line and column, and that no comment or quote hides anything beyond its own line.
 - That `unknown_names` is in the order in which the names first appear.
 - That a fraction is in lowest terms, which `==` relies on, and `to_float`.
 - That a conflict's weights are whole numbers, and the least in their proportions.
