@@ -11,29 +11,38 @@
 8. `impossible_conditions` lists each of my conditions that can't happen, once, and no other.
 9. A range lists every name in my question that no statement mentions, and no other name.
 10. No comment or quote hides anything beyond its own line.
+11. No distribution that meets my statements has an average outside an expected total's range, and an
+    example reaches each end.
+12. The lowest expected total is exactly minus the highest for the same list with every amount negated.
+13. Amounts are never rounded, so a total that's exactly at the limit is neither above nor below it.
 
 ## Other rules
 - A conditional statement says nothing when its condition has probability 0. `P(a | b) = 0.9` means
   `P(a and b) = 0.9 × P(b)`, so it doesn't conflict with `P(a | b) = 0.1`. They force `P(b)` to 0.
-- A question may be conditional. Its range is over the distributions that give the condition some
-  chance, and it's refused if there are none.
+- A question may be conditional, whether it's `P(…)` or `E(…)`. Its range is over the distributions
+  that give the condition some chance, and it's refused if there are none.
 - Nothing limits a call's time. The owner wants no work limit and no second solver, since README.md's
   list of slow problems is enough.
 - Any event may be asked about. A range's `unknown_names` has each name once, in the order in which
-  they first appear, the event's before the condition's. A statement mentions each name in its event
-  or its condition, even if it limits nothing.
+  they first appear, the event's or the list's before the condition's. A statement mentions each name
+  in its event or its condition, even if it limits nothing. A name counts even if its amount is 0.
 - Names are compared byte by byte, so the two ways to encode "é" make two names.
 - A range in a statement includes both of its ends. `<` and `>` are refused, since a strict limit
-  might leave a bound that no distribution reaches.
+  might leave a bound that no distribution reaches. A limit on a total may be strict.
 - A range whose ends are out of order, or a probability outside 0 to 1, is a `ParseError` and not a
   `Conflict`. In code, building such a `Statement` panics.
 - In text, an event can be nested at most 200 deep, and an exponent can be at most 9,999 either way.
   That's the exponent as it's written. More would let a short text overflow the stack or fill the
-  memory.
+  memory. A `total(…)` adds one to the depth of the events in its list, and `E(…)`, like `P(…)`, adds
+  none.
 - Where a number's only fault is its exponent's size, the error names the limit, whether or not the
   number would be from 0 to 1. So it does for `1e10000`, but `1e-10000/0` gets "expected a number".
 - `not`, `and`, `or`, `implies`, `always`, `never`, `at` and `exactly` need quotes to be names, as
   does a name that begins with a digit. Inside quotes, `""` stands for one quote.
+- `total` only begins a limit where it has no quotes and `(` comes next. Anywhere else it's a name.
+- `E(…)` has a call of its own to read it, so `parse_question` refuses it. Its list may be empty even
+  if it has a condition, as in `E( | storm)`.
+- An amount or a limit prints as a fraction in lowest terms, so 0.25 prints as 1/4.
 - A comment ends at LF, at CR, or at any other of Unicode's line ends. A quoted name has to close
   before any of those, or it's a `ParseError` at the opening quote.
 - In an error's line number, LF, CR and CR LF each count as one line end, and nothing else does.
