@@ -21,6 +21,8 @@ pub type Rational = rational.Rational
 
 pub type World = event.World
 pub type Event = event.Event
+pub type Amount = event.Amount
+pub type Comparison = event.Comparison
 pub type Question = statement.Question
 pub type Statement = statement.Statement
 
@@ -51,3 +53,6 @@ pub fn parse_statement(text: Str) -> Statement fails ParseError { parse.statemen
 
 // Reads any number of statements, usually one to a line. A # begins a comment.
 pub fn parse_statements(text: Str) -> List<Statement> fails ParseError { parse.statements(text) }
+
+// Adds up the amounts whose events happen in the world.
+pub fn total_in(amounts: [Amount], world: World) -> Fraction { event.total_in(amounts, world) }

@@ -2,7 +2,11 @@
 // fixed order, until the answer is known. Events that mean the same get the same node, which lets
 // the search see that two partly chosen worlds have left it with the same problem.
 
-import ./event { Event, World, happens }
+part threshold
+
+import big { Integer }
+import ./event { Amount, Comparison, Event, World, happens }
+import ./fraction { Fraction, common_denominator }
 
 pub type NodeId = Size
 
@@ -68,6 +72,7 @@ pub fn Diagram.add(edit self, event: Event) -> NodeId {
     :at_least(count, parts) => @add_count(parts, count, parts.size)
     :at_most(count, parts) => @add_count(parts, 0, count)
     :exactly(count, parts) => @add_count(parts, count, count)
+    :total(amounts, comparison, limit) => @add_limit(amounts, comparison, limit)
   }
 }
 

@@ -1,6 +1,8 @@
 // Events, which are logical combinations of named things that may happen.
 
+import ./fraction { Fraction }
 import ./names
+import ./rational { Rational }
 
 // One way that things could turn out: the names of what happens. Nothing else does.
 pub type World = Set<Text>
@@ -13,6 +15,21 @@ pub type Event =
   | at_least(Size, List<Event>)
   | at_most(Size, List<Event>)
   | exactly(Size, List<Event>)
+  | total(List<Amount>, Comparison, Fraction)
+
+// A value that's added to a total in the worlds where its event happens.
+pub data Amount { value: Fraction, event: Event }
+
+// How a total has to compare with its limit. The orders are those that `Fraction.compare` returns.
+pub table Comparison | symbol: Str | least_order: Int | greatest_order: Int {
+  at_least           | ">="        | 0                | 1
+  at_most            | "<="        | -1               | 0
+  above              | ">"         | 1                | 1
+  below              | "<"         | -1               | -1
+  exactly            | "="         | 0                | 0
+}
+
+internal fn Comparison.allows(self, order: Int) -> Bool { @least_order <= order <= @greatest_order }
 
 pub fn Event.always() -> Event { :all_of([]) }
 
@@ -26,6 +43,29 @@ pub spec fn happens(event: Event, world: World) -> Bool {
     :at_least(count, parts) => parts.count(part => happens(part, world)) >= count
     :at_most(count, parts) => parts.count(part => happens(part, world)) <= count
     :exactly(count, parts) => parts.count(part => happens(part, world)) == count
+    :total(amounts, comparison, limit) =>
+      compares(total_of(amounts, world), comparison, limit.value())
+  }
+}
+
+// The sum of the amounts whose events happen. An amount that's left out still brings its
+// denominator, so that's the same in every world.
+pub spec fn total_of(amounts: [Amount], world: World) -> Rational {
+  if amounts.size == 0 { return Rational { numerator: 0 } }
+  last = amounts[amounts.size - 1]
+  total_of(amounts[..amounts.size - 1], world).plus(Rational {
+    numerator: if happens(last.event, world) { last.value.numerator.value() } else { 0 },
+    denominator: last.value.denominator.value(),
+  })
+}
+
+pub spec fn compares(total: Rational, comparison: Comparison, limit: Rational) -> Bool {
+  match comparison {
+    :at_least => limit.is_at_most(total)
+    :at_most => total.is_at_most(limit)
+    :above => not total.is_at_most(limit)
+    :below => not limit.is_at_most(total)
+    :exactly => total.is_worth(limit)
   }
 }
 
@@ -39,6 +79,7 @@ pub spec fn mentions(event: Event, name: Text) -> Bool {
       | :at_least(_, parts)
       | :at_most(_, parts)
       | :exactly(_, parts) => parts.any(part => mentions(part, name))
+    :total(amounts, _, _) => amounts.any(amount => mentions(amount.event, name))
   }
 }
 
@@ -53,7 +94,17 @@ pub fn Event.happens_in(self, world: World) -> Bool {
     :at_least(count, parts) => count_happening(parts, world) >= count
     :at_most(count, parts) => count_happening(parts, world) <= count
     :exactly(count, parts) => count_happening(parts, world) == count
+    :total(amounts, comparison, limit) => comparison.allows(total_in(amounts, world).compare(limit))
   }
+}
+
+pub fn total_in(amounts: [Amount], world: World) -> Fraction {
+  var total = Fraction(0)
+  for amount in amounts {
+    if amount.event.happens_in(world) { total = total.add(amount.value) }
+  }
+
+  total
 }
 
 fn count_happening(parts: [Event], world: World) -> Int {
@@ -91,6 +142,12 @@ fn Event.add_leanings(self, edit leanings: Map<Text, Int>, sign: Int) {
     :at_most(_, parts) => {
       for part in parts { part.add_leanings(edit leanings, -sign) }
     }
+    :total(amounts, comparison, _) => {
+      if_positive = if comparison.allows(-1) { -sign } else { sign }
+      for amount in amounts {
+        amount.event.add_leanings(edit leanings, if_positive * amount.value.numerator.sign())
+      }
+    }
   }
 }
 
@@ -107,9 +164,17 @@ Event is Shown {
       :at_least(count, parts) => "at least {count} of ({list_text(parts)})"
       :at_most(count, parts) => "at most {count} of ({list_text(parts)})"
       :exactly(count, parts) => "exactly {count} of ({list_text(parts)})"
+      :total(amounts, comparison, limit) =>
+        "total({amounts_text(amounts)}) {comparison.symbol} {limit}"
     }
   }
 }
+
+Amount is Shown {
+  fn text(self) -> Text { "{@value} if {@event}" }
+}
+
+internal fn amounts_text(amounts: [Amount]) -> Text { amounts.map(amount => "{amount}").join(", ") }
 
 fn operand_text(event: Event) -> Text {
   if event is :all_of([_, ..]) | :any_of([_, ..]) { "({event})" } else { "{event}" }

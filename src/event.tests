@@ -14,3 +14,21 @@ test "each kind of event happens in the worlds that it should" {
   expect Event.exactly(0, parts).happens_in(world) == not (a or b or c)
   expect Event.always().happens_in(world) and not Event.any_of([]).happens_in(world)
 }
+
+test "a total counts each item, and is compared exactly" {
+  amounts: List<Amount> = [
+    Amount { value: Fraction(1, 10), event: :named("a") },
+    Amount { value: Fraction(2, 10), event: :named("a") },
+    Amount { value: Fraction(-5), event: :named("b") },
+  ]
+
+  world: World = Set.of(["a"])
+  expect total_in(amounts, world) == Fraction(3, 10) and total_in([], world) == Fraction(0)
+  expect total_in(amounts, Set.of(["a", "b"])) == Fraction(-47, 10)
+
+  (limit, expected) = each((29, ">= >"), (30, ">= <= ="), (31, "<= <"))
+  met = Comparison.all.filter(
+    sign => Event.total(amounts, sign, Fraction(limit, 100)).happens_in(world)
+  )
+  expect met.map(sign => sign.symbol).join(" ") == expected
+}

@@ -195,6 +195,13 @@ internal fn common_denominator(fractions: [Fraction]) -> Integer {
   common
 }
 
+// Returns the fraction times a multiple of its denominator.
+internal fn Fraction.scaled(self, unit: Integer) -> Integer {
+  claim result.value() * @denominator.value() == @numerator.value() * unit.value()
+
+  exact_quotient(unit, @denominator).mul(@numerator)
+}
+
 // Divides a number by one of its factors.
 internal fn exact_quotient(number: Integer, factor: Integer) -> Integer {
   claim factor.value() != 0 and result.value() * factor.value() == number.value()

@@ -84,5 +84,6 @@ fn Groups.add(edit self, event: Event) -> List<Size> {
       if members.size > 1 { @all.add(members) }
       members
     }
+    :total(amounts, _, _) => @add(:all_of(amounts.map(amount => amount.event)))
   }
 }

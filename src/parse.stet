@@ -7,9 +7,11 @@
 //     conjunction = factor {"and" factor}
 //     factor      = "not" factor | "(" event ")" | "always" | "never" | name
 //                 | ("at least" | "at most" | "exactly") count "of (" [event {"," event}] ")"
+//                 | "total(" amounts ")" (">=" | ">" | "<=" | "<" | "=") number
+//     amounts     = [number "if" event {"," number "if" event}]
 
 import scan { ParseError, Scanner }
-import ./event { Event }
+import ./event { Amount, Comparison, Event }
 import ./fraction { Fraction, Probability }
 import ./names
 import ./statement { Question, Statement }
@@ -82,9 +84,15 @@ fn read_statement(edit input: Scanner) -> Statement {
 fn read_probability(edit input: Scanner) -> Probability {
   _ = skip_to_token(edit input)
   start = input.offset()
-  written = input.eat_while(number_chars)
-  number = Fraction.parse(written) else fail input.error_at(start, why_refused(written))
+  number = read_number(edit input)
   Probability.of(number) else fail input.error_at(start, "a probability has to be from 0 to 1")
+}
+
+fn read_number(edit input: Scanner) -> Fraction {
+  _ = skip_to_token(edit input)
+  start = input.offset()
+  written = input.eat_while(number_chars)
+  Fraction.parse(written) else fail input.error_at(start, why_refused(written))
 }
 
 fn why_refused(number: Str) -> Text {
@@ -150,6 +158,11 @@ fn read_factor(edit input: Scanner, depth: Size) -> Event {
       "most" => :at_most(read_count(edit input), read_parts(edit input, depth + 1))
       else => fail input.error_at(start, "expected at least or at most")
     }
+    "total" => if eat_token(edit input, "(") {
+      read_limit(edit input, depth + 1)
+    } else {
+      :named("total")
+    }
     word if names.is_plain(word) => :named(word)
     else => fail input.error_at(start, "expected an event")
   }
@@ -174,6 +187,36 @@ fn read_parts(edit input: Scanner, depth: Size) -> List<Event> {
   while eat_token(edit input, ",") { parts.push(read_event(edit input, depth)) }
   expect_token(edit input, ")")
   parts
+}
+
+// Reads what follows "total(".
+fn read_limit(edit input: Scanner, depth: Size) -> Event {
+  amounts = read_amounts(edit input, depth)
+  expect_token(edit input, ")")
+  :total(amounts, read_comparison(edit input), read_number(edit input))
+}
+
+fn read_amounts(edit input: Scanner, depth: Size) -> List<Amount> {
+  if skip_to_token(edit input) == ')' { return [] }
+
+  var amounts: List<Amount> = [read_amount(edit input, depth)]
+  while eat_token(edit input, ",") { amounts.push(read_amount(edit input, depth)) }
+  amounts
+}
+
+fn read_amount(edit input: Scanner, depth: Size) -> Amount {
+  value = read_number(edit input)
+  if not eat_keyword(edit input, "if") { fail input.error("expected if after an amount") }
+  Amount { value, event: read_event(edit input, depth) }
+}
+
+// The table has >= before >, and <= before <.
+fn read_comparison(edit input: Scanner) -> Comparison {
+  for comparison in Comparison.all {
+    if eat_token(edit input, comparison.symbol) { return comparison }
+  }
+
+  fail input.error("expected >=, >, <=, < or = after a total")
 }
 
 // Reads the rest of a name whose opening quote is at `start`. Two quotes in a row stand for one.

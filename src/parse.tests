@@ -1,18 +1,22 @@
 fn reprinted(text: Str) -> Text { "{statement(text)}" }
 
 test reprinted {
-  "P(a)=0.25"                                 => "P(a) = 1/4"
-  " P ( a | b ) <= 5% "                       => "P(a | b) <= 1/20"
-  "P(a) >= 1e-6"                              => "P(a) >= 1/1000000"
-  "P(a) >= 0.025E+1"                          => "P(a) >= 1/4"
-  "P(a) in [1/3, .5]"                         => "P(a) in [1/3, 1/2]"
-  "P(a or not b and c) = 1"                   => "P(a or (not b and c)) = 1"
-  "P(not (a or b) | always) = 0"              => "P(not (a or b)) = 0"
-  "P(a or b implies c implies d) = 1"         => "P(not (a or b) or (not c or d)) = 1"
-  "P(at least 2 of (a, b or c, never)) = 1"   => "P(at least 2 of (a, b or c, never)) = 1"
-  "P(at most 1 of (a) | exactly 0 of ()) = 1" => "P(at most 1 of (a) | exactly 0 of ()) = 1"
-  "P(nothing or orçamento or P) = 1"          => "P(nothing or orçamento or P) = 1"
-  `P("pump #2" and "not" and "6"" pipe") = 1` => `P("pump #2" and "not" and "6"" pipe") = 1`
+  "P(a)=0.25"                                         => "P(a) = 1/4"
+  " P ( a | b ) <= 5% "                               => "P(a | b) <= 1/20"
+  "P(a) >= 1e-6"                                      => "P(a) >= 1/1000000"
+  "P(a) >= 0.025E+1"                                  => "P(a) >= 1/4"
+  "P(a) in [1/3, .5]"                                 => "P(a) in [1/3, 1/2]"
+  "P(a or not b and c) = 1"                           => "P(a or (not b and c)) = 1"
+  "P(not (a or b) | always) = 0"                      => "P(not (a or b)) = 0"
+  "P(a or b implies c implies d) = 1"                 => "P(not (a or b) or (not c or d)) = 1"
+  "P(at least 2 of (a, b or c, never)) = 1"           => "P(at least 2 of (a, b or c, never)) = 1"
+  "P(at most 1 of (a) | exactly 0 of ()) = 1"         => "P(at most 1 of (a) | exactly 0 of ()) = 1"
+  "P(nothing or orçamento or P) = 1"                  => "P(nothing or orçamento or P) = 1"
+  `P("pump #2" and "not" and "6"" pipe") = 1`         => `P("pump #2" and "not" and "6"" pipe") = 1`
+  "P(total(1e2 if a, -25% if b or c)>=1/2)>=1/2"      => "P(total(100 if a, -1/4 if b or c) >= 1/2) >= 1/2"
+  "P(not total() < -1 and a | total (0if a) = 0) = 1" => "P(not total() < -1 and a | total(0 if a) = 0) = 1"
+  "P(total(1 if total(2 if a) > 1, 3 if b) <= 3) = 1" => "P(total(1 if total(2 if a) > 1, 3 if b) <= 3) = 1"
+  "P(total(1 if total, 2 if if and E) > 0 or total) = 1" => "P(total(1 if total, 2 if if and E) > 0 or total) = 1"
 }
 
 fn complaint(text: Str) -> Text {
@@ -21,24 +25,32 @@ fn complaint(text: Str) -> Text {
 }
 
 test complaint {
-  "P(a) = 1.01"                    => "1:8 a probability has to be from 0 to 1"
-  "P(a) = -0.1"                    => "1:8 a probability has to be from 0 to 1"
-  "P(a) = 1/0"                     => "1:8 expected a number such as 0.25, 1/4, 25% or 2.5e-6"
-  "P(a) in [0.3, 0.2]"             => "1:10 a range's lower end has to come first"
-  "P(a) < 0.3"                     => "1:6 expected =, <=, >= or in [low, high]"
-  "P(a) > 0.3"                     => "1:6 expected =, <=, >= or in [low, high]"
-  "P(a) in [0.3, 0.3]"             => "accepted"
-  "P(a) in [0.3, 1.01]"            => "1:15 a probability has to be from 0 to 1"
-  "P(a) = 1e-9999"                 => "accepted"
-  "P(a) = 1e-10000"                => "1:8 an exponent can be at most 9999 either way"
-  "P(a) = 1e-99999999999999999999" => "1:8 an exponent can be at most 9999 either way"
-  "P(a) = 1e"                      => "1:8 expected a number such as 0.25, 1/4, 25% or 2.5e-6"
-  "P(a) = 1\nP(a and or) = 1"      => "2:9 expected an event"
-  "P(a) = 0,5"                     => "1:9 expected P(…)"
-  "P(at 2 of (a)) = 1"             => "1:3 expected at least or at most"
-  "P(exactly two of (a)) = 1"      => "1:11 expected a count"
-  "P(exactly 2 (a)) = 1"           => "1:13 expected of (…)"
-  `P("a) = 1`                      => "1:3 this quote is never closed"
+  "P(a) = 1.01"                      => "1:8 a probability has to be from 0 to 1"
+  "P(a) = -0.1"                      => "1:8 a probability has to be from 0 to 1"
+  "P(a) = 1/0"                       => "1:8 expected a number such as 0.25, 1/4, 25% or 2.5e-6"
+  "P(a) in [0.3, 0.2]"               => "1:10 a range's lower end has to come first"
+  "P(a) < 0.3"                       => "1:6 expected =, <=, >= or in [low, high]"
+  "P(a) > 0.3"                       => "1:6 expected =, <=, >= or in [low, high]"
+  "P(a) in [0.3, 0.3]"               => "accepted"
+  "P(a) in [0.3, 1.01]"              => "1:15 a probability has to be from 0 to 1"
+  "P(a) = 1e-9999"                   => "accepted"
+  "P(a) = 1e-10000"                  => "1:8 an exponent can be at most 9999 either way"
+  "P(a) = 1e-99999999999999999999"   => "1:8 an exponent can be at most 9999 either way"
+  "P(a) = 1e"                        => "1:8 expected a number such as 0.25, 1/4, 25% or 2.5e-6"
+  "P(a) = 1\nP(a and or) = 1"        => "2:9 expected an event"
+  "P(a) = 0,5"                       => "1:9 expected P(…)"
+  "P(at 2 of (a)) = 1"               => "1:3 expected at least or at most"
+  "P(exactly two of (a)) = 1"        => "1:11 expected a count"
+  "P(exactly 2 (a)) = 1"             => "1:13 expected of (…)"
+  `P("a) = 1`                        => "1:3 this quote is never closed"
+  "P(total(5 if a) 3) = 1"           => "1:17 expected >=, >, <=, < or = after a total"
+  "P(total(1,000 if a) > 3) = 1"     => "1:10 expected if after an amount"
+  "P(total(5 iffy) > 3) = 1"         => "1:11 expected if after an amount"
+  "P(total(5 if a,) > 3) = 1"        => "1:16 expected a number such as 0.25, 1/4, 25% or 2.5e-6"
+  "P(total(5 if a) == 3) = 1"        => "1:18 expected a number such as 0.25, 1/4, 25% or 2.5e-6"
+  "P(total(1e10000 if a) > 3) = 1"   => "1:9 an exponent can be at most 9999 either way"
+  "P(total(5 if a) > -1e-10000) = 1" => "1:19 an exponent can be at most 9999 either way"
+  "P(total(5 if a) > 3) > 0.5"       => "1:22 expected =, <=, >= or in [low, high]"
 }
 
 type NumberPiece = zero | one | point | slash | percent | minus | letter_e
@@ -114,6 +126,7 @@ const mistakes = [
   "P(é) = 2",
   "P(é) in [1, 0]",
   "P(é) = 1 )",
+  "P(total(1 if é, 2) > 1) = 1",
 ]
 
 table LineEnd | text: Str {
@@ -176,7 +189,9 @@ test "a mark anywhere else is a character like any other" {
 }
 
 test "a bar is only read as a condition, and never as or" {
-  expect question(each("P(a | b | c)", "P((a | b))", "P(a || b)")) fails ParseError { .. }
+  expect question(
+    each("P(a | b | c)", "P((a | b))", "P(a || b)", "P(total(1 if a | b) > 0)")
+  ) fails ParseError { .. }
   expect event(each("a | b", "a orçamento")) fails ParseError { .. }
 }
 
@@ -203,7 +218,12 @@ fn on_one_line(text: Str) -> Text {
 test "a comment hides nothing but the rest of its own line" (remark: Text) {
   line_end = each(line_ends)
   words = remark.char_list().filter(c => c is ' '..='~' or Int(c) > 0x2029).map(c => "{c}").join("")
-  tokens = `P ( a or "#b" | at least 1 of ( c , d ) ) in [ 0 , 1% ] P ( e ) = 1`.words().list()
+  text = each(
+    `P ( a or "#b" | at least 1 of ( c , d ) ) in [ 0 , 1% ] P ( e ) = 1`,
+    "P ( total ( 1 if a , -2 if total ) >= 1 or total ( ) < 1 ) = 1",
+  )
+
+  tokens = text.words().list()
 
   // Another line end may be refused, but then it's refused with or without the comment.
   for at in 0..=tokens.size {
@@ -256,6 +276,7 @@ test "nesting that's too deep is refused" {
     ("exactly 1 of (", ")"),
     ("at least 1 of (", ")"),
     ("at most 1 of (b, ", ")"),
+    ("total(1 if b, 2 if ", ") > 1"),
   )
 
   expect event("{open.repeat(200)}a{close.repeat(200)}") succeeds
@@ -294,7 +315,7 @@ test "a keyword, or a name that begins with a digit, needs quotes" {
 }
 
 test "other words are names, and their case matters" {
-  name = each("least", "most", "of", "in", "P", "Not", "ALWAYS", "_1", "n2")
+  name = each("least", "most", "of", "in", "P", "Not", "ALWAYS", "_1", "n2", "total", "if", "E")
   expect "{Event.named(name)}" == name and event(name) == :named(name)
 }
 
@@ -329,4 +350,13 @@ test "each statement is read as it's written, and reads back as it's printed" (l
 test "a statement that's repeated, or says nothing, keeps its place" {
   expect "{statements("P(a) = 1  P(a) = 1  P(b) in [0, 1]  P(a | a) = 1")}"
     == "[P(a) = 1, P(a) = 1, P(b) <= 1, P(a | a) = 1]"
+}
+
+test "a total with quotes is only a name" {
+  expect event(`"total"(5 if a) > 3`) fails ParseError { column: 8, .. }
+}
+
+test "the largest and the smallest amounts read back as they're printed" {
+  read = event("total(-1e9999 if a, 1e-9999 if b) = 1e9999")
+  expect event("{read}") == read
 }

@@ -162,3 +162,14 @@ test "a large problem is as easy with some or all of its names turned round" {
   (plain_statements, plain_question) = problem(shape, List.filled_by(150, n => "e{n}"))
   expect range_text(statements, question) == range_text(plain_statements, plain_question)
 }
+
+// Each of the 2^20 worlds has a total of its own.
+fn amounts_to_the_cent() -> Text {
+  List.filled_by(20, n => "{10_000_000 + (2 << n)}e-2 if e{n}").join(", ")
+}
+
+fn equal_singles(count: Size) -> List<Text> { List.filled_by(count, n => "P(e{n}) = 0.1") }
+
+test "a limit on 20 amounts to the cent meets Markov's bound" {
+  expect range_text(equal_singles(20), "P(total({amounts_to_the_cent()}) >= 1000000)") == "[0, 1/5]"
+}

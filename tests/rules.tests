@@ -6,8 +6,8 @@
 
 import big { Nat }
 import odds {
-  Bound, Combination, Conflict, Distribution, Event, Fraction, ImpossibleCondition, Model, Outcome,
-  Question, Statement, World,
+  Amount, Bound, Combination, Conflict, Distribution, Event, Fraction, ImpossibleCondition, Model,
+  Outcome, Question, Statement, World,
 }
 import random { Rng }
 import ../src/samples
@@ -21,7 +21,26 @@ fn occurs(event: Event, world: World) -> Bool {
     :at_least(count, parts) => parts.filter(part => occurs(part, world)).size >= count
     :at_most(count, parts) => parts.filter(part => occurs(part, world)).size <= count
     :exactly(count, parts) => parts.filter(part => occurs(part, world)).size == count
+    :total(amounts, comparison, limit) => {
+      spare = added_up(amounts, world).sub(limit).numerator.sign()
+      match comparison {
+        :at_least => spare >= 0
+        :at_most => spare <= 0
+        :above => spare > 0
+        :below => spare < 0
+        :exactly => spare == 0
+      }
+    }
   }
+}
+
+fn added_up(amounts: [Amount], world: World) -> Fraction {
+  var sum = Fraction(0)
+  for amount in amounts.filter(amount => occurs(amount.event, world)) {
+    sum = sum.add(amount.value)
+  }
+
+  sum
 }
 
 fn chance(outcomes: [Outcome], question: Question) -> Fraction? {
