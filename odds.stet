@@ -8,6 +8,7 @@ import ./src/combination
 import ./src/model
 import ./src/distribution
 import ./src/event
+import ./src/expectation
 import ./src/fraction
 import ./src/parse
 import ./src/rational
@@ -24,6 +25,7 @@ pub type Event = event.Event
 pub type Amount = event.Amount
 pub type Comparison = event.Comparison
 pub type Question = statement.Question
+pub type Expectation = expectation.Expectation
 pub type Statement = statement.Statement
 
 pub type Model = model.Model
@@ -47,6 +49,9 @@ pub fn parse_event(text: Str) -> Event fails ParseError { parse.event(text) }
 
 // Reads a question such as "P(flood)" or "P(flood | storm)".
 pub fn parse_question(text: Str) -> Question fails ParseError { parse.question(text) }
+
+// Reads a question about an expected total, such as "E(100 if flood, 60 if fire | storm)".
+pub fn parse_expectation(text: Str) -> Expectation fails ParseError { parse.expectation(text) }
 
 // Reads a statement such as "P(storm) = 0.3" or "P(flood | storm) in [1/4, 40%]".
 pub fn parse_statement(text: Str) -> Statement fails ParseError { parse.statement(text) }

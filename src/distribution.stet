@@ -1,7 +1,8 @@
 // Probability distributions over possible worlds.
 
 import big { Integer }
-import ./event { Event, World, happens }
+import ./event { Event, World, happens, total_in }
+import ./expectation { Expectation }
 import ./fraction { Fraction, Probability, common_denominator, exact_quotient }
 import ./names
 import ./statement { Question, Statement }
@@ -105,6 +106,18 @@ pub fn Distribution.probability(self, question: Question) -> Probability? {
 
   (both, given) = @weigh(question)
   if given.is_zero() { none } else { Fraction.ratio(both, given) }
+}
+
+// Returns none if the expectation's condition has probability 0.
+pub fn Distribution.average(self, expectation: Expectation) -> Fraction? {
+  var sum = Fraction(0), given = Integer.from_int(0)
+  for share in @shares {
+    if not expectation.given.happens_in(share.world) { continue }
+    given = given.add(share.weight)
+    sum = sum.add(total_in(expectation.amounts, share.world).mul(Fraction.whole(share.weight)))
+  }
+
+  sum.div(Fraction.whole(given))
 }
 
 // Whether the event's probability is above 0.

@@ -1,3 +1,5 @@
+import ./parse
+
 fn weather() -> Distribution {
   Distribution.of([
     Share { world: Set.of(["storm", "flood"]), weight: Integer.from_int(2) },
@@ -27,6 +29,18 @@ test "a distribution answers plain and conditional questions" {
   expect weather().probability(flood_given("storm")) == Fraction(1, 3)
   expect weather().probability(flood_given("storm").opposite()) == Fraction(2, 3)
   expect weather().probability(flood_given("quake")) is none
+}
+
+fn weather_average(text: Str) -> Text {
+  if weather().average(parse.expectation(text)) is some(average) { "{average}" } else { "none" }
+}
+
+test weather_average {
+  "E(100 if flood, -5 if storm, 1/3 if always)" => "53/6"
+  "E(100 if flood, -5 if storm | storm)"        => "85/3"
+  "E()"                                         => "0"
+  "E(100 if flood | quake)"                     => "none"
+  "E( | quake)"                                 => "none"
 }
 
 test "a statement is met from one end of its range to the other, and nowhere else" {

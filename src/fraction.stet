@@ -38,6 +38,10 @@ pub fn Fraction.new(numerator: Int, denominator: Int = 1) -> Fraction {
   Fraction.ratio(Integer.from_int(numerator), Integer.from_int(denominator))
 }
 
+internal fn Fraction.whole(take number: Integer) -> Fraction {
+  Fraction { numerator: number, denominator: Integer.from_int(1) }
+}
+
 pub fn Fraction.ratio(numerator: Integer, denominator: Integer) -> Fraction {
   require not denominator.is_zero()
 

@@ -1,7 +1,8 @@
-// Reads events, questions and statements from text.
+// Reads events, questions, expectations and statements from text.
 //
 //     statement   = question ("=" number | "<=" number | ">=" number | "in [" number "," number "]")
 //     question    = "P(" event ["|" event] ")"
+//     expectation = "E(" amounts ["|" event] ")"
 //     event       = disjunction ["implies" event]
 //     disjunction = conjunction {"or" conjunction}
 //     conjunction = factor {"and" factor}
@@ -12,6 +13,7 @@
 
 import scan { ParseError, Scanner }
 import ./event { Amount, Comparison, Event }
+import ./expectation { Expectation }
 import ./fraction { Fraction, Probability }
 import ./names
 import ./statement { Question, Statement }
@@ -23,6 +25,8 @@ const byte_order_mark = "\u{feff}"
 pub fn event(text: Str) -> Event fails ParseError { read_whole(text, read_outer_event) }
 
 pub fn question(text: Str) -> Question fails ParseError { read_whole(text, read_question) }
+
+pub fn expectation(text: Str) -> Expectation fails ParseError { read_whole(text, read_expectation) }
 
 pub fn statement(text: Str) -> Statement fails ParseError { read_whole(text, read_statement) }
 
@@ -106,10 +110,20 @@ fn why_refused(number: Str) -> Text {
 fn read_question(edit input: Scanner) -> Question {
   if not eat_keyword(edit input, "P") { fail input.error("expected P(…)") }
   expect_token(edit input, "(")
-  asked = read_outer_event(edit input)
+  Question { event: read_outer_event(edit input), given: read_condition(edit input) }
+}
+
+fn read_expectation(edit input: Scanner) -> Expectation {
+  if not eat_keyword(edit input, "E") { fail input.error("expected E(…)") }
+  expect_token(edit input, "(")
+  Expectation { amounts: read_amounts(edit input, 0), given: read_condition(edit input) }
+}
+
+// Reads the condition, if there is one, and the parenthesis that closes the question.
+fn read_condition(edit input: Scanner) -> Event {
   given = if eat_token(edit input, "|") { read_outer_event(edit input) } else { Event.always() }
   expect_token(edit input, ")")
-  Question { event: asked, given }
+  given
 }
 
 fn read_outer_event(edit input: Scanner) -> Event { read_event(edit input, 0) }
@@ -197,7 +211,7 @@ fn read_limit(edit input: Scanner, depth: Size) -> Event {
 }
 
 fn read_amounts(edit input: Scanner, depth: Size) -> List<Amount> {
-  if skip_to_token(edit input) == ')' { return [] }
+  if skip_to_token(edit input) is some(')' | '|') { return [] }
 
   var amounts: List<Amount> = [read_amount(edit input, depth)]
   while eat_token(edit input, ",") { amounts.push(read_amount(edit input, depth)) }

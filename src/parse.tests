@@ -98,13 +98,14 @@ test "LF, CR and CR LF each count as one line end in an error" {
   expect statements(text) fails ParseError { line: 3, column: 8, .. }
 }
 
-type Call = event | question | statement | statements
+type Call = event | question | expectation | statement | statements
 
 // Prints what the call reads.
 fn Call.read(self, text: Str) -> Text {
   match self {
     :event => "{event(text)}"
     :question => "{question(text)}"
+    :expectation => "{expectation(text)}"
     :statement => "{statement(text)}"
     :statements => "{statements(text)}"
   }
@@ -127,6 +128,7 @@ const mistakes = [
   "P(é) in [1, 0]",
   "P(é) = 1 )",
   "P(total(1 if é, 2) > 1) = 1",
+  "E(1 if é, 2)",
 ]
 
 table LineEnd | text: Str {
@@ -170,7 +172,14 @@ test "one byte order mark at the start is skipped" {
 
 test "a mark at the start changes nothing but an error's offset" (asked: Event, drawn: Text) {
   call = each(Call.all)
-  for start in ["", "{asked}", "P({asked})", "P({asked}) = 1", "# é\r\nP({asked}) = 1\r"] {
+  for start in [
+    "",
+    "{asked}",
+    "P({asked})",
+    "E(1 if {asked})",
+    "P({asked}) = 1",
+    "# é\r\nP({asked}) = 1\r",
+  ] {
     for text in ["{start}", "{start} {drawn}"] {
       if call.error(text) is some(plain) {
         expect call.error("{mark}{text}") == ParseError { ..plain, offset: plain.offset + 3 }
@@ -359,4 +368,54 @@ test "a total with quotes is only a name" {
 test "the largest and the smallest amounts read back as they're printed" {
   read = event("total(-1e9999 if a, 1e-9999 if b) = 1e9999")
   expect event("{read}") == read
+}
+
+fn expectation_text(text: Str) -> Text {
+  parsed = expectation(text) catch e { return "{e.line}:{e.column} {e.message}" }
+  expect expectation("{parsed}") == parsed
+  "{parsed}"
+}
+
+test expectation_text {
+  "E(100 if flood,-2.5 if a or b|storm)"        => "E(100 if flood, -5/2 if a or b | storm)"
+  "E # of\r( 1 # this\n if \"a, b\" | always )" => `E(1 if "a, b")`
+  "E(10 if total, 10 if if and E | E)"          => "E(10 if total, 10 if if and E | E)"
+  "E(1 if total(2 if a, 3 if b) > 2, 4 if c)"   => "E(1 if total(2 if a, 3 if b) > 2, 4 if c)"
+  "E()"                                         => "E()"
+  "E(|storm)"                                   => "E( | storm)"
+  "E(1,000 if a)"                               => "1:4 expected if after an amount"
+  "E(5)"                                        => "1:4 expected if after an amount"
+  "E(1e10000 if a)"                             => "1:3 an exponent can be at most 9999 either way"
+  "E(flood)"                                    => "1:3 expected a number such as 0.25, 1/4, 25% or 2.5e-6"
+  "E(1 if a,\r2 if \"b)\n\""                    => "2:6 this quote isn't closed on its line"
+  "E(5 if a) = 1"                               => "1:11 expected the end"
+  "P(a)"                                        => "1:1 expected E(…)"
+}
+
+test "an expected total isn't a statement, or a question about a probability" {
+  expect complaint("P(a) = 1\nE(5 if a) = 1") == "2:1 expected P(…)"
+  expect question("E(5 if a)") fails ParseError { column: 1, .. }
+}
+
+test "an expected total's events can be nested as deep as a question's" {
+  expect expectation("E(1 if {"not ".repeat(200)}a)") succeeds
+  expect expectation("E(1 if {"not ".repeat(201)}a)") fails ParseError { .. }
+}
+
+test "a printed expectation reads back with the same amounts and meaning" (
+  original: Expectation,
+  names_in_world: List<Text>,
+) {
+  if has_line_end("{original}") {
+    expect expectation("{original}") fails ParseError { .. }
+    return
+  }
+
+  (parsed, world) = (expectation("{original}"), Set.of(names_in_world))
+  expect parsed.given.happens_in(world) == original.given.happens_in(world)
+  expect parsed.amounts.size == original.amounts.size
+  for at, amount in original.amounts {
+    expect parsed.amounts[at].value.compare(amount.value) == 0
+    expect parsed.amounts[at].event.happens_in(world) == amount.event.happens_in(world)
+  }
 }
