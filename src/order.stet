@@ -79,11 +79,19 @@ fn Groups.add(edit self, event: Event) -> List<Size> {
         | :exactly(_, parts) => {
       var members = List<Size>()
       for part in parts { members.append(@add(part)) }
-      members.sort()
-      members.dedup()
-      if members.size > 1 { @all.add(members) }
-      members
+      @add_group(members)
     }
-    :total(amounts, _, _) => @add(:all_of(amounts.map(amount => amount.event)))
+    :total(amounts, _, _) => {
+      var members = List<Size>()
+      for amount in amounts { members.append(@add(amount.event)) }
+      @add_group(members)
+    }
   }
+}
+
+fn Groups.add_group(edit self, take members: List<Size>) -> List<Size> {
+  members.sort()
+  members.dedup()
+  if members.size > 1 { @all.add(members) }
+  members
 }

@@ -13,7 +13,7 @@ data Band { node: NodeId, above: Integer?, up_to: Integer? }
 
 // A total has a whole value for each of its events. `bands` has what's known for each list of nodes
 // that the choices so far can bring those events to, lowest band first.
-type Total { values: List<Integer>, bands: Map<List<NodeId>, List<Band>> = Map() }
+type Total { values: List<Integer> = [], bands: Map<List<NodeId>, List<Band>> = Map() }
 
 fn Diagram.add_limit(
   edit self,
@@ -22,8 +22,12 @@ fn Diagram.add_limit(
   limit: Fraction,
 ) -> NodeId {
   unit = common_denominator(amounts.map(amount => amount.value) + [limit])
-  parts = @add_each(amounts.map(amount => amount.event))
-  var total = Total { values: amounts.map(amount => amount.value.scaled(unit)) }
+  var total = Total {}, parts = List<NodeId>()
+  for amount in amounts {
+    total.values.push(amount.value.scaled(unit))
+    parts.push(@add(amount.event))
+  }
+
   reached = @reach(edit total, parts, limit.scaled(unit)).node
   passed = @reach(edit total, parts, limit.scaled(unit).add_int(1)).node
 
