@@ -31,6 +31,8 @@ pub type Statement = statement.Statement
 pub type Model = model.Model
 pub type Range = model.Range
 pub type Bound = model.Bound
+pub type ExpectedRange = model.ExpectedRange
+pub type ExpectedBound = model.ExpectedBound
 pub type Conflict = model.Conflict
 pub type ImpossibleCondition = model.ImpossibleCondition
 

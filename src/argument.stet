@@ -8,6 +8,9 @@
 //
 // The simplex method's prices are such an argument. A world that refutes it is a column that's
 // worth adding, and if there's none, the argument is sound and the bound has been found.
+//
+// An expected total is argued in the same way. Its margin is d × total - n where its condition
+// happens, and 0 elsewhere.
 
 part proofs/argument
 
@@ -16,7 +19,9 @@ import ./combination { Combination, Term, margin, total_pay }
 import ./diagram { Diagram, NodeId, never_node }
 import ./distribution { Distribution, is_lower_bound }
 import ./event { World, happens }
+import ./expectation { Expectation }
 import ./fraction { Fraction, Probability }
+import ./goal { Goal }
 import ./order
 import ./rational { Rational }
 import ./search { Penalty }
@@ -27,34 +32,43 @@ import ./statement { Question, Statement }
 pub data Premise { statement: Size, multiple: Integer } where not multiple.is_zero()
 
 // Says that in every world, `scale` times the margin over `limit` is at least the premises' sum.
-pub data Argument { limit: Probability, scale: Integer, premises: List<Premise> }
+pub data Argument { limit: Fraction, scale: Integer, premises: List<Premise> }
   where scale.sign() > 0
 
-// Tests arguments about one question. It has a split for each statement, and one for the question.
+// Tests arguments about one goal. It has a split for each statement, and for each of the goal's
+// questions.
 pub type Critic {
   pub readonly statements: List<Statement>,
-  pub readonly question: Question,
+  pub readonly goal: Goal,
   pub readonly diagram: Diagram,
   pub readonly splits: List<Split>,
-  pub readonly goal: Split,
+  pub readonly goal_splits: List<Split>,
 }
-  claim @goal.stands_for(@question, @diagram) and @splits.size == @statements.size
+  claim @goal.is_split_as(@goal_splits, @diagram) and @splits.size == @statements.size
   claim every at, split in @splits { split.stands_for(@statements[at].question, @diagram) }
 
-pub fn Critic.new(take statements: List<Statement>, take question: Question) -> Critic {
-  claim result.statements == old statements and result.question == old question
+pub fn Critic.new(take statements: List<Statement>, take goal: Goal) -> Critic {
+  claim result.statements == old statements and result.goal == old goal
 
-  var diagram =
-    Diagram(order.order_names(statements.map(statement => statement.question) + [question]))
+  (stated, asked) = (statements.map(statement => statement.question), goal.questions())
+  var diagram = Diagram(order.order_names(stated + asked))
+  splits = split_each(edit diagram, stated)
+  goal_splits = split_each(edit diagram, asked)
+  Critic { statements, goal, diagram, splits, goal_splits }
+}
+
+fn split_each(edit diagram: Diagram, questions: [Question]) -> List<Split> {
+  claim diagram.keeps(old diagram) and result.size == questions.size
+  claim every at, split in result { split.stands_for(questions[at], diagram) }
+
   var splits = List<Split>()
-  for done, statement in statements {
-    invariant splits.size == done
+  for done, question in questions {
+    invariant diagram.keeps(old diagram) and splits.size == done
 
-    splits.push(Split(edit diagram, statement.question))
+    splits.push(Split(edit diagram, question))
   }
 
-  goal = Split(edit diagram, question)
-  Critic { statements, question, diagram, splits, goal }
+  splits
 }
 
 // Returns a world in which the argument is false, or none if it's sound. A guess, which says
@@ -66,37 +80,77 @@ pub fn Critic.refute(
   guess: List<Bool>? = none,
   usual: World = Set(),
 ) -> World? {
-  claim if result is none { is_lower_bound(argument.limit, @question, @statements) }
-  claim if result is none { argument.is_sound(@question, @statements) }
+  claim if result is none { argument.reaches(@goal, @statements) }
 
-  slack = @slack(argument)
-  if guess is some(is_present) and slack.is_negative(@diagram, is_present) {
+  slacks = @slacks(argument)
+  if guess is some(is_present) and slacks.any(slack => slack.is_negative(@diagram, is_present)) {
     return @diagram.world(is_present)
   }
 
-  is_present = search.cheapest_world(@diagram, slack.penalties, slack.budget, usual: usual) else {
-    proof sound_argument_is_bound(argument, @question, @statements)
-    return none
+  for slack in slacks {
+    found = search.cheapest_world(@diagram, slack.penalties, slack.budget, usual: usual)
+    if found is some(is_present) { return @diagram.world(is_present) }
   }
 
-  @diagram.world(is_present)
+  none
 }
 
-fn Critic.slack(self, argument: Argument) -> Slack {
-  claim every premise in argument.premises { premise.statement < @statements.size }
-  claim every world: World {
-    result.value(@diagram, world)
-      == argument.scale.value() * margin(@question, argument.limit, world)
-        - premises_sum(argument.premises, @statements, world)
+// The argument is true in a world if none of these is negative there.
+fn Critic.slacks(self, argument: Argument) -> List<Slack> {
+  var slack = Slack { penalties: [], budget: Integer.from_int(0) }
+  match @goal {
+    :chance(question) => {
+      slack.add_margin(
+        @goal_splits[0],
+        argument.limit,
+        argument.scale,
+        proof_only((@diagram, question)),
+      )
+      @subtract_premises(edit slack, argument.premises)
+      [slack]
+    }
+    :average(expectation) => {
+      // The two sides of the condition are searched apart. If each amount waited on the condition,
+      // the search would have to tell apart every set of events that had happened so far.
+      condition = @goal_splits[0]
+      @subtract_premises(edit slack, argument.premises)
+      var inside = copy slack
+      @add_total(edit inside, expectation, argument)
+      inside.excuse(condition.miss, proof_only(@diagram))
+      if condition.miss == never_node { return [inside] }
+
+      slack.excuse(condition.hit, proof_only(@diagram))
+      [inside, slack]
+    }
+  }
+}
+
+// Adds `scale` times the margin that the total has where its condition happens. The scale has to
+// make each amount whole.
+fn Critic.add_total(self, edit slack: Slack, expectation: Expectation, argument: Argument) {
+  unit = argument.scale.mul(argument.limit.denominator)
+  for at, amount in expectation.amounts {
+    slack.add_margin(
+      @goal_splits[at + 1],
+      Fraction(0),
+      amount.value.scaled(unit),
+      proof_only((@diagram, Question { event: amount.event })),
+    )
   }
 
-  var slack = Slack { penalties: [], budget: Integer.from_int(0) }
-  slack.add_margin(@goal, argument.limit, argument.scale, proof_only((@diagram, @question)))
-  for done, premise in argument.premises {
+  slack.budget = slack.budget.add(argument.scale.mul(argument.limit.numerator))
+}
+
+fn Critic.subtract_premises(self, edit slack: Slack, premises: [Premise]) {
+  claim every world: World {
+    slack.value(@diagram, world)
+      == (old slack).value(@diagram, world) - premises_sum(premises, @statements, world)
+  }
+
+  for done, premise in premises {
     invariant every world: World {
       slack.value(@diagram, world)
-        == argument.scale.value() * margin(@question, argument.limit, world)
-          - premises_sum(argument.premises[..done], @statements, world)
+        == (old slack).value(@diagram, world) - premises_sum(premises[..done], @statements, world)
     }
 
     slack.add_margin(
@@ -106,8 +160,6 @@ fn Critic.slack(self, argument: Argument) -> Slack {
       proof_only((@diagram, @statements[premise.statement].question)),
     )
   }
-
-  slack
 }
 
 fn Premise.limit(self, statements: [Statement]) -> Probability {
@@ -151,6 +203,15 @@ fn Slack.add_penalty(edit self, node: NodeId, cost: search.Cost, diagram: ProofO
   }
 
   if node != never_node and not cost.is_zero() { @penalties.push(Penalty { node, cost }) }
+}
+
+// Leaves the worlds where the node holds out of the search, by making them pay the whole budget.
+fn Slack.excuse(edit self, node: NodeId, diagram: ProofOnly<Diagram>) {
+  claim every world: World {
+    diagram.holds(node, world) or @value(diagram, world) == (old self).value(diagram, world)
+  }
+
+  if @budget.sign() > 0 { @add_penalty(node, @budget, diagram) }
 }
 
 fn Slack.is_negative(self, diagram: Diagram, is_present: [Bool]) -> Bool {
@@ -231,5 +292,14 @@ fn Premise.term(self, statements: [Statement], unit: Integer) -> Term {
 pub spec fn Argument.is_sound(self, question: Question, statements: [Statement]) -> Bool {
   every world: World {
     premises_sum(@premises, statements, world) <= @scale.value() * margin(question, @limit, world)
+  }
+}
+
+// The argument is sound, if its goal is a probability.
+pub spec fn Argument.reaches(self, goal: Goal, statements: [Statement]) -> Bool {
+  if goal is :chance(question) {
+    @is_sound(question, statements) and is_lower_bound(@limit, question, statements)
+  } else {
+    true
   }
 }

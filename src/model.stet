@@ -1,12 +1,13 @@
 // Answers questions from a set of statements.
 
-part proofs/model
+part average, proofs/model
 
 import ./argument { Critic }
 import ./cluster { Cluster, Focus }
 import ./combination { Combination, Side, Term, bet, total_pay }
 import ./distribution { Distribution, is_lower_bound, is_upper_bound }
 import ./event { Event, World, happens }
+import ./expectation { Expectation }
 import ./fraction { Fraction, Probability, common_denominator }
 import ./names
 import ./program { Program }
@@ -52,10 +53,14 @@ pub data Range { low: Bound, high: Bound, unknown_names: List<Text> }
 
 Range is Shown {
   fn text(self) -> Text {
-    ends = "[{@low.probability}, {@high.probability}]"
-    if @unknown_names.is_empty() { return ends }
-    "{ends} (no statement mentions {@unknown_names.map(name => names.written(name)).join(", ")})"
+    range_text(@low.probability, @high.probability, @unknown_names)
   }
+}
+
+fn range_text(low: Fraction, high: Fraction, unknown_names: [Text]) -> Text {
+  ends = "[{low}, {high}]"
+  if unknown_names.is_empty() { return ends }
+  "{ends} (no statement mentions {unknown_names.map(name => names.written(name)).join(", ")})"
 }
 
 pub fn Model.new(take statements: List<Statement>) -> Model fails Conflict {
@@ -69,7 +74,7 @@ pub fn Model.new(take statements: List<Statement>) -> Model fails Conflict {
     every term in found.reason.terms { not term.is_idle() }
   }
 
-  critic = Critic(statements, Question { event: :any_of([]) })
+  critic = Critic(statements, :chance(Question { event: :any_of([]) }))
   var clusters = List<Cluster>()
   for members in cluster.linked(statements) {
     var program = Program(statements, members)
@@ -309,7 +314,8 @@ fn Model.focus_where_possible(self, question: Question) -> Focus {
   var focus = Focus(@clusters, @statements, question)
   if checked(focus.distribution(), @statements).allows(condition) { return focus }
 
-  argument = focus.program.minimize(Critic(@statements, Question { event: :opposite(condition) }))
+  argument =
+    focus.program.minimize(Critic(@statements, :chance(Question { event: :opposite(condition) })))
   if argument.limit == Fraction(1) {
     prove every other: Distribution {
       if other.satisfies_all(@statements) {
@@ -336,7 +342,7 @@ fn lower_bound(take focus: Focus, statements: [Statement], question: Question) -
   claim result.is_reached(question, statements)
   claim result.is_shown(question, :at_least, statements)
 
-  argument = focus.program.minimize(Critic(statements, question))
+  argument = focus.program.minimize(Critic(statements, :chance(question)))
   example = checked(focus.distribution(), statements)
   if example.probability(question) != argument.limit { panic("the example is at the bound") }
   Bound { probability: argument.limit, example, reason: argument.combination(statements) }

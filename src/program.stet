@@ -3,8 +3,9 @@
 
 import big { Integer }
 import ./argument { Argument, Critic, Premise }
-import ./distribution { Distribution, Share, is_lower_bound }
-import ./event { World }
+import ./distribution { Distribution, Share }
+import ./event { World, total_in }
+import ./expectation { Expectation }
 import ./fraction {
   Fraction, Probability, certain, common_denominator, exact_quotient, rough_quotient,
 }
@@ -66,12 +67,11 @@ fn quiet_world(statements: [Statement]) -> World {
 }
 
 // Finds a distribution that meets the statements, or else returns a sound argument that the
-// critic's question, which has to be P(never), is 1.
+// critic's goal, which has to be P(never), is 1.
 pub fn Program.meet_statements(edit self, critic: Critic) -> Argument? {
   claim if result is some(argument) {
     argument.limit.numerator.value() == argument.limit.denominator.value()
-      and is_lower_bound(argument.limit, critic.question, critic.statements)
-      and argument.is_sound(critic.question, critic.statements)
+      and argument.reaches(critic.goal, critic.statements)
   }
 
   starts = [@quiet]
@@ -89,7 +89,7 @@ pub fn Program.meet_statements(edit self, critic: Critic) -> Argument? {
 
     var guess: List<Bool>? = none
     if scout.takes_turn() {
-      features = @features(critic, shortfall.by_constraint, Fraction(0))
+      features = @features(critic, shortfall.by_constraint, Fraction(0), Integer.from_int(1))
 
       // Climbing from the quiet world changes only the names that are short. Those worlds are
       // nested, which meets a list of single probabilities in one pivot each.
@@ -98,13 +98,13 @@ pub fn Program.meet_statements(edit self, critic: Critic) -> Argument? {
     }
 
     world = critic.refute(argument, guess, @quiet) else return argument
-    @enter(world, [false])
+    @enter(world, [Integer.from_int(0)])
   }
 }
 
 // Finds a distribution that meets the statements using only these worlds, which have to be enough.
 pub fn Program.meet_statements_among(edit self, worlds: [World]) {
-  columns = worlds.map(world => @column(world, [false]))
+  columns = worlds.map(world => @column(world, [Integer.from_int(0)]))
   var next = 0
   loop {
     shortfall = @tableau.prices(0)
@@ -122,22 +122,21 @@ pub fn Program.meet_statements_among(edit self, worlds: [World]) {
   }
 }
 
-// Moves to a distribution in which the critic's question has its least probability, and returns a
-// sound argument for that. The present distribution has to meet the statements, and give the
-// question's condition some probability.
+// Moves to a distribution in which the critic's goal has its least value, and returns a sound
+// argument for that. The present distribution has to meet the statements, and give the goal's
+// condition some probability.
 //
-// The probability is a ratio, both / given. If it's now r, then any step that lowers
+// The value is a ratio, both / given. If it's now r, then any step that lowers
 // both - r × given also lowers the ratio, and can't bring `given` to 0.
 pub fn Program.minimize(edit self, critic: Critic) -> Argument {
-  claim is_lower_bound(result.limit, critic.question, critic.statements)
-  claim result.is_sound(critic.question, critic.statements)
+  claim result.reaches(critic.goal, critic.statements)
 
-  question = critic.question
+  goal = critic.goal.as_expectation()
+  (unit, floor) = (goal.unit(), goal.floor())
   @tableau.clear_objectives()
-  @tableau.add_objective(
-    world => question.given.happens_in(world) and question.event.happens_in(world)
-  )
-  @tableau.add_objective(world => question.given.happens_in(world))
+  for objective in 0..2 {
+    @tableau.add_objective(world => costs(goal, unit, world)[objective])
+  }
 
   // Staying close to the likeliest world keeps the tableau sparse.
   usual = @distribution().likeliest_world()
@@ -146,9 +145,9 @@ pub fn Program.minimize(edit self, critic: Critic) -> Argument {
     (both, given) = (@tableau.prices(0), @tableau.prices(1))
     ratio = Fraction.ratio(both.value, given.value)
 
-    // A probability of 0 is the least whatever the statements say, so it needs no prices.
+    // The floor is the least whatever the statements say, so it needs no prices.
     prices = List.filled_by(@limits.size + 1, at => {
-      if both.value.is_zero() { return Integer.from_int(0) }
+      if ratio == floor { return Integer.from_int(0) }
       both.by_constraint[at].mul(ratio.denominator)
         .sub(given.by_constraint[at].mul(ratio.numerator))
     })
@@ -157,34 +156,39 @@ pub fn Program.minimize(edit self, critic: Critic) -> Argument {
 
     argument = Argument {
       limit: ratio,
-      scale: @tableau.determinant.mul(@total),
+      scale: @tableau.determinant.mul(@total).mul(unit),
       premises: @premises(prices),
     }
 
     var guess: List<Bool>? = none
     if scout.takes_turn() {
-      guess = scout.guess(critic.diagram, @features(critic, prices, ratio), @tableau.labels())
+      guess = scout.guess(critic.diagram, @features(critic, prices, ratio, unit), @tableau.labels())
     }
 
     world = critic.refute(argument, guess, usual) else return argument
-    is_given = question.given.happens_in(world)
-    @enter(world, [is_given and question.event.happens_in(world), is_given])
+    @enter(world, costs(goal, unit, world))
   }
+}
+
+// Returns what a world adds to `both` and to `given`, which are times the unit to keep them whole.
+fn costs(goal: Expectation, unit: Integer, world: World) -> List<Integer> {
+  if not goal.given.happens_in(world) { return List.filled(2, Integer.from_int(0)) }
+  [total_in(goal.amounts, world).scaled(unit), unit]
 }
 
 pub fn Program.distribution(self) -> Distribution {
   Distribution.of(@tableau.amounts().map(((world, weight)) => Share { world, weight }))
 }
 
-fn Program.enter(edit self, take world: World, is_counted: [Bool]) {
-  column = @column(world, is_counted)
+fn Program.enter(edit self, take world: World, take costs: List<Integer>) {
+  column = @column(world, costs)
   @tableau.enter(world, column)
 }
 
-fn Program.column(self, world: World, is_counted: [Bool]) -> Column {
+fn Program.column(self, world: World, take costs: List<Integer>) -> Column {
   var entries = @limits.map(limit => limit.entry(world))
   entries.push(Integer.from_int(1))
-  Column { entries, costs: is_counted.map(counts => Integer.from_int(Int(counts))) }
+  Column { entries, costs }
 }
 
 // Turns the constraints' prices into multiples of the statements' margins, all times `total`.
@@ -207,17 +211,22 @@ fn Program.premises(self, prices: [Integer]) -> List<Premise> {
   premises
 }
 
-// The features are the limits, the total and the critic's question.
+// The features are the limits, the total and the parts of the critic's goal.
 fn Program.scout(self, critic: Critic) -> Scout {
-  Scout(
-    critic.diagram,
-    @limits.map(limit => critic.splits[limit.statement]) + [always_hit, critic.goal],
-  )
+  goal = goal_parts(critic, Fraction(0)).map(part => part.0)
+  splits = @limits.map(limit => critic.splits[limit.statement]) + [always_hit] + goal
+  Scout(critic.diagram, splits, goal.size)
 }
 
-// The prices are over the determinant times the ratio's denominator.
-fn Program.features(self, critic: Critic, prices: [Integer], ratio: Fraction) -> List<Feature> {
-  denominator = @tableau.determinant.mul(ratio.denominator)
+// The prices are over the determinant times the unit and the ratio's denominator.
+fn Program.features(
+  self,
+  critic: Critic,
+  prices: [Integer],
+  ratio: Fraction,
+  unit: Integer,
+) -> List<Feature> {
+  denominator = @tableau.determinant.mul(unit).mul(ratio.denominator)
   var features = List<Feature>()
   for at, price in prices {
     var feature = Feature {
@@ -237,16 +246,26 @@ fn Program.features(self, critic: Critic, prices: [Integer], ratio: Fraction) ->
     features.push(feature)
   }
 
-  rough = rough_quotient(ratio.numerator, ratio.denominator)
-  features.push(Feature {
-    split: critic.goal,
-    on_hit: 1.0 - rough,
-    on_miss: -rough,
-    price: -1.0,
-    direction: List.filled(features[0].direction.size, 0.0),
-  })
+  direction = List.filled(features[0].direction.size, 0.0)
+  for (split, on_hit, on_miss) in goal_parts(critic, ratio) {
+    features.push(Feature { split, on_hit, on_miss, price: -1.0, direction })
+  }
 
   features
+}
+
+// Returns splits, each with a value for a hit and a miss, that add up to the goal minus the ratio.
+fn goal_parts(critic: Critic, ratio: Fraction) -> List<(Split, F64, F64)> {
+  (first, rough) = (critic.goal_splits[0], rough_quotient(ratio.numerator, ratio.denominator))
+  :average(expectation) = critic.goal else return [(first, 1.0 - rough, -rough)]
+
+  var parts: List<(Split, F64, F64)> = [(Split { ..always_hit, off: first.miss }, -rough, 0.0)]
+  for at, amount in expectation.amounts {
+    value = rough_quotient(amount.value.numerator, amount.value.denominator)
+    parts.push((Split { ..critic.goal_splits[at + 1], off: first.miss }, value, 0.0))
+  }
+
+  parts
 }
 
 // A conditional statement says that its margin averages at least 0.

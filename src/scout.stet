@@ -35,15 +35,15 @@ pub type Scout { readers: List<List<Size>>, idle_turns: Int, rng: Rng }
 // A world, with its entry for each feature, and what those add up to.
 type Spot { is_present: List<Bool>, entries: List<F64>, gain: F64, direction: List<F64> }
 
-// The features of each guess have to have these splits, in this order. The last is the question's.
-pub fn Scout.new(diagram: Diagram, splits: [Split]) -> Scout {
+// The features of each guess have to have these splits, in this order. The last few are the goal's.
+pub fn Scout.new(diagram: Diagram, splits: [Split], goal_size: Size = 1) -> Scout {
   var readers = List.filled(diagram.names.size, List<Size>())
   var last_linked = List.filled_by(diagram.names.size, level => level)
   for feature, split in splits {
     levels = diagram.levels_under([split.hit, split.off]).keys().sorted()
     for level in levels {
       readers[level].push(feature)
-      if feature < splits.size - 1 {
+      if feature < splits.size - goal_size {
         last_linked[level] = max(last_linked[level], levels[levels.size - 1])
       }
     }

@@ -67,7 +67,9 @@ pub fn Tableau.new(take constraints: List<Constraint>) -> Tableau<Label> {
   }
 
   tableau.draw_nudges()
-  tableau.objectives.push(tableau.sum_rows(variable => variable is :shortfall))
+  tableau.objectives.push(
+    tableau.sum_rows(variable => Integer.from_int(Int(variable is :shortfall)))
+  )
   tableau
 }
 
@@ -77,19 +79,22 @@ pub fn Tableau.clear_objectives(edit self) {
   @objectives.clear()
 }
 
-// Adds an objective in which a column costs 1 if its label passes the test, and otherwise 0.
-pub fn Tableau.add_objective(edit self, is_counted: fn(Label) -> Bool) {
-  @objectives.push(@sum_rows(variable => variable is :column(label) and is_counted(label)))
+// Adds an objective, given what the column with each label costs.
+pub fn Tableau.add_objective(edit self, cost_of: fn(Label) -> Integer) {
+  @objectives.push(@sum_rows(variable => {
+    if variable is :column(label) { cost_of(label) } else { Integer.from_int(0) }
+  }))
 }
 
-fn Tableau.sum_rows(self, is_counted: fn(Variable<Label>) -> Bool) -> Row {
+fn Tableau.sum_rows(self, cost_of: fn(Variable<Label>) -> Integer) -> Row {
   var sum = Row.zeros(@rows.size, @determinant)
   for at, variable in @basis {
-    if not is_counted(variable) { continue }
+    cost = cost_of(variable)
+    if cost.is_zero() { continue }
     row = @rows[at].over(@determinant)
-    for k, entry in row.entries { sum.entries[k] = sum.entries[k].add(entry) }
-    sum.value = sum.value.add(row.value)
-    sum.nudge = sum.nudge.add(row.nudge)
+    for k, entry in row.entries { sum.entries[k] = sum.entries[k].add(entry.mul(cost)) }
+    sum.value = sum.value.add(row.value.mul(cost))
+    sum.nudge = sum.nudge.add(row.nudge.mul(cost))
   }
 
   sum

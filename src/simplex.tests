@@ -38,7 +38,7 @@ fn Program.solve(self) -> Fraction? {
   var tableau = Tableau<Size>.new(@constraints)
   if descend(edit tableau, @columns, @is_counted.map(_ => false)) != Fraction(0) { return none }
   tableau.clear_objectives()
-  tableau.add_objective(at => @is_counted[at])
+  tableau.add_objective(at => Integer.from_int(Int(@is_counted[at])))
   least = descend(edit tableau, @columns, @is_counted)
 
   for k, constraint in @constraints {

@@ -1,6 +1,9 @@
 // Amounts on events, as a caller sees them.
 
-import odds { Amount, Conflict, Event, Fraction, Model, Question }
+import odds {
+  Amount, Conflict, Event, Expectation, ExpectedRange, Fraction, ImpossibleCondition, Model,
+  Question,
+}
 
 const register = "P(flood) = 0.1  P(fire) = 0.2  P(theft) = 0.3"
 const losses = "100 if flood, 60 if fire, 40 if theft"
@@ -54,4 +57,68 @@ test "a limit can be built in code, and a list has a total in each world" {
   expect odds.parse_event("{passed}") == passed
   expect "{model_of(register).range(Question { event: passed })}" == "[1/10, 1/10]"
   expect odds.total_in(built_amounts(), Set.of(["flood"])) == Fraction(399, 4)
+}
+
+fn expected_range(statements: Str, question: Str) -> ExpectedRange {
+  model_of(statements).expected_range(odds.parse_expectation(question.replace("L", losses)))
+}
+
+fn average_text(statements: Str, question: Str) -> Text { "{expected_range(statements, question)}" }
+
+const project = "P(late) = 0.7  P(over) = 0.6"
+
+test average_text {
+  register, "E(L)"                                       => "[34, 34]"
+  register, "E(L | fire)"                                => "[60, 150]"
+  register, "E(L | total(L) >= 100)"                     => "[100, 200]"
+  register, "E(10 if total(L) >= 100)"                   => "[1, 3]"
+  register, "E(100 if flod, 0 if x, 60 if fire | strom)" => "[0, 160] (no statement mentions flod, x, strom)"
+  project, "E(100 if late and over, 80 if late or over)" => "[110, 116]"
+  project, "E(1 if late and over)"                       => "[3/10, 3/5]"
+  "P(a) in [1/4, 1/2]", "E(-30 if a, 10 if always)"      => "[-5, 5/2]"
+  "P(a) in [1/4, 1/2]", "E(30 if a, -10 if always)"      => "[-5/2, 5]"
+  "P(a) in [1/4, 1/2]", "E(5 if a, -5 if a)"             => "[0, 0]"
+  "P(a) in [1/4, 1/2]", "E()"                            => "[0, 0]"
+  "P(a) in [1/4, 1/2]", "E( | a)"                        => "[0, 0]"
+  "P(total) = 0.2  P(if and E) = 0.1", "E(10 if total, 10 if if and E)" => "[3, 3]"
+  "", "E(5 if always, 7 if never)"                       => "[5, 5]"
+}
+
+test "each end of an expected total has an example and a reason" {
+  range = expected_range(project, "E(100 if late and over, 80 if late or over)")
+  both = odds.parse_question("P(late and over)")
+  expect range.low.example.probability(both) == Fraction(3, 10)
+  expect range.high.example.probability(both) == Fraction(3, 5)
+  expect "{range.low.reason}" == "100 × [P(late) >= 7/10] + 100 × [P(over) >= 3/5]"
+  expect "{range.high.reason}" == "80 × [P(late) <= 7/10] + 100 × [P(over) <= 3/5]"
+}
+
+test "an expected total is refused if its condition can't happen" {
+  expect expected_range(register, "E(L | total(L) > 200)") fails ImpossibleCondition { .. }
+  _ = expected_range(
+    "{register}  P(storm) = 0",
+    each("E(L | storm)", "E( | storm)"),
+  ) catch ImpossibleCondition(found) {
+    expect "{found}" == "the condition storm has probability 0, by 1 × [P(storm) <= 0]"
+    return
+  }
+
+  panic("the condition should be impossible")
+}
+
+test "an expected total can be built in code, and asked of any distribution" {
+  (model, asked) = (model_of(register), Expectation { amounts: built_amounts() })
+  expect "{asked}" == "E(100 if flood, -1/4 if always)"
+  expect "{model.expected_range(asked)}" == "[39/4, 39/4]"
+  expect model.example.average(asked) == Fraction(39, 4)
+  expect model.example.average(Expectation { ..asked, given: :named("storm") }) is none
+}
+
+test "amounts that no float can hold are still exact" {
+  range = expected_range(
+    "P(at least 3 of (a, b, c, d, e, f)) = 1/2",
+    "E(1e400 if a or b or c or d, -1e-400 if e)",
+  )
+  expect range.low.value == Fraction.parse("4{"9".repeat(799)}e-400")
+  expect range.high.value == Fraction.parse("1e400")
 }

@@ -173,3 +173,14 @@ fn equal_singles(count: Size) -> List<Text> { List.filled_by(count, n => "P(e{n}
 test "a limit on 20 amounts to the cent meets Markov's bound" {
   expect range_text(equal_singles(20), "P(total({amounts_to_the_cent()}) >= 1000000)") == "[0, 1/5]"
 }
+
+fn average_text(statements: [Text], question: Str) -> Text {
+  "{model_of(statements).expected_range(odds.parse_expectation(question))}"
+}
+
+// The least is the ten smallest amounts, and the most is all of them.
+test "20 amounts to the cent can be averaged given a limit on their own total" {
+  amounts = amounts_to_the_cent()
+  expect average_text(equal_singles(20), "E({amounts} | total({amounts}) >= 1000000)")
+    == "[{Fraction(100_002_046, 100)}, {Fraction(202_097_150, 100)}]"
+}

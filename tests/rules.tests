@@ -6,8 +6,8 @@
 
 import big { Nat }
 import odds {
-  Amount, Bound, Combination, Conflict, Distribution, Event, Fraction, ImpossibleCondition, Model,
-  Outcome, Question, Statement, World,
+  Amount, Bound, Combination, Conflict, Distribution, Event, Expectation, ExpectedBound, Fraction,
+  ImpossibleCondition, Model, Outcome, Question, Statement, World,
 }
 import random { Rng }
 import ../src/samples
@@ -334,4 +334,76 @@ test "a question can span topics whose statements are listed in any order" (seed
   var statements = statements_on_topics(edit rng, 3).flat_map(topic => topic)
   rng.shuffle(edit statements)
   expect_evidence(statements, random_question(edit rng, names), samples.all_worlds(names))
+}
+
+fn mean(outcomes: [Outcome], expectation: Expectation) -> Fraction? {
+  var sum = Fraction(0), given = Fraction(0)
+  for outcome in outcomes {
+    if not occurs(expectation.given, outcome.world) { continue }
+    given = given.add(outcome.probability)
+    sum = sum.add(added_up(expectation.amounts, outcome.world).mul(outcome.probability))
+  }
+
+  sum.div(given)
+}
+
+// The direction is 1 at the low end, and -1 at the high end.
+fn expect_average_bound(
+  bound: ExpectedBound,
+  direction: Int,
+  statements: [Statement],
+  expectation: Expectation,
+  worlds: [World],
+) {
+  expect_example(bound.example, statements)
+  expect mean(bound.example.outcomes(), expectation) == bound.value
+  expect bound.example.average(expectation) == bound.value
+  for world in worlds {
+    spare = added_up(expectation.amounts, world).sub(bound.value).mul(Fraction(direction))
+    most = if occurs(expectation.given, world) { spare } else { Fraction(0) }
+    expect payoff(bound.reason, statements, world).compare(most) <= 0
+  }
+}
+
+fn expect_average_evidence(statements: [Statement], expectation: Expectation, worlds: [World]) {
+  model = Model(statements)
+  range = model.expected_range(expectation) catch ImpossibleCondition(impossible) {
+    expect impossible.condition == expectation.given
+    expect_impossible(impossible, statements, worlds)
+    return
+  }
+
+  expect_average_bound(range.low, 1, statements, expectation, worlds)
+  expect_average_bound(range.high, -1, statements, expectation, worlds)
+
+  amounts =
+    expectation.amounts.map(amount => Amount { ..amount, value: Fraction(0).sub(amount.value) })
+  negated = model.expected_range(Expectation { amounts, given: expectation.given })
+  expect range.low.value.add(negated.high.value) == Fraction(0)
+}
+
+fn random_expectation(edit rng: Rng, names: [Text]) -> Expectation {
+  amounts = samples.random_amounts(edit rng, names, rng.below(3))
+  if rng.below(2) == 0 { return Expectation { amounts } }
+  Expectation { amounts, given: samples.random_event(edit rng, names, 1) }
+}
+
+// With six names, the first statement links them all, so the worlds are guessed.
+test "an expected total's range has the truth in it, and evidence that holds" (seed: u64) {
+  var rng = random.new(seed), names = samples.numbered_names(1 + rng.below(6))
+  worlds = samples.all_worlds(names)
+  truth = random_truth(edit rng, worlds)
+  var questions = List.filled_by(rng.below(8), _ => random_question(edit rng, names))
+  if names.size == 6 {
+    questions.insert(0, Question { event: :at_least(3, names.map(name => Event.named(name))) })
+  }
+
+  statements = true_statements(edit rng, truth, questions)
+  expectation = random_expectation(edit rng, names)
+  if mean(truth, expectation) is some(value) {
+    range = Model(statements).expected_range(expectation)
+    expect is_between(range.low.value, value, range.high.value)
+  }
+
+  expect_average_evidence(statements, expectation, worlds)
 }
