@@ -19,24 +19,29 @@ ExpectedRange is Shown {
 // condition, that's among the distributions in which the condition can happen.
 pub fn Model.expected_range(self, expectation: Expectation) -> ExpectedRange
     fails ImpossibleCondition {
-  question = expectation.as_question()
-  start = @focus_where_possible(question)
-  low = lowest_average(start, @statements, expectation)
-  negated = lowest_average(start, @statements, expectation.negated())
+  _ = @focus_where_possible(Question { event: Event.always(), given: expectation.given })
+  pieces = Pieces(@clusters, expectation)
+  low = lowest_average(pieces, @statements, expectation)
+  negated = lowest_average(pieces, @statements, expectation.negated())
   ExpectedRange {
     low,
     high: ExpectedBound { ..negated, value: negated.value.neg() },
-    unknown_names: @unknown_names(question),
+    unknown_names: @unknown_names(expectation.as_question()),
   }
 }
 
+// Putting the pieces together isn't proved, so the whole argument is tried in every world.
 fn lowest_average(
-  take focus: Focus,
+  pieces: Pieces,
   statements: [Statement],
   expectation: Expectation,
 ) -> ExpectedBound {
-  argument = focus.program.minimize(Critic(statements, :average(expectation)))
-  example = checked(focus.distribution(), statements)
+  (argument, found) = pieces.minimize(statements, expectation)
+  if Critic(statements, :average(expectation)).refute(argument) is not none {
+    panic("the argument holds in every world")
+  }
+
+  example = checked(found, statements)
   if example.average(expectation) != argument.limit { panic("the example is at the bound") }
   ExpectedBound { value: argument.limit, example, reason: argument.combination(statements) }
 }

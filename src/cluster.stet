@@ -4,24 +4,33 @@
 
 import graph { UnionFind }
 import ./distribution { Distribution }
+import ./event { World }
 import ./program { Program }
 import ./statement { Question, Statement }
 
 // Returns the positions of each cluster's statements.
 pub fn linked(statements: [Statement]) -> List<List<Size>> {
-  var links = UnionFind(), first_uses = Map<Text, Size>()
-  for at, statement in statements {
-    for name, _ in statement.question.leanings() {
-      _ = links.union(at, first_uses.get_or_insert(name, at))
-    }
-  }
-
-  var clusters = Map<Size, List<Size>>()
-  for at in 0..statements.size { clusters.get_or_insert(links.find(at), []).push(at) }
-  clusters.values()
+  linked_by_names(statements.map(statement => statement.question.leanings().keys()))
 }
 
-pub type Cluster { members: List<Size>, names: Set<Text>, program: Program, example: Distribution }
+// Groups the positions of the lists that share a name, even through others.
+pub fn linked_by_names(lists: [List<Text>]) -> List<List<Size>> {
+  var links = UnionFind(), first_uses = Map<Text, Size>()
+  for at, names in lists {
+    for name in names { _ = links.union(at, first_uses.get_or_insert(name, at)) }
+  }
+
+  var groups = Map<Size, List<Size>>()
+  for at in 0..lists.size { groups.get_or_insert(links.find(at), []).push(at) }
+  groups.values()
+}
+
+pub type Cluster {
+  pub readonly members: List<Size>,
+  pub readonly names: Set<Text>,
+  program: Program,
+  pub readonly example: Distribution,
+}
 
 // The program has to meet the statements at these positions already.
 pub fn Cluster.new(
@@ -37,6 +46,13 @@ pub fn joint_example(clusters: [Cluster]) -> Distribution {
   Distribution.joint(clusters.map(cluster => cluster.example), world => world.size)
 }
 
+// Returns worlds that can meet the examples' statements. Lining up those that favor the question's
+// event often starts a program at one end of its range.
+pub fn starting_worlds(examples: [Distribution], leanings: Map<Text, Int>) -> List<World> {
+  start = Distribution.joint(examples, world => world.keys().sum(name => leanings.get(name) else 0))
+  start.shares.map(share => share.world)
+}
+
 // A program that meets the statements which are linked to one question, and an example that meets
 // all of the others.
 pub type Focus { pub program: Program, others: Distribution }
@@ -48,13 +64,10 @@ pub fn Focus.new(clusters: [Cluster], statements: [Statement], question: Questio
   others = joint_example(clusters.filter(cluster => not cluster.names.has_any(names)))
   if mentioned is [only] { return Focus { program: only.program, others } }
 
-  // Lining up the worlds that favor the event often starts the program at one end of its range.
-  start = Distribution.joint(mentioned.map(cluster => cluster.example), world => {
-    world.keys().sum(name => leanings.get(name) else 0)
-  })
-
   var program = Program(statements, mentioned.flat_map(cluster => cluster.members).sorted())
-  program.meet_statements_among(start.shares.map(share => share.world))
+  program.meet_statements_among(
+    starting_worlds(mentioned.map(cluster => cluster.example), leanings)
+  )
   Focus { program, others }
 }
 

@@ -10,6 +10,7 @@ import ./event { Event, World, happens }
 import ./expectation { Expectation }
 import ./fraction { Fraction, Probability, common_denominator }
 import ./names
+import ./piece { Pieces }
 import ./program { Program }
 import ./rational { Rational }
 import ./statement { Question, Statement }

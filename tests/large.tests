@@ -184,3 +184,26 @@ test "20 amounts to the cent can be averaged given a limit on their own total" {
   expect average_text(equal_singles(20), "E({amounts} | total({amounts}) >= 1000000)")
     == "[{Fraction(100_002_046, 100)}, {Fraction(202_097_150, 100)}]"
 }
+
+// The risk e0 has the amount 1, and so on.
+fn rising_amounts(count: Size) -> Text { List.filled_by(count, n => "{n + 1} if e{n}").join(", ") }
+
+fn rising_risks(count: Size) -> List<Text> { List.filled_by(count, n => "P(e{n}) = {n + 1}/1000") }
+
+test "the expected total of 300 risks is the sum of their own" {
+  expect average_text(rising_risks(300), "E({rising_amounts(300)})") == "[180901/20, 180901/20]"
+}
+
+test "that's also so when each risk has a range, and some amounts are negative" {
+  var known = List<Text>(), amounts = List<Text>(), least = 0, most = 0
+  for n in 0..300 {
+    (low, width, value) = (n * 37 % 301, n * 61 % 199, n * 7919 % 1000 - 300)
+    known.push("P(e{n}) in [{low}/1000, {low + width}/1000]")
+    amounts.push("{value} if e{n}")
+    least += value * low + min(value * width, 0)
+    most += value * low + max(value * width, 0)
+  }
+
+  expect average_text(known, "E({amounts.join(", ")})")
+    == "[{Fraction(least, 1000)}, {Fraction(most, 1000)}]"
+}

@@ -407,3 +407,24 @@ test "an expected total's range has the truth in it, and evidence that holds" (s
 
   expect_average_evidence(statements, expectation, worlds)
 }
+
+// Each amount, and the condition, is about one topic. The last topic has no statements.
+test "an expected total can span topics that are solved apart" (seed: u64) {
+  var rng = random.new(seed), names = samples.numbered_names(7)
+  var statements = statements_on_topics(edit rng, 3).flat_map(topic => topic)
+  topics = names.chunks(2).list()
+  var amounts = List<Amount>()
+  for topic in topics {
+    amounts.append(samples.random_amounts(edit rng, topic, rng.below(2)))
+  }
+
+  rng.shuffle(edit statements)
+  rng.shuffle(edit amounts)
+
+  var expectation = Expectation { amounts }
+  if rng.below(4) > 0 {
+    expectation.given = samples.random_event(edit rng, topics[rng.below(4)], 1)
+  }
+
+  expect_average_evidence(statements, expectation, samples.all_worlds(names))
+}
