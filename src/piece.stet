@@ -5,10 +5,12 @@
 //
 // Nothing here is proved, so the caller checks the answer.
 
+part condition
+
 import ./argument { Argument, Critic, Premise }
 import ./cluster { Cluster }
 import ./distribution { Distribution }
-import ./event { World }
+import ./event { Amount, Event, World }
 import ./expectation { Expectation }
 import ./fraction { Fraction, common_denominator }
 import ./program { Program }
@@ -18,7 +20,8 @@ import ./statement { Question, Statement }
 // meet those statements.
 data Piece { items: List<Size>, members: List<Size>, worlds: List<World> }
 
-// The pieces of one list, and an example for each cluster of statements that's in none of them.
+// The pieces of one list, and an example for each cluster of statements that's in none of them. The
+// first piece is the condition's, and may have no amounts.
 pub type Pieces { all: List<Piece>, others: List<Distribution> }
 
 // A least average. Its reason has a weight for some statements' positions, which is negative for an
@@ -30,21 +33,15 @@ data Least {
 }
 
 pub fn Pieces.new(clusters: [Cluster], expectation: Expectation) -> Pieces {
-  // The positions are the clusters', then the amounts', and then the condition's.
-  (first_item, end) = (clusters.size, clusters.size + expectation.amounts.size)
-  var names = clusters.map(cluster => cluster.names.keys())
-  for amount in expectation.amounts { names.push(amount.event.leanings().keys()) }
+  // The positions are the condition's, then the amounts', and then the clusters'.
+  events = [expectation.given] + expectation.amounts.map(amount => amount.event)
+  names =
+    events.map(event => event.leanings().keys()) + clusters.map(cluster => cluster.names.keys())
 
-  // A condition links all of the amounts, even those with no names.
   leanings = expectation.as_question().leanings()
-  if expectation.is_conditional() {
-    for edit own in names[first_item..] { own.push("") }
-    names.push(leanings.keys() + [""])
-  }
-
   var pieces = Pieces { all: [], others: [] }
   for group in cluster.linked_by_names(names) {
-    own = group.filter(at => at < first_item)
+    own = group.filter(at => at >= events.size).map(at => at - events.size)
     examples = own.map(at => clusters[at].example)
     if own.size == group.size {
       pieces.others.append(examples)
@@ -52,7 +49,7 @@ pub fn Pieces.new(clusters: [Cluster], expectation: Expectation) -> Pieces {
     }
 
     pieces.all.push(Piece {
-      items: group.filter(at => first_item <= at < end).map(at => Size(at - first_item)),
+      items: group.filter(at => 0 < at < events.size).map(at => Size(at - 1)),
       members: own.flat_map(at => clusters[at].members).sorted(),
       worlds: cluster.starting_worlds(examples, leanings),
     })
@@ -69,8 +66,12 @@ pub fn Pieces.minimize(
   expectation: Expectation,
 ) -> (Argument, Distribution) {
   var least = Least {}
-  for piece in @all {
-    least.add(piece.minimize(statements, piece.share_of(expectation)))
+  if expectation.is_conditional() and @all.size > 1 {
+    least = @minimize_given(statements, expectation)
+  } else {
+    for piece in @all {
+      least.add(piece.minimize(statements, piece.share_of(expectation)))
+    }
   }
 
   example = Distribution.joint(least.parts + @others, _ => 0)
@@ -81,8 +82,20 @@ fn Piece.share_of(self, expectation: Expectation) -> Expectation {
   Expectation { amounts: @items.map(at => expectation.amounts[at]), given: expectation.given }
 }
 
-fn Piece.minimize(self, statements: [Statement], expectation: Expectation) -> Least {
-  own = @members.map(at => statements[at])
+// If there's a chance, the condition is given just that probability, as if by one more statement
+// after the caller's.
+fn Piece.minimize(
+  self,
+  statements: [Statement],
+  expectation: Expectation,
+  chance: Fraction? = none,
+) -> Least {
+  var own = @members.map(at => statements[at]), positions = copy @members
+  if chance is some(probability) {
+    own.push(Statement.exact(Question { event: expectation.given }, probability))
+    positions.push(statements.size)
+  }
+
   var program = Program(own, List.filled_by(own.size, at => Size(at)))
   program.meet_statements_among(@worlds)
   if not program.distribution().allows(expectation.given) {
@@ -93,7 +106,7 @@ fn Piece.minimize(self, statements: [Statement], expectation: Expectation) -> Le
   var least = Least { average: argument.limit, parts: [program.distribution()] }
   for term in argument.combination(own).terms {
     weight = if term.side == :at_least { term.weight } else { term.weight.neg() }
-    least.add_weight(@members[term.statement], weight)
+    least.add_weight(positions[term.statement], weight)
   }
 
   least
@@ -101,8 +114,12 @@ fn Piece.minimize(self, statements: [Statement], expectation: Expectation) -> Le
 
 fn Least.add(edit self, other: Least) {
   @average = @average.add(other.average)
-  for statement, weight in other.weights { @add_weight(statement, weight) }
+  @add_weights(other, Fraction(1))
   @parts.extend(other.parts)
+}
+
+fn Least.add_weights(edit self, other: Least, factor: Fraction) {
+  for statement, weight in other.weights { @add_weight(statement, weight.mul(factor)) }
 }
 
 // Bets on both ends of a statement may be netted, since that never makes them pay more.

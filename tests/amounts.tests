@@ -84,6 +84,27 @@ test average_text {
   "", "E(5 if always, 7 if never)"                       => "[5, 5]"
 }
 
+// Each of these has amounts that are linked to the condition only by its probability.
+test "the condition is as likely as suits each end" {
+  // The other risks can be confined to a storm, or kept out of it, most easily when it's rare.
+  expect average_text("{register}  P(storm) in [1/4, 1/2]", "E(L | storm)") == "[0, 128]"
+  expect average_text("P(a) = 1e-9999", "E(7 if a | storm)")
+    == "[0, 7] (no statement mentions storm)"
+
+  // A loss that only comes with a storm is thinned out as the storm gets likelier.
+  gales = "P(storm) in [1/10, 9/10]  P(gale and storm) = 1/10  P(a) = 1/2"
+  expect average_text(gales, "E(90 if gale, 1 if a | storm)") == "[94/9, 91]"
+
+  // Past a chance of 1/2, though, a storm has to overlap the other risk.
+  expect average_text(gales, "E(10 if gale, 90 if a | storm)") == "[2, 100]"
+}
+
+test "a name can't be mistaken for the solver's stand-in for the condition" {
+  known = "P(given) = 0.9  P(given_ | given) = 1  P(storm) = 0.5"
+  expect average_text(known, "E(10 if given, 5 if given__ and given | storm)")
+    == "[8, 15] (no statement mentions given__)"
+}
+
 test "each end of an expected total has an example and a reason" {
   range = expected_range(project, "E(100 if late and over, 80 if late or over)")
   both = odds.parse_question("P(late and over)")

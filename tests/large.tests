@@ -207,3 +207,12 @@ test "that's also so when each risk has a range, and some amounts are negative" 
   expect average_text(known, "E({amounts.join(", ")})")
     == "[{Fraction(least, 1000)}, {Fraction(most, 1000)}]"
 }
+
+// Each risk is in the storm as much as it can be at the high end, and not at all at the low end.
+test "300 risks can be averaged given a storm, or given a name that has no statement" {
+  most = List.filled_by(300, n => (n + 1) * min(n + 1, 200)).sum()
+  question = "E({rising_amounts(300)} | storm)"
+  expect average_text(rising_risks(300) + ["P(storm) in [0.2, 0.4]"], question)
+    == "[0, {Fraction(most, 200)}]"
+  expect average_text(rising_risks(300), question) == "[0, 45150] (no statement mentions storm)"
+}

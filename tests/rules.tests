@@ -428,3 +428,22 @@ test "an expected total can span topics that are solved apart" (seed: u64) {
 
   expect_average_evidence(statements, expectation, samples.all_worlds(names))
 }
+
+// The first amount is thinned out as the condition gets likelier, and the others are forced into
+// it, so the best chance is often between the ends.
+test "the condition's probability is searched until the evidence holds" (seed: u64) {
+  var rng = random.new(seed), names = samples.numbered_names(6)
+  var statements =
+    odds.parse_statements("P(e0 and e1) = {1 + rng.below(9)}%  P(e0) <= {70 + rng.below(31)}%")
+  var amounts: List<Amount> = [Amount { value: Fraction(rng.below(200)), event: :named("e1") }]
+  for name in names[2..] {
+    statements.push(Statement.exact(Question { event: :named(name) }, Fraction(rng.below(91), 100)))
+    amounts.push(Amount { value: Fraction(rng.below(40) - 5), event: :named(name) })
+  }
+
+  expect_average_evidence(
+    statements,
+    Expectation { amounts, given: :named("e0") },
+    samples.all_worlds(names),
+  )
+}
