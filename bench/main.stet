@@ -1,6 +1,6 @@
 // Times the package on a problem of some shape, with some number of named events.
 
-import odds { Model }
+import odds { Fraction, Model }
 import random { Rng }
 
 type Shape =
@@ -12,8 +12,14 @@ type Shape =
   | pairs
   | clauses
   | one_wide_statement
+  | limit
+  | limit_on_few_values
+  | expected
+  | expected_given_storm
+  | expected_given_any
+  | expected_given_limit
 
-data Problem { statements: List<Text>, question: Text }
+data Problem { statements: List<Text>, question: Text, is_expected: Bool = false }
 
 fn main() -> u8 {
   [shape_name, size_text] = Env.args() else return usage()
@@ -24,12 +30,22 @@ fn main() -> u8 {
   problem = make_problem(shape, List.filled_by(size, n => "e{n}"))
   start = Clock.monotonic()
   model = Model(odds.parse_statements(problem.statements.join("\n")))
-  range = model.range(odds.parse_question("P({problem.question})"))
+  bounds = problem.solve(model)
   time = Clock.monotonic() - start
 
-  ends = [range.low, range.high].map(end => end.probability.to_float() else panic("it's at most 1"))
+  ends = bounds.map(end => end.to_float() else panic("the amounts are small"))
   Console.print("{shape} {size}: {model.statements.size} statements give {ends} in {time}")
   0
+}
+
+fn Problem.solve(self, model: Model) -> List<Fraction> {
+  if @is_expected {
+    range = model.expected_range(odds.parse_expectation("E({@question})"))
+    return [range.low.value, range.high.value]
+  }
+
+  range = model.range(odds.parse_question("P({@question})"))
+  [range.low.probability, range.high.probability]
 }
 
 fn usage() -> u8 {
@@ -67,7 +83,45 @@ fn make_problem(shape: Shape, names: [Text]) -> Problem {
       statements: ["P({any_one}) = 0.3"],
       question: fault_tree(names),
     }
+    :limit => Problem {
+      statements: singles(edit rng, names, 300),
+      question: half_is_lost(edit rng, names, most_cents),
+    }
+    :limit_on_few_values => Problem {
+      statements: singles(edit rng, names, 300),
+      question: half_is_lost(edit rng, names, 20),
+    }
+    :expected => expected(edit rng, names, "always")
+    :expected_given_storm => {
+      var problem = expected(edit rng, names, "storm")
+      problem.statements.push("P(storm) in [0.1, 0.2]")
+      problem
+    }
+    :expected_given_any => expected(edit rng, names, any_one)
+    :expected_given_limit => {
+      var same = copy rng
+      expected(edit rng, names, half_is_lost(edit same, names, most_cents))
+    }
   }
+}
+
+const most_cents = 200_000_000
+
+// Returns a list of unrelated amounts, and their sum in cents.
+fn amounts(edit rng: Rng, names: [Text], most: Int) -> (Text, Int) {
+  cents = names.map(_ => 1 + rng.below(most))
+  (List.filled_by(names.size, n => "{cents[n]}e-2 if {names[n]}").join(", "), cents.sum())
+}
+
+// A limit in the middle is the hardest.
+fn half_is_lost(edit rng: Rng, names: [Text], most: Int) -> Text {
+  (listed, cents) = amounts(edit rng, names, most)
+  "total({listed}) > {cents / 2}e-2"
+}
+
+fn expected(edit rng: Rng, names: [Text], condition: Str) -> Problem {
+  question = "{amounts(edit rng, names, most_cents).0} | {condition}"
+  Problem { statements: singles(edit rng, names, 300), question, is_expected: true }
 }
 
 fn singles(edit rng: Rng, names: [Text], most_in_1000: Int) -> List<Text> {
