@@ -18,7 +18,7 @@ import big { Integer }
 import ./combination { Combination, Term, margin, total_pay }
 import ./diagram { Diagram, NodeId, never_node }
 import ./distribution { Distribution, is_lower_bound }
-import ./event { World, happens }
+import ./event { World, happens, total_of }
 import ./expectation { Expectation }
 import ./fraction { Fraction, Probability }
 import ./goal { Goal }
@@ -80,23 +80,34 @@ pub fn Critic.refute(
   guess: List<Bool>? = none,
   usual: World = Set(),
 ) -> World? {
-  claim if result is none { argument.reaches(@goal, @statements) }
+  claim if result is none { argument.settles(@goal, @statements) }
 
   slacks = @slacks(argument)
   if guess is some(is_present) and slacks.any(slack => slack.is_negative(@diagram, is_present)) {
     return @diagram.world(is_present)
   }
 
-  for slack in slacks {
+  for done, slack in slacks {
+    invariant every earlier in slacks[..done] {
+      every world: World { earlier.value(@diagram, world) >= 0 }
+    }
+
     found = search.cheapest_world(@diagram, slack.penalties, slack.budget, usual: usual)
     if found is some(is_present) { return @diagram.world(is_present) }
   }
 
+  proof true_argument_settles(argument, @goal, @statements)
   none
 }
 
 // The argument is true in a world if none of these is negative there.
 fn Critic.slacks(self, argument: Argument) -> List<Slack> {
+  claim every world: World {
+    if every slack in result { slack.value(@diagram, world) >= 0 } {
+      argument.is_true_in(world, @goal, @statements)
+    }
+  }
+
   var slack = Slack { penalties: [], budget: Integer.from_int(0) }
   match @goal {
     :chance(question) => {
@@ -115,7 +126,7 @@ fn Critic.slacks(self, argument: Argument) -> List<Slack> {
       condition = @goal_splits[0]
       @subtract_premises(edit slack, argument.premises)
       var inside = copy slack
-      @add_total(edit inside, expectation, argument)
+      @add_spare(edit inside, expectation, argument)
       inside.excuse(condition.miss, proof_only(@diagram))
       if condition.miss == never_node { return [inside] }
 
@@ -127,15 +138,42 @@ fn Critic.slacks(self, argument: Argument) -> List<Slack> {
 
 // Adds `scale` times the margin that the total has where its condition happens. The scale has to
 // make each amount whole.
-fn Critic.add_total(self, edit slack: Slack, expectation: Expectation, argument: Argument) {
+fn Critic.add_spare(self, edit slack: Slack, expectation: Expectation, argument: Argument) {
+  proved require @goal == :average(expectation)
+  claim every world: World {
+    total_of(expectation.amounts, world).plus(argument.limit.value().negated()).is_worth(Rational {
+      numerator: slack.value(@diagram, world) - (old slack).value(@diagram, world),
+      denominator: argument.unit(),
+    })
+  }
+
   unit = argument.scale.mul(argument.limit.denominator)
-  for at, amount in expectation.amounts {
+  for done, amount in expectation.amounts {
+    invariant every world: World {
+      total_of(expectation.amounts[..done], world).is_worth(Rational {
+        numerator: slack.value(@diagram, world) - (old slack).value(@diagram, world),
+        denominator: unit.value(),
+      })
+    }
+
+    whole = amount.value.scaled(unit)
+    spec before = slack
     slack.add_margin(
-      @goal_splits[at + 1],
-      Fraction(0),
-      amount.value.scaled(unit),
+      @goal_splits[done + 1],
+      Fraction.whole(Integer.from_int(0)),
+      whole,
       proof_only((@diagram, Question { event: amount.event })),
     )
+
+    prove every world: World {
+      total_of(expectation.amounts[..done + 1], world).is_worth(Rational {
+        numerator: slack.value(@diagram, world) - (old slack).value(@diagram, world),
+        denominator: unit.value(),
+      })
+    } by {
+      sum = before.value(@diagram, world) - (old slack).value(@diagram, world)
+      event.one_more_amount(expectation.amounts, done, sum, whole.value(), unit.value(), world)
+    }
   }
 
   slack.budget = slack.budget.add(argument.scale.mul(argument.limit.numerator))
@@ -169,10 +207,11 @@ fn Premise.limit(self, statements: [Statement]) -> Probability {
 // How much an argument has to spare in a world, written as that world's penalties minus the budget.
 type Slack { penalties: List<Penalty>, budget: Integer }
 
+// The limit has to be from 0 to 1, or a penalty would be negative.
 fn Slack.add_margin(
   edit self,
   split: Split,
-  limit: Probability,
+  limit: Fraction,
   multiple: Integer,
   meaning: ProofOnly<(Diagram, Question)>,
 ) {
@@ -230,6 +269,12 @@ pub fn Argument.combination(self, statements: [Statement]) -> Combination {
     if @is_sound(question, statements) { result.backs(question, :at_least, @limit) }
   }
 
+  claim every expectation: Expectation {
+    if @is_sound_for_average(expectation, statements) {
+      result.backs_average(expectation, :at_least, @limit)
+    }
+  }
+
   unit = @scale.mul(@limit.denominator)
   var terms = List<Term>()
   for done, premise in @premises {
@@ -266,6 +311,14 @@ pub fn Argument.combination(self, statements: [Statement]) -> Combination {
     sound_argument_backs(self, Combination { terms }, question, statements)
   }
 
+  prove every expectation: Expectation {
+    if @is_sound_for_average(expectation, statements) {
+      Combination { terms }.backs_average(expectation, :at_least, @limit)
+    }
+  } by {
+    sound_argument_backs_average(self, Combination { terms }, expectation, statements)
+  }
+
   Combination { terms }
 }
 
@@ -295,11 +348,24 @@ pub spec fn Argument.is_sound(self, question: Question, statements: [Statement])
   }
 }
 
-// The argument is sound, if its goal is a probability.
-pub spec fn Argument.reaches(self, goal: Goal, statements: [Statement]) -> Bool {
-  if goal is :chance(question) {
-    @is_sound(question, statements) and is_lower_bound(@limit, question, statements)
-  } else {
-    true
+pub spec fn Argument.is_sound_for_average(
+  self,
+  expectation: Expectation,
+  statements: [Statement],
+) -> Bool {
+  every world: World {
+    Rational {
+      numerator: premises_sum(@premises, statements, world),
+      denominator: @unit(),
+    }.is_at_most(expectation.spare(@limit, world))
+  }
+}
+
+// The argument is sound for the goal. For a probability, this also says what follows from that.
+pub spec fn Argument.settles(self, goal: Goal, statements: [Statement]) -> Bool {
+  match goal {
+    :chance(question) =>
+      @is_sound(question, statements) and is_lower_bound(@limit, question, statements)
+    :average(expectation) => @is_sound_for_average(expectation, statements)
   }
 }

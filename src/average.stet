@@ -19,15 +19,50 @@ ExpectedRange is Shown {
 // condition, that's among the distributions in which the condition can happen.
 pub fn Model.expected_range(self, expectation: Expectation) -> ExpectedRange
     fails ImpossibleCondition {
+  // The range covers every distribution that meets the statements.
+  claim if succeeds {
+    is_lower_average(result.low.value, expectation, @statements)
+      and is_upper_average(result.high.value, expectation, @statements)
+  }
+
+  // It's the tightest range that does, since such a distribution reaches each end.
+  claim if succeeds {
+    result.low.is_reached(expectation, @statements)
+      and result.high.is_reached(expectation, @statements)
+  }
+
+  // The reason at each end is made of the caller's statements, and holds in every world.
+  claim if succeeds {
+    result.low.is_shown(expectation, :at_least, @statements)
+      and result.high.is_shown(expectation, :at_most, @statements)
+  }
+
+  // Each name in the question that no statement mentions is listed once, and no other name is.
+  claim if succeeds {
+    listed = result.unknown_names
+    (every at, name in listed { not listed[..at].has(name) }) and every name: Text {
+      listed.has(name) == (expectation.has_name(name) and not is_mentioned(name, @statements))
+    }
+  }
+
+  claim fails == is_impossible(expectation.given, @statements)
+  claim if fails ImpossibleCondition(found) {
+    found.condition == expectation.given and found.is_shown(@statements)
+  }
+
   _ = @focus_where_possible(Question { event: Event.always(), given: expectation.given })
   pieces = Pieces(@clusters, expectation)
   low = lowest_average(pieces, @statements, expectation)
   negated = lowest_average(pieces, @statements, expectation.negated())
-  ExpectedRange {
-    low,
-    high: ExpectedBound { ..negated, value: negated.value.neg() },
-    unknown_names: @unknown_names(expectation.as_question()),
+  spec mirror = negated
+  high = ExpectedBound { ..negated, value: negated.value.neg() }
+  proof {
+    negated_bound_is_high(mirror, high, expectation.negated(), expectation, @statements)
+    shown_average_is_true(low, expectation, :at_least, @statements)
+    shown_average_is_true(high, expectation, :at_most, @statements)
   }
+
+  ExpectedRange { low, high, unknown_names: @unknown_names(expectation.as_question()) }
 }
 
 // Putting the pieces together isn't proved, so the whole argument is tried in every world.
@@ -36,6 +71,9 @@ fn lowest_average(
   statements: [Statement],
   expectation: Expectation,
 ) -> ExpectedBound {
+  claim result.is_reached(expectation, statements)
+  claim result.is_shown(expectation, :at_least, statements)
+
   (argument, found) = pieces.minimize(statements, expectation)
   if Critic(statements, :average(expectation)).refute(argument) is not none {
     panic("the argument holds in every world")
@@ -44,4 +82,73 @@ fn lowest_average(
   example = checked(found, statements)
   if example.average(expectation) != argument.limit { panic("the example is at the bound") }
   ExpectedBound { value: argument.limit, example, reason: argument.combination(statements) }
+}
+
+// The example meets the statements, and has exactly the bound's average.
+pub spec fn ExpectedBound.is_reached(
+  self,
+  expectation: Expectation,
+  statements: [Statement],
+) -> Bool {
+  @example.satisfies_all(statements)
+    and @example.weight_of(expectation.given) > 0
+    and @example.surplus(expectation, @value) == 0
+}
+
+// The reason quotes the statements, and never pays more than the total has to spare.
+pub spec fn ExpectedBound.is_shown(
+  self,
+  expectation: Expectation,
+  side: Side,
+  statements: [Statement],
+) -> Bool {
+  @reason.quotes(statements) and @reason.backs_average(expectation, side, @value)
+}
+
+// The lowest expected total is exactly minus the highest for the list with every amount negated.
+pub proof fn low_is_minus_negated_high(
+  model: Model,
+  expectation: Expectation,
+  negated: Expectation,
+) {
+  require negated.is_negation_of(expectation)
+  claim if model.expected_range(expectation) returns range
+      and model.expected_range(negated) returns mirror {
+    range.low.value.value().is_worth(mirror.high.value.value().negated())
+  }
+
+  if model.expected_range(expectation) returns range
+      and model.expected_range(negated) returns mirror {
+    tight_averages_mirror(range.low, mirror.high, expectation, negated, model.statements)
+  }
+}
+
+// Wherever it came from, a reason that quotes the statements and holds in every world can't back a
+// false bound on an average.
+pub proof fn shown_average_is_true(
+  bound: ExpectedBound,
+  expectation: Expectation,
+  side: Side,
+  statements: [Statement],
+) {
+  require bound.is_shown(expectation, side, statements)
+  claim if side == :at_least {
+    is_lower_average(bound.value, expectation, statements)
+  } else {
+    is_upper_average(bound.value, expectation, statements)
+  }
+
+  (limit, sign) = (bound.value, if side == :at_least { 1 } else { -1 })
+  prove every other: Distribution {
+    if other.satisfies_all(statements) { sign * other.surplus(expectation, limit) >= 0 }
+  } by {
+    combination.average_gains(
+      bound.reason,
+      statements,
+      other,
+      world => sign * expectation.spare(limit, world).numerator,
+      denominator_of(expectation.amounts) * limit.denominator.value(),
+    )
+    average_spare(other, expectation, limit, sign)
+  }
 }

@@ -4,6 +4,7 @@ part proofs/combination
 
 import ./distribution { Distribution, Share }
 import ./event { World, happens }
+import ./expectation { Expectation }
 import ./fraction { Fraction, Probability }
 import ./rational { Rational }
 import ./statement { Question, Statement }
@@ -170,6 +171,20 @@ pub spec fn Combination.quotes(self, statements: [Statement]) -> Bool {
 pub spec fn Combination.backs(self, question: Question, side: Side, limit: Fraction) -> Bool {
   every world: World {
     total_pay(@terms, world).is_at_most(bet(question, side, limit, world))
+  }
+}
+
+// The combination never pays more than the total minus the limit (or for `at_most`, the limit minus
+// the total), and never gains where the condition doesn't happen.
+pub spec fn Combination.backs_average(
+  self,
+  expectation: Expectation,
+  side: Side,
+  limit: Fraction,
+) -> Bool {
+  every world: World {
+    spare = expectation.spare(limit, world)
+    total_pay(@terms, world).is_at_most(if side == :at_least { spare } else { spare.negated() })
   }
 }
 

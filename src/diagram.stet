@@ -2,11 +2,12 @@
 // fixed order, until the answer is known. Events that mean the same get the same node, which lets
 // the search see that two partly chosen worlds have left it with the same problem.
 
-part threshold
+part threshold, proofs/threshold
 
 import big { Integer }
-import ./event { Amount, Comparison, Event, World, happens }
+import ./event { Amount, Comparison, Event, World, compares, happens, total_of }
 import ./fraction { Fraction, common_denominator }
+import ./rational { Rational }
 
 pub type NodeId = Size
 
@@ -193,7 +194,7 @@ fn Diagram.intern(edit self, node: Node) -> NodeId {
 
 // Returns what's left of a node once the name at `level` is known.
 pub fn Diagram.step(self, id: NodeId, level: Size, is_present: Bool) -> NodeId {
-  claim id < @nodes.size and result < @nodes.size
+  claim id < @nodes.size and result <= id
   claim every world: World {
     if has_level(@names, level, world) == is_present { @holds(result, world) == @holds(id, world) }
   }

@@ -1,10 +1,11 @@
 // Probability distributions over possible worlds.
 
 import big { Integer }
-import ./event { Event, World, happens, total_in }
+import ./event { Event, World, denominator_of, happens, total_in, total_of }
 import ./expectation { Expectation }
 import ./fraction { Fraction, Probability, common_denominator, exact_quotient }
 import ./names
+import ./rational { Rational }
 import ./statement { Question, Statement }
 
 // A world, with a weight in proportion to its probability.
@@ -110,14 +111,44 @@ pub fn Distribution.probability(self, question: Question) -> Probability? {
 
 // Returns none if the expectation's condition has probability 0.
 pub fn Distribution.average(self, expectation: Expectation) -> Fraction? {
-  var sum = Fraction(0), given = Integer.from_int(0)
-  for share in @shares {
+  claim (result is none) == (@weight_of(expectation.given) == 0)
+  claim if result is some(answer) { @surplus(expectation, answer) == 0 }
+
+  given = @weigh(Question { event: expectation.given }).0
+  sum = @weigh_totals(expectation)
+  average = try sum.div(Fraction.whole(given))
+  proof rational.worth_chains(
+    average.value().times(Rational { numerator: given.value() }),
+    sum.value(),
+    weighted_total(@shares, expectation),
+  )
+  average
+}
+
+fn Distribution.weigh_totals(self, expectation: Expectation) -> Fraction {
+  claim result.value().is_worth(weighted_total(@shares, expectation))
+
+  var sum = Fraction(0)
+  for done, share in @shares {
+    invariant sum.value().is_worth(weighted_total(@shares[..done], expectation))
+
     if not expectation.given.happens_in(share.world) { continue }
-    given = given.add(share.weight)
-    sum = sum.add(total_in(expectation.amounts, share.world).mul(Fraction.whole(share.weight)))
+    total = total_in(expectation.amounts, share.world)
+    weighted = total.mul(Fraction.whole(share.weight))
+    spec before = sum.value()
+    sum = sum.add(weighted)
+    proof rational.adds_multiple(
+      sum.value(),
+      before,
+      weighted.value(),
+      total.value(),
+      share.weight.value(),
+      weighted_total(@shares[..done], expectation),
+      total_of(expectation.amounts, share.world),
+    )
   }
 
-  sum.div(Fraction.whole(given))
+  sum
 }
 
 // Whether the event's probability is above 0.
@@ -190,5 +221,50 @@ pub spec fn is_lower_bound(limit: Fraction, question: Question, statements: [Sta
 pub spec fn is_upper_bound(limit: Fraction, question: Question, statements: [Statement]) -> Bool {
   every other: Distribution {
     if other.satisfies_all(statements) { other.excess(question, limit) <= 0 }
+  }
+}
+
+pub spec fn Distribution.weight_of(self, event: Event) -> Int {
+  @weight_of_both(Question { event })
+}
+
+// Adds up each world's weight times its total, over the worlds that have the condition. Every total
+// has the same denominator.
+pub spec fn weighted_total(shares: [Share], expectation: Expectation) -> Rational {
+  Rational {
+    numerator: shares.sum(share => if happens(expectation.given, share.world) {
+      share.weight.value() * total_of(expectation.amounts, share.world).numerator
+    } else {
+      0
+    }),
+    denominator: denominator_of(expectation.amounts),
+  }
+}
+
+// This has the sign of E(amounts | given) - limit, or is 0 if the condition has probability 0.
+pub spec fn Distribution.surplus(self, expectation: Expectation, limit: Fraction) -> Int {
+  sum = weighted_total(@shares, expectation)
+  limit.denominator.value() * sum.numerator
+    - limit.numerator.value() * sum.denominator * @weight_of(expectation.given)
+}
+
+// No distribution that meets the statements has an average below the limit.
+pub spec fn is_lower_average(
+  limit: Fraction,
+  expectation: Expectation,
+  statements: [Statement],
+) -> Bool {
+  every other: Distribution {
+    if other.satisfies_all(statements) { other.surplus(expectation, limit) >= 0 }
+  }
+}
+
+pub spec fn is_upper_average(
+  limit: Fraction,
+  expectation: Expectation,
+  statements: [Statement],
+) -> Bool {
+  every other: Distribution {
+    if other.satisfies_all(statements) { other.surplus(expectation, limit) <= 0 }
   }
 }

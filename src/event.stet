@@ -51,11 +51,38 @@ pub spec fn happens(event: Event, world: World) -> Bool {
 // The sum of the amounts whose events happen. An amount that's left out still brings its
 // denominator, so that's the same in every world.
 pub spec fn total_of(amounts: [Amount], world: World) -> Rational {
+  claim result.denominator == denominator_of(amounts)
+
   if amounts.size == 0 { return Rational { numerator: 0 } }
   last = amounts[amounts.size - 1]
   total_of(amounts[..amounts.size - 1], world).plus(Rational {
     numerator: if happens(last.event, world) { last.value.numerator.value() } else { 0 },
     denominator: last.value.denominator.value(),
+  })
+}
+
+pub spec fn denominator_of(amounts: [Amount]) -> Int {
+  claim result > 0
+
+  last = amounts.last() else return 1
+  denominator_of(amounts[..amounts.size - 1]) * last.value.denominator.value()
+}
+
+// A total can be added up in whole numbers, with each amount times the same unit.
+internal proof fn one_more_amount(
+  amounts: [Amount],
+  done: Int,
+  sum: Int,
+  whole: Int,
+  unit: Int,
+  world: World,
+) {
+  require 0 <= done < amounts.size, unit > 0
+  require total_of(amounts[..done], world).is_worth(Rational { numerator: sum, denominator: unit })
+  require amounts[done].value.value().is_worth(Rational { numerator: whole, denominator: unit })
+  claim total_of(amounts[..done + 1], world).is_worth(Rational {
+    numerator: sum + if happens(amounts[done].event, world) { whole } else { 0 },
+    denominator: unit,
   })
 }
 
@@ -94,14 +121,33 @@ pub fn Event.happens_in(self, world: World) -> Bool {
     :at_least(count, parts) => count_happening(parts, world) >= count
     :at_most(count, parts) => count_happening(parts, world) <= count
     :exactly(count, parts) => count_happening(parts, world) == count
-    :total(amounts, comparison, limit) => comparison.allows(total_in(amounts, world).compare(limit))
+    :total(amounts, comparison, limit) => {
+      total = total_in(amounts, world)
+      proof rational.worth_keeps_order(total.value(), total_of(amounts, world), limit.value())
+      comparison.allows(total.compare(limit))
+    }
   }
 }
 
 pub fn total_in(amounts: [Amount], world: World) -> Fraction {
+  claim result.value().is_worth(total_of(amounts, world))
+
   var total = Fraction(0)
-  for amount in amounts {
-    if amount.event.happens_in(world) { total = total.add(amount.value) }
+  for done, amount in amounts {
+    invariant total.value().is_worth(total_of(amounts[..done], world))
+
+    spec before = total_of(amounts[..done], world)
+    spec exact = total.value().plus(amount.value.value())
+    proof rational.plus_keeps_worth(
+      total.value(),
+      before,
+      amount.value.value(),
+      amount.value.value(),
+    )
+    if amount.event.happens_in(world) {
+      total = total.add(amount.value)
+      proof rational.worth_chains(total.value(), exact, total_of(amounts[..done + 1], world))
+    }
   }
 
   total

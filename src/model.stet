@@ -1,12 +1,15 @@
 // Answers questions from a set of statements.
 
-part average, proofs/model
+part average, proofs/average, proofs/model
 
 import ./argument { Critic }
 import ./cluster { Cluster, Focus }
 import ./combination { Combination, Side, Term, bet, total_pay }
-import ./distribution { Distribution, is_lower_bound, is_upper_bound }
-import ./event { Event, World, happens }
+import ./distribution {
+  Distribution, Share, is_lower_average, is_lower_bound, is_upper_average, is_upper_bound,
+  weighted_total,
+}
+import ./event { Event, World, denominator_of, happens, total_of }
 import ./expectation { Expectation }
 import ./fraction { Fraction, Probability, common_denominator }
 import ./names

@@ -71,7 +71,7 @@ fn quiet_world(statements: [Statement]) -> World {
 pub fn Program.meet_statements(edit self, critic: Critic) -> Argument? {
   claim if result is some(argument) {
     argument.limit.numerator.value() == argument.limit.denominator.value()
-      and argument.reaches(critic.goal, critic.statements)
+      and argument.settles(critic.goal, critic.statements)
   }
 
   starts = [@quiet]
@@ -129,7 +129,7 @@ pub fn Program.meet_statements_among(edit self, worlds: [World]) {
 // The value is a ratio, both / given. If it's now r, then any step that lowers
 // both - r × given also lowers the ratio, and can't bring `given` to 0.
 pub fn Program.minimize(edit self, critic: Critic) -> Argument {
-  claim result.reaches(critic.goal, critic.statements)
+  claim result.settles(critic.goal, critic.statements)
 
   goal = critic.goal.as_expectation()
   (unit, floor) = (goal.unit(), goal.floor())

@@ -12,8 +12,13 @@ part of diagram
 data Band { node: NodeId, above: Integer?, up_to: Integer? }
 
 // A total has a whole value for each of its events. `bands` has what's known for each list of nodes
-// that the choices so far can bring those events to, lowest band first.
-type Total { values: List<Integer> = [], bands: Map<List<NodeId>, List<Band>> = Map() }
+// that the choices so far can bring those events to, lowest band first. All of those nodes were
+// already in the `base` diagram.
+type Total {
+  values: List<Integer>,
+  bands: Map<List<NodeId>, List<Band>> = Map(),
+  base: ProofOnly<Diagram>,
+}
 
 fn Diagram.add_limit(
   edit self,
@@ -21,15 +26,42 @@ fn Diagram.add_limit(
   comparison: Comparison,
   limit: Fraction,
 ) -> NodeId {
+  claim @keeps(old self) and result < @nodes.size
+  claim every world: World {
+    @holds(result, world) == compares(total_of(amounts, world), comparison, limit.value())
+  }
+
   unit = common_denominator(amounts.map(amount => amount.value) + [limit])
-  var total = Total {}, parts = List<NodeId>()
-  for amount in amounts {
-    total.values.push(amount.value.scaled(unit))
+  var values = List<Integer>(), parts = List<NodeId>()
+  for done, amount in amounts {
+    invariant @keeps(old self) and values.size == done and parts.size == done
+    invariant every at, part in parts { @stands_for(part, amounts[at].event) }
+    invariant every at, value in values { is_scaled(value, amounts[at].value, unit) }
+
+    values.push(amount.value.scaled(unit))
     parts.push(@add(amount.event))
   }
 
-  reached = @reach(edit total, parts, limit.scaled(unit)).node
-  passed = @reach(edit total, parts, limit.scaled(unit).add_int(1)).node
+  sum = limit.scaled(unit)
+  spec base = self
+  prove every world: World {
+    whole = won(base, values, parts, parts.size, world)
+    limit.value().is_at_most(total_of(amounts, world)) == (whole >= sum.value())
+      and total_of(amounts, world).is_at_most(limit.value()) == (whole <= sum.value())
+  } by {
+    won_is_total(base, values, parts, amounts, unit, parts.size, world)
+    wholes_keep_order(
+      total_of(amounts, world),
+      won(base, values, parts, parts.size, world),
+      limit.value(),
+      sum.value(),
+      unit.value(),
+    )
+  }
+
+  var total = Total { values, base: proof_only(self) }
+  reached = @reach(edit total, parts, sum).node
+  passed = @reach(edit total, parts, sum.add_int(1)).node
 
   unless_passed = @choose(reached, constant(comparison.allows(0)), constant(comparison.allows(-1)))
   @choose(passed, constant(comparison.allows(1)), unless_passed)
@@ -41,7 +73,11 @@ fn constant(is_true: Bool) -> NodeId {
 
 // Returns the band that has this sum, for the total of the values whose parts hold.
 fn Diagram.reach(edit self, edit total: Total, parts: [NodeId], sum: Integer) -> Band {
-  if total.known_band(parts, sum) is some(band) { return band }
+  proved require total.is_sound(self) and total.has_parts(parts)
+  claim @keeps(old self) and total.is_sound(self) and total.is_same_as(old total)
+  claim result.has(sum) and result.is_right(self, total.base, total.values, parts)
+
+  if total.known_band(parts, sum, proof_only(self)) is some(band) { return band }
 
   level = parts.map(part => @nodes[part].level).min() else panic("an empty total is always known")
 
@@ -68,14 +104,16 @@ fn Diagram.reach_after(
   level: Size,
   is_present: Bool,
 ) -> Band {
-  // A part that now holds is paid and dropped, so that both choices can leave the same parts.
-  var paid = Integer.from_int(0), rest = List<NodeId>()
-  for at, part in parts {
-    node = @step(part, level, is_present)
-    if node == always_node { paid = paid.add(total.values[at]) }
-    rest.push(if node == always_node { never_node } else { node })
+  proved require total.is_sound(self) and total.has_parts(parts)
+  claim @keeps(old self) and total.is_sound(self) and total.is_same_as(old total)
+  claim result.has(sum) and result.node < @nodes.size
+  claim every world: World {
+    if has_level(@names, level, world) == is_present {
+      result.is_right_in(self, won(total.base, total.values, parts, parts.size, world), world)
+    }
   }
 
+  (paid, rest) = @settle(total, parts, level, is_present)
   band = @reach(edit total, rest, sum.sub(paid))
   Band {
     node: band.node,
@@ -84,8 +122,62 @@ fn Diagram.reach_after(
   }
 }
 
-fn Total.known_band(edit self, parts: [NodeId], sum: Integer) -> Band? {
-  if not @bands.has(parts) { @bands[parts] = outer_bands(@values, parts) }
+// Returns what the parts pay once the name at `level` is known, and what's left of them. A part
+// that has paid is dropped, so that both choices can leave the same parts.
+fn Diagram.settle(
+  self,
+  total: Total,
+  parts: [NodeId],
+  level: Size,
+  is_present: Bool,
+) -> (Integer, List<NodeId>) {
+  proved require @keeps(total.base) and total.has_parts(parts)
+  claim total.has_parts(result.1)
+  claim every world: World {
+    if has_level(@names, level, world) == is_present {
+      won(total.base, total.values, parts, parts.size, world)
+        == result.0.value() + won(total.base, total.values, result.1, parts.size, world)
+    }
+  }
+
+  var paid = Integer.from_int(0), rest = List<NodeId>()
+  for at, part in parts {
+    invariant rest.size == at and every node in rest { node < total.base.nodes.size }
+    invariant every world: World {
+      if has_level(@names, level, world) == is_present {
+        won(total.base, total.values, parts, at, world)
+          == paid.value() + won(total.base, total.values, rest, at, world)
+      }
+    }
+
+    node = @step(part, level, is_present)
+    if node == always_node { paid = paid.add(total.values[at]) }
+    spec before = rest
+    rest.push(if node == always_node { never_node } else { node })
+    prove every world: World {
+      won(total.base, total.values, rest, at, world)
+        == won(total.base, total.values, before, at, world)
+    } by {
+      later_parts_are_ignored(total.base, total.values, rest, before, at, world)
+    }
+  }
+
+  (paid, rest)
+}
+
+fn Total.known_band(
+  edit self,
+  parts: [NodeId],
+  sum: Integer,
+  diagram: ProofOnly<Diagram>,
+) -> Band? {
+  proved require @is_sound(diagram) and @has_parts(parts)
+  claim @is_sound(diagram) and @is_same_as(old self)
+  claim if result is some(band) {
+    band.has(sum) and band.is_right(diagram, @base, @values, parts)
+  }
+
+  if not @bands.has(parts) { @bands[parts] = @outer_bands(parts, diagram) }
   bands = @bands[parts]
   band = bands[position(bands, sum)]
   if band.above is some(end) and sum.compare(end) <= 0 { none } else { band }
@@ -97,11 +189,19 @@ fn position(bands: [Band], sum: Integer) -> Size {
 }
 
 // Returns the bands of the sums that are too low to miss, and those that are too high to reach.
-fn outer_bands(values: [Integer], parts: [NodeId]) -> List<Band> {
+fn Total.outer_bands(self, parts: [NodeId], diagram: ProofOnly<Diagram>) -> List<Band> {
+  proved require @has_parts(parts)
+  claim every band in result { band.is_right(diagram, @base, @values, parts) }
+
   var least = Integer.from_int(0), most = Integer.from_int(0)
   for at, part in parts {
+    invariant every world: World {
+      least.value() <= won(@base, @values, parts, at, world) <= most.value()
+    }
+
     if part == never_node { continue }
-    if values[at].sign() < 0 { least = least.add(values[at]) } else { most = most.add(values[at]) }
+    value = @values[at]
+    if value.sign() < 0 { least = least.add(value) } else { most = most.add(value) }
   }
 
   [

@@ -16,6 +16,29 @@ spec fn Slack.value(self, diagram: Diagram, world: World) -> Int {
   search.total_paid(diagram, @penalties, world) - @budget.value()
 }
 
+// Dividing the premises' sum by this gives what their bets pay.
+spec fn Argument.unit(self) -> Int {
+  claim result > 0
+
+  @scale.value() * @limit.denominator.value()
+}
+
+spec fn Argument.is_true_in(self, world: World, goal: Goal, statements: [Statement]) -> Bool {
+  sum = premises_sum(@premises, statements, world)
+  match goal {
+    :chance(question) => sum <= @scale.value() * margin(question, @limit, world)
+    :average(expectation) =>
+      Rational { numerator: sum, denominator: @unit() }.is_at_most(expectation.spare(@limit, world))
+  }
+}
+
+proof fn true_argument_settles(argument: Argument, goal: Goal, statements: [Statement]) {
+  require every world: World { argument.is_true_in(world, goal, statements) }
+  claim argument.settles(goal, statements)
+
+  if goal is :chance(question) { sound_argument_is_bound(argument, question, statements) }
+}
+
 proof fn sound_argument_is_bound(argument: Argument, question: Question, statements: [Statement]) {
   require argument.is_sound(question, statements)
   claim is_lower_bound(argument.limit, question, statements)
@@ -102,6 +125,34 @@ proof fn sound_argument_backs(
       total_pay(reason.terms, world),
       Rational { numerator: sum, denominator: unit },
       combination.bet(question, :at_least, argument.limit, world),
+    )
+  }
+}
+
+proof fn sound_argument_backs_average(
+  argument: Argument,
+  reason: Combination,
+  expectation: Expectation,
+  statements: [Statement],
+) {
+  require argument.is_sound_for_average(expectation, statements)
+  require every world: World {
+    total_pay(reason.terms, world).is_at_most(Rational {
+      numerator: premises_sum(argument.premises, statements, world),
+      denominator: argument.unit(),
+    })
+  }
+
+  claim reason.backs_average(expectation, :at_least, argument.limit)
+
+  prove every world: World {
+    total_pay(reason.terms, world).is_at_most(expectation.spare(argument.limit, world))
+  } by {
+    sum = premises_sum(argument.premises, statements, world)
+    rational.order_chains(
+      total_pay(reason.terms, world),
+      Rational { numerator: sum, denominator: argument.unit() },
+      expectation.spare(argument.limit, world),
     )
   }
 }
