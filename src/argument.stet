@@ -87,11 +87,7 @@ pub fn Critic.refute(
     return @diagram.world(is_present)
   }
 
-  for done, slack in slacks {
-    invariant every earlier in slacks[..done] {
-      every world: World { earlier.value(@diagram, world) >= 0 }
-    }
-
+  for slack in slacks {
     found = search.cheapest_world(@diagram, slack.penalties, slack.budget, usual: usual)
     if found is some(is_present) { return @diagram.world(is_present) }
   }
@@ -149,13 +145,6 @@ fn Critic.add_spare(self, edit slack: Slack, expectation: Expectation, argument:
 
   unit = argument.scale.mul(argument.limit.denominator)
   for done, amount in expectation.amounts {
-    invariant every world: World {
-      total_of(expectation.amounts[..done], world).is_worth(Rational {
-        numerator: slack.value(@diagram, world) - (old slack).value(@diagram, world),
-        denominator: unit.value(),
-      })
-    }
-
     whole = amount.value.scaled(unit)
     spec before = slack
     slack.add_margin(

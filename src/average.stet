@@ -58,7 +58,11 @@ pub fn Model.expected_range(self, expectation: Expectation) -> ExpectedRange
   high = ExpectedBound { ..negated, value: negated.value.neg() }
   proof {
     negated_bound_is_high(mirror, high, expectation.negated(), expectation, @statements)
+
+    // The low end is a bound because its reason holds.
     shown_average_is_true(low, expectation, :at_least, @statements)
+
+    // So is the high end.
     shown_average_is_true(high, expectation, :at_most, @statements)
   }
 

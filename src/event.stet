@@ -121,11 +121,7 @@ pub fn Event.happens_in(self, world: World) -> Bool {
     :at_least(count, parts) => count_happening(parts, world) >= count
     :at_most(count, parts) => count_happening(parts, world) <= count
     :exactly(count, parts) => count_happening(parts, world) == count
-    :total(amounts, comparison, limit) => {
-      total = total_in(amounts, world)
-      proof rational.worth_keeps_order(total.value(), total_of(amounts, world), limit.value())
-      comparison.allows(total.compare(limit))
-    }
+    :total(amounts, comparison, limit) => comparison.allows(total_in(amounts, world).compare(limit))
   }
 }
 

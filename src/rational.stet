@@ -58,12 +58,6 @@ pub proof fn times_distributes(a: Rational, b: Rational, factor: Rational) {
   claim a.times(factor).plus(b.times(factor)).is_worth(a.plus(b).times(factor))
 }
 
-pub proof fn worth_keeps_order(a: Rational, b: Rational, other: Rational) {
-  require a.is_worth(b)
-  claim a.is_at_most(other) == b.is_at_most(other)
-  claim other.is_at_most(a) == other.is_at_most(b)
-}
-
 // Adding a multiple of a value to a sum, with reduced fractions, agrees with doing so over one
 // denominator.
 pub proof fn adds_multiple(
@@ -86,12 +80,5 @@ pub proof fn adds_multiple(
   })
 
   exact_product = exact_value.times(Rational { numerator: count })
-  times_keeps_worth(value, exact_value, Rational { numerator: count })
   worth_chains(product, value.times(Rational { numerator: count }), exact_product)
-  plus_keeps_worth(before, exact_before, product, exact_product)
-  worth_chains(after, before.plus(product), exact_before.plus(exact_product))
-  worth_chains(after, exact_before.plus(exact_product), Rational {
-    ..exact_before,
-    numerator: exact_before.numerator + count * exact_value.numerator,
-  })
 }

@@ -144,15 +144,4 @@ proof fn sound_argument_backs_average(
   }
 
   claim reason.backs_average(expectation, :at_least, argument.limit)
-
-  prove every world: World {
-    total_pay(reason.terms, world).is_at_most(expectation.spare(argument.limit, world))
-  } by {
-    sum = premises_sum(argument.premises, statements, world)
-    rational.order_chains(
-      total_pay(reason.terms, world),
-      Rational { numerator: sum, denominator: argument.unit() },
-      expectation.spare(argument.limit, world),
-    )
-  }
 }

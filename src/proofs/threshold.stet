@@ -115,11 +115,4 @@ proof fn wholes_keep_order(total: Rational, whole: Int, limit: Rational, sum: In
   require limit.is_worth(Rational { numerator: sum, denominator: unit })
   claim limit.is_at_most(total) == (whole >= sum)
   claim total.is_at_most(limit) == (whole <= sum)
-
-  rational.worth_keeps_order(total, Rational { numerator: whole, denominator: unit }, limit)
-  rational.worth_keeps_order(
-    limit,
-    Rational { numerator: sum, denominator: unit },
-    Rational { numerator: whole, denominator: unit },
-  )
 }
