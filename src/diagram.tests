@@ -38,7 +38,7 @@ test "a limit holds in just the right worlds, when it's at or beside a world's t
   worlds = samples.all_worlds(names)
   limit =
     event.total_in(amounts, worlds[rng.below(worlds.size)]).add(Fraction(rng.below(3) - 1, 100))
-  limited = Event.total(amounts, Comparison.all[rng.below(5)], limit)
+  limited = Event.total_is(amounts, Comparison.all[rng.below(5)], limit)
   var diagram = Diagram(names)
   node = diagram.add(limited)
   for world in worlds {
@@ -55,6 +55,6 @@ test "a limit on unrelated amounts is built without trying their sums" {
   })
 
   var diagram = Diagram(names)
-  _ = diagram.add(:total(amounts, :above, Fraction(13_000_000)))
+  _ = diagram.add(Event.total_is(amounts, :above, Fraction(13_000_000)))
   expect 1_000 < diagram.nodes.size < 30_000
 }

@@ -15,7 +15,8 @@ pub type Event =
   | at_least(Size, List<Event>)
   | at_most(Size, List<Event>)
   | exactly(Size, List<Event>)
-  | total(List<Amount>, Comparison, Fraction)
+  // The limit is boxed, or every event would be twice the size. `total_is` builds this case.
+  | total(List<Amount>, Comparison, Box<Fraction>)
 
 // A value that's added to a total in the worlds where its event happens.
 pub data Amount { value: Fraction, event: Event }
@@ -32,6 +33,15 @@ pub table Comparison | symbol: Str | least_order: Int | greatest_order: Int {
 internal fn Comparison.allows(self, order: Int) -> Bool { @least_order <= order <= @greatest_order }
 
 pub fn Event.always() -> Event { :all_of([]) }
+
+// Happens in the worlds where the amounts' total compares with the limit in this way.
+pub fn Event.total_is(
+  take amounts: List<Amount>,
+  comparison: Comparison,
+  take limit: Fraction,
+) -> Event {
+  :total(amounts, comparison, Box.of(limit))
+}
 
 // What an event means. Every claim about a probability is in terms of this.
 pub spec fn happens(event: Event, world: World) -> Bool {

@@ -28,7 +28,7 @@ test "a total counts each item, and is compared exactly" {
 
   (limit, expected) = each((29, ">= >"), (30, ">= <= ="), (31, "<= <"))
   met = Comparison.all.filter(
-    sign => Event.total(amounts, sign, Fraction(limit, 100)).happens_in(world)
+    sign => Event.total_is(amounts, sign, Fraction(limit, 100)).happens_in(world)
   )
   expect met.map(sign => sign.symbol).join(" ") == expected
 }

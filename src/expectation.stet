@@ -37,7 +37,7 @@ pub fn Expectation.negated(self) -> Expectation {
 internal fn Expectation.as_question(self) -> Question {
   claim every name: Text { result.has_name(name) == @has_name(name) }
 
-  Question { event: :total(@amounts, :above, Fraction(0)), given: @given }
+  Question { event: Event.total_is(@amounts, :above, Fraction(0)), given: @given }
 }
 
 // Returns a number that no total is below, whatever happens.

@@ -207,7 +207,7 @@ fn read_parts(edit input: Scanner, depth: Size) -> List<Event> {
 fn read_limit(edit input: Scanner, depth: Size) -> Event {
   amounts = read_amounts(edit input, depth)
   expect_token(edit input, ")")
-  :total(amounts, read_comparison(edit input), read_number(edit input))
+  Event.total_is(amounts, read_comparison(edit input), read_number(edit input))
 }
 
 fn read_amounts(edit input: Scanner, depth: Size) -> List<Amount> {

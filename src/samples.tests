@@ -22,7 +22,7 @@ pub fn random_event(edit rng: Rng, names: [Text], depth: Size) -> Event {
   if rng.below(4) == 0 { return :opposite(random_event(edit rng, names, depth - 1)) }
   if rng.below(6) == 0 {
     amounts = random_amounts(edit rng, names, depth - 1)
-    return :total(amounts, Comparison.all[rng.below(5)], random_value(edit rng))
+    return Event.total_is(amounts, Comparison.all[rng.below(5)], random_value(edit rng))
   }
 
   var parts = List<Event>()

@@ -52,7 +52,7 @@ fn built_amounts() -> List<Amount> {
 }
 
 test "a limit can be built in code, and a list has a total in each world" {
-  passed = Event.total(built_amounts(), :above, Fraction(0))
+  passed = Event.total_is(built_amounts(), :above, Fraction(0))
   expect "{passed}" == "total(100 if flood, -1/4 if always) > 0"
   expect odds.parse_event("{passed}") == passed
   expect "{model_of(register).range(Question { event: passed })}" == "[1/10, 1/10]"
