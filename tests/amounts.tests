@@ -97,6 +97,10 @@ test "the condition is as likely as suits each end" {
 
   // Past a chance of 1/2, though, a storm has to overlap the other risk.
   expect average_text(gales, "E(10 if gale, 90 if a | storm)") == "[2, 100]"
+
+  // Here every chance from 1/2 to 7/10 gives the least.
+  expect average_text("{gales}  P(b) = 3/10", "E(100 if gale, 20 if a, 20 if b | storm)")
+    == "[20, 140]"
 }
 
 test "a name can't be mistaken for the solver's stand-in for the condition" {
@@ -112,6 +116,13 @@ test "each end of an expected total has an example and a reason" {
   expect range.high.example.probability(both) == Fraction(3, 5)
   expect "{range.low.reason}" == "100 × [P(late) >= 7/10] + 100 × [P(over) >= 3/5]"
   expect "{range.high.reason}" == "80 × [P(late) <= 7/10] + 100 × [P(over) <= 3/5]"
+}
+
+test "an expected total's examples and reasons don't depend on what was asked before" {
+  (model, asked) = (model_of(register), odds.parse_expectation("E({losses} | fire or storm)"))
+  first = model.expected_range(asked)
+  _ = model.expected_range(asked.negated())
+  expect model.expected_range(asked) == first and model_of(register).expected_range(asked) == first
 }
 
 test "an expected total is refused if its condition can't happen" {

@@ -174,6 +174,16 @@ test "a limit on 20 amounts to the cent meets Markov's bound" {
   expect range_text(equal_singles(20), "P(total({amounts_to_the_cent()}) >= 1000000)") == "[0, 1/5]"
 }
 
+// Only the whole list reaches its own sum.
+test "a limit on 20 unrelated amounts can be stated, and tells totals a cent apart" {
+  var rng = random.new(1)
+  cents = List.filled_by(20, _ => 1_000_000 + rng.below(200_000_000))
+  total = "total({List.filled_by(20, n => "{cents[n]}e-2 if e{n}").join(", ")})"
+  known = equal_singles(20) + ["P({total} > {cents.sum() / 2}e-2) <= 0.05"]
+  expect range_text(known, "P({total} >= {cents.sum()}e-2)") == "[0, 1/20]"
+  expect range_text(known, "P({total} >= {cents.sum() + 1}e-2)") == "[0, 0]"
+}
+
 fn average_text(statements: [Text], question: Str) -> Text {
   "{model_of(statements).expected_range(odds.parse_expectation(question))}"
 }
