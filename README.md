@@ -1,7 +1,8 @@
 # odds
 
 A Stet package that finds the lowest and highest probability that an event can have, given partial
-probabilities for related events and no assumption that they're independent. Every number is an
+probabilities for related events and no assumption that they're independent. With amounts on the
+events, it does the same for an expected loss, or the chance of passing a limit. Every number is an
 exact fraction.
 
 Add it to your project with `stet add PATH/TO/THIS/FOLDER risk/odds`, and then:
@@ -39,6 +40,7 @@ P(flood | storm) in [20%, 1/3]          # The bar means "given", and never "or".
 P(flood and not storm) <= 1e-3
 P(flood implies (outage or "pump #2")) >= 0.9
 P(at least 2 of (a, b, c)) <= 5%        # There's also "at most" and "exactly".
+P(total(100 if a, 60 if b) > 120) <= 1% # A limit on a total is an event too.
 ```
 
 `not` binds tightest, then `and`, `or` and `implies`. `always` and `never` are events too. A name has
@@ -59,18 +61,84 @@ widen the range. So a range lists such names in `unknown_names`, and prints them
 **A conditional statement says nothing if its condition has probability 0.** So `P(a | b) = 0.9` and
 `P(a | b) = 0.1` don't conflict, but force `P(b)` to 0. `impossible_conditions` finds such cases.
 
+## Amounts: a register from start to end
+
+```stet
+import risk/odds
+
+const risks = """
+  P(flood) = 10%
+  P(fire) = 20%
+  P(theft) in [20%, 30%]
+  """
+
+const losses = "100 if flood, 60 if fire, 40 if theft"
+
+fn main() {
+  var statements = odds.parse_statements(risks)
+  model = odds.Model(statements)
+
+  expected = model.expected_range(odds.parse_expectation("E({losses})"))
+  Console.print("Expected loss: {expected}")
+  Console.print("No more, by {expected.high.reason}")
+
+  over = "total({losses}) > 90"
+  chance = model.range(odds.parse_question("P({over})"))
+  Console.print("Chance of passing a reserve of 90: {chance}")
+  Console.print("{chance.high.example}")
+
+  tail = odds.parse_expectation("E({losses} | {over})")
+  Console.print("Expected loss if it's passed: {model.expected_range(tail)}")
+
+  // Records show that the reserve is passed in at most 15% of years.
+  statements.push(odds.parse_statement("P({over}) <= 15%"))
+  both = odds.Model(statements).range(odds.parse_question("P(fire and theft)"))
+  Console.print("Then fire and theft together: {both}")
+}
+```
+
+```text
+Expected loss: [30, 34]
+No more, by 100 × [P(flood) <= 1/10] + 60 × [P(fire) <= 1/5] + 40 × [P(theft) <= 3/10]
+Chance of passing a reserve of 90: [1/10, 3/10]
+3/5: (nothing)
+1/10: theft
+1/5: fire, theft
+1/10: flood
+Expected loss if it's passed: [100, 200]
+Then fire and theft together: [0, 3/20]
+```
+
+**A list** such as `100 if flood, 60 if fire or smoke, -25 if rebate` puts amounts on events. Its
+total in a world is the sum of the amounts whose events happen there. Events may overlap or repeat,
+and an empty list totals 0. An amount is written as other numbers are, but may be negative or
+above 1. Each needs its `if`, so `1,000 if flood` is refused, and a fixed cost is `5 if always`.
+
+**`total(…) > 120` is an event,** and goes wherever one does. The signs are `>=`, `>`, `<=`, `<` and
+`=`. Nothing is rounded, so a total that's exactly at the limit is neither above nor below it.
+
+**`E(…)` asks for the lowest and highest average of the total,** and `E(… | storm)` for the average
+given a condition. It can't be a statement. `total`, `if` and `E` are still names that need no quotes.
+
+In code, a list is made of items such as `odds.Amount { value: odds.Fraction(100), event }`. A limit is
+`odds.Event.total_is(amounts, :above, limit)`, where the other signs are `:at_least`, `:at_most`,
+`:below` and `:exactly`. A question is `odds.Expectation { amounts, given }`, and `given` is optional.
+
 ## Calls
 
 | Call | What it gives |
 |-|-|
-| `parse_statements`, `parse_statement`, `parse_question`, `parse_event` | What the text says, or a `ParseError` with its line and column |
+| `parse_statements`, `parse_statement`, `parse_question`, `parse_expectation`, `parse_event` | What the text says, or a `ParseError` with its line and column |
 | `Model(statements)` | A model to ask any number of questions, or it fails with a `Conflict` |
 | `model.range(question)` | The bounds `low` and `high`, each with a `probability`, an `example` and a `reason`, and the question's `unknown_names`. It fails with `ImpossibleCondition` if the question's condition can't happen |
+| `model.expected_range(expectation)` | The same for an expected total, where each bound has a `value` in place of a `probability` |
 | `model.example` | Some distribution that meets every statement |
 | `model.impossible_conditions()` | The statements' conditions that are forced to have probability 0 |
 | `conflict.reason`, `conflict.loss` | The weighted combination of statements that shows the conflict |
 | `conflict.minimal()` | A conflict from which no term can be left out. It solves a problem for each term |
 | `distribution.outcomes()`, `.probability(question)`, `.meets(statement)` | Its worlds with their probabilities, and what it says of a question or a statement |
+| `distribution.average(expectation)` | Its own average for the total, or none if it gives the condition no chance |
+| `total_in(amounts, world)` | The list's total in that world |
 | `fraction.to_float()` | The nearest float. A `Fraction` also has `add`, `sub`, `mul`, `div`, `complement` and `compare` |
 
 ### Reading a reason
@@ -81,26 +149,31 @@ pays `w × (1 - p)` if `e` happens and `-w × p` if it doesn't, and is off unles
 - A conflict's bets lose at least `loss` in every world, so the statements can't all be true.
 - A bound's bets never pay more than the bet `1 × [question >= low]` (or `<= high`) does, so that one
   can't lose on average either.
+- An expected total's bets never pay more than the total minus `low` (or `high` minus the total), and
+  never gain where the condition doesn't happen.
 - An impossible condition's bets never gain, and lose at least 1 in each world where it happens.
 
 ## How sure the answers are
 
 **Proved,** for every call that returns, in terms of the statements as they were parsed:
-- No distribution that meets the statements falls outside the range, however its events are related.
-  That includes proofs that the decision diagrams are right and that the search overlooks no world.
+- No distribution that meets the statements falls outside a probability's range, however its events
+  are related. That includes proofs that the decision diagrams are right and that the search
+  overlooks no world.
+- A limit on a total happens in just the worlds where the exact total meets it, so all that's said
+  here of events holds for it too. `total_in` and `distribution.average` are exact.
 - A `Conflict` is only reported if no distribution meets the statements, and an
   `ImpossibleCondition` only if none of those that do gives the condition a chance.
 - The lower bound for an event is exactly one minus the upper bound for its opposite.
 - A distribution's probabilities are exact fractions that add up to one.
-- Every reason that you get, however long, says what [Reading a reason](#reading-a-reason) says it
-  does, in every world. Each term is one end of the statement that it names, with a weight above 0,
-  and a conflict's `loss` is above 0. That's also so after `minimal`, and `payoff` gives exactly
-  what the bets pay.
-- Such a reason can't back a false bound, conflict or impossible condition, whoever made it. So
-  someone who checks one needn't trust the solver.
+- Every reason for a probability, a conflict or an impossible condition, however long, says what
+  [Reading a reason](#reading-a-reason) says it does, in every world. Each term is one end of the
+  statement that it names, with a weight above 0, and a conflict's `loss` is above 0. That's also so
+  after `minimal`, and `payoff` gives exactly what the bets pay.
+- Such a reason can't back a false bound, conflict or impossible condition, whoever made it. Nor can
+  one for an expected total. So someone who checks one needn't trust the solver.
 - `impossible_conditions` lists only conditions of your statements that can't happen, each once.
 - A range's `unknown_names` has each name in the question that no statement mentions, once, and no
-  other name.
+  other name. That's so for an expected total too.
 
 "Distribution" there means one over finitely many worlds, with fractions for probabilities. The
 proofs begin after the text is read and end before anything is printed, and they take the claims of
@@ -109,15 +182,20 @@ Stet's own libraries as given.
 **Checked on every call,** by checks that are proved:
 - Each example meets every statement, and gives the question exactly the bound's probability, so the
   range is the tightest.
+- At each end of an expected total's range, the reason is made of your statements and holds in every
+  world, and the example meets every statement and has exactly that average. It's proved to follow
+  that no distribution that meets the statements has an average outside the range, and that the
+  lowest is exactly minus the highest for the list with every amount negated.
 - `impossible_conditions` misses none, since each condition that it leaves out has such an example,
   in which it can happen.
 - A `minimal` conflict needs each end of a statement that it uses, since the rest have an example.
 - Reducing a fraction doesn't change its value. Given that, `Fraction`'s arithmetic and `compare`
   are proved exact, as is turning a decimal's digits and exponent into a fraction.
 
-The code that finds the examples isn't proved: that's the simplex method, and the splitting of
-statements into clusters. A bug there could cause a panic or a call that never ends, but not a wrong
-range or a false reason. The gcd that reduces fractions isn't proved either.
+The code that finds the examples isn't proved: that's the simplex method, the splitting of
+statements into clusters, and the solving of an expected total in pieces. A bug there could cause a
+panic or a call that never ends, but not a wrong range or a false reason. The gcd that reduces fractions
+isn't proved either.
 
 **Only tested:**
 - That calls finish without a panic, and that asking again gives the same examples and reasons.
@@ -166,3 +244,31 @@ Some problems that look easy are slow too:
 - 2,000 ranges for the same event take two minutes, so give only the tightest.
 - An event that's built in code by wrapping it once for each of 3,000 names takes half a minute. Put
   them all in one `any_of` or `all_of`. Nesting in code has no limit but the stack.
+
+### Amounts
+An expected total is solved in *pieces*, which are linked by the names that their events and
+statements share, so separate risks are quick even with a condition. A limit links all of its risks,
+and its time grows with the number of different totals that have to be told apart. Here each risk has
+one statement, the amounts are unrelated and to the cent, and each limit is half of their sum, which
+is about the hardest:
+
+| Problem | Risks | Seconds |
+|-|-:|-:|
+| An expected total | 300 | 0.1 |
+| The same | 3,000 | 3 |
+| An expected total, given a storm | 300 | 0.1 |
+| An expected total, given that some risk happens | 100 | 2 |
+| The same | 200 | 45 |
+| The chance of passing a limit | 20 | 0.1 |
+| The same | 24 | 1 |
+| The same | 28 | 5 |
+| The same | 32 | 40 |
+| The same, where the amounts are 1 to 20 times one unit | 100 | 5 |
+| An expected total, given that it passes a limit | 20 | 0.2 |
+
+So they get slow in these cases:
+- A limit on more than about 30 unrelated amounts, where each two more nearly triple the time. Amounts
+  that are small multiples of one unit go further, but the amounts 1 to 300 take over a minute.
+- An expected total in which more than about 150 risks are linked: by statements, by a condition that
+  names them all, or by items such as `5 if a and storm` that share a name. 300 can take minutes.
+- An expected total over 10,000 separate risks takes about a minute.
