@@ -15,6 +15,11 @@
     example reaches each end.
 12. The lowest expected total is exactly minus the highest for the same list with every amount negated.
 13. Amounts are never rounded, so a total that's exactly at the limit is neither above nor below it.
+14. A range in decimals or in percent still leaves out no distribution: its low end is rounded down and
+    its high end up, never to the nearest. Only that text is rounded, and the bounds stay exact.
+15. In that text, an end that fits in the places I ask for is exact. Any other is off by less than one
+    unit in the last place, however many digits it has.
+16. Each end in decimals or in percent is a number that the package can read.
 
 ## Other rules
 - A conditional statement says nothing when its condition has probability 0. `P(a | b) = 0.9` means
@@ -43,6 +48,9 @@
 - `E(…)` has a call of its own to read it, so `parse_question` refuses it. Its list may be empty even
   if it has a condition, as in `E( | storm)`.
 - An amount or a limit prints as a fraction in lowest terms, so 0.25 prints as 1/4.
+- A range in decimals or in percent has 0 to 100 places, and any other number panics. Each end shows
+  exactly that many, with no point if it's 0. It has a digit before the point, no separators and no
+  exponent, and no sign if it shows only zeros.
 - A comment ends at LF, at CR, or at any other of Unicode's line ends. A quoted name has to close
   before any of those, or it's a `ParseError` at the opening quote.
 - In an error's line number, LF, CR and CR LF each count as one line end, and nothing else does.
