@@ -12,6 +12,7 @@ import ./src/expectation
 import ./src/fraction
 import ./src/parse
 import ./src/rational
+import ./src/rounding
 import ./src/statement
 
 pub type Fraction = fraction.Fraction
@@ -35,6 +36,9 @@ pub type ExpectedRange = model.ExpectedRange
 pub type ExpectedBound = model.ExpectedBound
 pub type Conflict = model.Conflict
 pub type ImpossibleCondition = model.ImpossibleCondition
+
+// How many digits a range's text has after each point, from 0 to 100.
+pub type Places = rounding.Places
 
 pub type Combination = combination.Combination
 pub type Term = combination.Term

@@ -12,7 +12,14 @@ pub data ExpectedBound { value: Fraction, example: Distribution, reason: Combina
 pub data ExpectedRange { low: ExpectedBound, high: ExpectedBound, unknown_names: List<Text> }
 
 ExpectedRange is Shown {
-  fn text(self) -> Text { range_text(@low.value, @high.value, @unknown_names) }
+  fn text(self) -> Text { range_text("{@low.value}", "{@high.value}", @unknown_names) }
+}
+
+// Gives the range in decimals, such as [-66.67, -33.33]. The ends are rounded as a `Range`'s are.
+pub fn ExpectedRange.decimal_text(self, places: Places) -> Text {
+  low = rounding.decimal_text(@low.value, places, :floor)
+  high = rounding.decimal_text(@high.value, places, :ceiling)
+  range_text(low, high, @unknown_names)
 }
 
 // Returns the least and the greatest average of the total that the statements allow. With a

@@ -16,6 +16,7 @@ import ./names
 import ./piece { Pieces }
 import ./program { Program }
 import ./rational { Rational }
+import ./rounding { Places }
 import ./statement { Question, Statement }
 
 // Statements that are known to be consistent, with a distribution that shows it.
@@ -57,11 +58,19 @@ pub data Range { low: Bound, high: Bound, unknown_names: List<Text> }
 
 Range is Shown {
   fn text(self) -> Text {
-    range_text(@low.probability, @high.probability, @unknown_names)
+    range_text("{@low.probability}", "{@high.probability}", @unknown_names)
   }
 }
 
-fn range_text(low: Fraction, high: Fraction, unknown_names: [Text]) -> Text {
+// Gives the range in decimals, such as [0.333, 0.667]. The low end is rounded down and the high end
+// up, since the nearest decimals could leave out a probability that the statements allow.
+pub fn Range.decimal_text(self, places: Places) -> Text {
+  low = rounding.decimal_text(@low.probability, places, :floor)
+  high = rounding.decimal_text(@high.probability, places, :ceiling)
+  range_text(low, high, @unknown_names)
+}
+
+fn range_text(low: Str, high: Str, unknown_names: [Text]) -> Text {
   ends = "[{low}, {high}]"
   if unknown_names.is_empty() { return ends }
   "{ends} (no statement mentions {unknown_names.map(name => names.written(name)).join(", ")})"
