@@ -70,6 +70,13 @@ pub fn Range.decimal_text(self, places: Places) -> Text {
   range_text(low, high, @unknown_names)
 }
 
+// Gives the range in percent, such as [33.3%, 66.7%]. The ends are rounded as they are in decimals.
+pub fn Range.percent_text(self, places: Places) -> Text {
+  low = rounding.percent_text(@low.probability, places, :floor)
+  high = rounding.percent_text(@high.probability, places, :ceiling)
+  range_text(low, high, @unknown_names)
+}
+
 fn range_text(low: Str, high: Str, unknown_names: [Text]) -> Text {
   ends = "[{low}, {high}]"
   if unknown_names.is_empty() { return ends }

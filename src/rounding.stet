@@ -11,6 +11,11 @@ pub fn decimal_text(number: Fraction, places: Places, rounding: Round) -> Text {
   with_point(units, places)
 }
 
+// The places come after the percentage's own point.
+pub fn percent_text(number: Fraction, places: Places, rounding: Round) -> Text {
+  "{decimal_text(number.mul(Fraction(100)), places, rounding)}%"
+}
+
 // Writes a count of units in the last place. An Integer's 0 is never negative, so it has no sign.
 fn with_point(units: Integer, places: Places) -> Text {
   sign = if units.negative { "-" } else { "" }

@@ -33,6 +33,22 @@ test chance_in_decimals {
   "P(a) = 1e-9999", "P(not a)", 2       => "[0.99, 1.00]"
 }
 
+fn chance_in_percent(statements: Str, question: Str, places: Places) -> Text {
+  range_of(statements, question).percent_text(places)
+}
+
+test chance_in_percent {
+  project, "P(late and over)", 0           => "[30%, 60%]"
+  thirds, "P(a)", 1                        => "[33.3%, 66.7%]"
+  "P(a) in [0.0004, 0.9996]", "P(a)", 2    => "[0.04%, 99.96%]"
+  "P(flood) = 0.1", "P(flood and flod)", 1 => "[0.0%, 10.0%] (no statement mentions flod)"
+  thirds, "P(a)", 100                      => "[33.{"3".repeat(100)}%, 66.{"6".repeat(99)}7%]"
+  // The nearest percentages would leave out the true probability, or call it impossible or certain.
+  "P(a) = 2/3", "P(a)", 0                  => "[66%, 67%]"
+  "P(a) = 0.0004", "P(a)", 1               => "[0.0%, 0.1%]"
+  "P(a) = 0.9996", "P(a)", 1               => "[99.9%, 100.0%]"
+}
+
 fn total_in_decimals(statements: Str, question: Str, places: Places) -> Text {
   expected_range_of(statements, question).decimal_text(places)
 }
@@ -69,11 +85,12 @@ test "the largest amount keeps every digit at the most places, and can be read" 
 
 test "a number of places beyond 0 to 100 panics" {
   places = each(Int.min_value(), -1, 0, 100, 101, Int.max_value())
-  call = each(0..2)
+  call = each(0..3)
   sim.allow_panics(1)
   is_printed = tasks.isolated(() => {
     _ = match call {
       0 => range_of(thirds, "P(a)").decimal_text(places)
+      1 => range_of(thirds, "P(a)").percent_text(places)
       else => expected_range_of(thirds, "E(1 if a)").decimal_text(places)
     }
 
