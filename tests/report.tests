@@ -1,6 +1,7 @@
 // Ranges as they're printed for a report.
 
 import odds { ExpectedRange, Fraction, Model, Places, Range }
+import random { Rng }
 import sim
 import tasks
 
@@ -100,4 +101,88 @@ test "a number of places beyond 0 to 100 panics" {
   }
 
   expect is_printed == (0 <= places <= 100)
+}
+
+// Reads the two ends with the package's own reader, and checks how each is written.
+fn read_ends(text: Str, places: Places, suffix: Str) -> (Fraction, Fraction) {
+  inside = text.strip_prefix("[")?.strip_suffix("]") else panic("a range has brackets")
+  [low, high] = inside.split_text(", ").list() else panic("a range has two ends")
+  (read_end(low, places, suffix), read_end(high, places, suffix))
+}
+
+fn read_end(end: Str, places: Places, suffix: Str) -> Fraction {
+  value = odds.parse_expectation("E({end} if always)").amounts[0].value
+  expect end.ends_with(suffix) and end.starts_with("-") == (value.compare(Fraction(0)) < 0)
+
+  (whole, after) = end.trim_suffix(suffix).trim_prefix("-").cut('.')
+  expect whole == "0" or whole.get(0) is some('1'..='9')
+  expect after.map(digits => digits.size) == if places == 0 { none } else { places }
+  expect "{whole}{after else ""}".bytes.all(byte => byte.is_digit())
+  value
+}
+
+// The unit is the worth of 1 in the last place. An end that's a whole number of units is then the
+// only one that's less than a unit away, so it has to be exact.
+fn expect_just_outside(printed: (Fraction, Fraction), low: Fraction, high: Fraction, unit: Str) {
+  for gap in [low.sub(printed.0), printed.1.sub(high)] {
+    expect gap.compare(Fraction(0)) >= 0 and gap.compare(number(unit)) < 0
+  }
+}
+
+fn number(text: Str) -> Fraction { Fraction.parse(text) else panic("it's a number") }
+
+// Half of these are decimals that end, so they often just fit in the places, or just miss.
+fn random_probability(edit rng: Rng, places: Places) -> Fraction {
+  if rng.below(2) == 0 {
+    denominator = 1 + rng.below([3, 1_000, 1_000_000_000_000_000_000][rng.below(3)])
+    return Fraction(rng.below(denominator + 1), denominator)
+  }
+
+  choices = ["0123456789", "0000000001", "9999999998"][rng.below(3)]
+  var text = "0."
+  for _ in 0..places + rng.below(5) { text.push_char(Char(choices[rng.below(10)])) }
+  number(text)
+}
+
+fn random_statement(edit rng: Rng, places: Places) -> Text {
+  var low = random_probability(edit rng, places), high = random_probability(edit rng, places)
+  if rng.below(4) == 0 { high = copy low }
+  if low.compare(high) > 0 { swap(edit low, edit high) }
+  "P(a) in [{low}, {high}]"
+}
+
+test "a printed probability is just outside its range, and mirrors its opposite" (seed: u64) {
+  var rng = random.new(seed)
+  places = rng.below([4, 101][rng.below(2)])
+  known = random_statement(edit rng, places)
+  (range, opposite) = (range_of(known, "P(a)"), range_of(known, "P(not a)"))
+  (low, high) = (range.low.probability, range.high.probability)
+
+  decimals = read_ends(range.decimal_text(places), places, "")
+  expect_just_outside(decimals, low, high, "1e-{places}")
+  expect read_ends(opposite.decimal_text(places), places, "")
+    == (decimals.1.complement(), decimals.0.complement())
+
+  percents = read_ends(range.percent_text(places), places, "%")
+  expect_just_outside(percents, low, high, "1e-{places}%")
+  expect read_ends(opposite.percent_text(places), places, "%")
+    == (percents.1.complement(), percents.0.complement())
+
+  // Either form can be stated beside what it came from, and then it changes nothing.
+  restated = "{known}  P(a) in {range.decimal_text(places)}  P(a) in {range.percent_text(places)}"
+  expect "{range_of(restated, "P(a)")}" == "{range}"
+}
+
+test "a printed total is just outside its range, and mirrors its negation" (seed: u64) {
+  var rng = random.new(seed)
+  places = rng.below([4, 101][rng.below(2)])
+  known = random_statement(edit rng, places)
+  amount = number("{rng.below(1_999) - 999}e{rng.below(60) - 10}")
+  fixed = Fraction(rng.below(7) - 3)
+  range = expected_range_of(known, "E({amount} if a, {fixed} if always)")
+  negated = expected_range_of(known, "E({amount.neg()} if a, {fixed.neg()} if always)")
+
+  ends = read_ends(range.decimal_text(places), places, "")
+  expect_just_outside(ends, range.low.value, range.high.value, "1e-{places}")
+  expect read_ends(negated.decimal_text(places), places, "") == (ends.1.neg(), ends.0.neg())
 }
