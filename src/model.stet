@@ -16,7 +16,7 @@ import ./names
 import ./piece { Pieces }
 import ./program { Program }
 import ./rational { Rational }
-import ./rounding { Places }
+import ./rounding { Places, encloses, in_percent, is_rounded_outward }
 import ./statement { Question, Statement }
 
 // Statements that are known to be consistent, with a distribution that shows it.
@@ -65,6 +65,8 @@ Range is Shown {
 // Gives the range in decimals, such as [0.333, 0.667]. The low end is rounded down and the high end
 // up, since the nearest decimals could leave out a probability that the statements allow.
 pub fn Range.decimal_text(self, places: Places) -> Text {
+  claim is_rounded_outward(result, @low.probability.value(), @high.probability.value(), places, "")
+
   low = rounding.decimal_text(@low.probability, places, :floor)
   high = rounding.decimal_text(@high.probability, places, :ceiling)
   range_text(low, high, @unknown_names)
@@ -72,6 +74,14 @@ pub fn Range.decimal_text(self, places: Places) -> Text {
 
 // Gives the range in percent, such as [33.3%, 66.7%]. The ends are rounded as they are in decimals.
 pub fn Range.percent_text(self, places: Places) -> Text {
+  claim is_rounded_outward(
+    result,
+    in_percent(@low.probability),
+    in_percent(@high.probability),
+    places,
+    "%",
+  )
+
   low = rounding.percent_text(@low.probability, places, :floor)
   high = rounding.percent_text(@high.probability, places, :ceiling)
   range_text(low, high, @unknown_names)
@@ -454,6 +464,40 @@ pub spec fn add_up_to_one(one: Fraction, other: Fraction) -> Bool {
   one.numerator.value() * other.denominator.value()
       + other.numerator.value() * one.denominator.value()
     == one.denominator.value() * other.denominator.value()
+}
+
+// A report never understates a risk, or overstates it: no distribution that meets the statements
+// falls outside the range as it's printed, in either form.
+pub proof fn printed_range_leaves_none_out(
+  model: Model,
+  question: Question,
+  places: Places,
+  other: Distribution,
+) {
+  require other.satisfies_all(model.statements)
+
+  spec part = other.weight_of_both(question)
+  spec whole = other.weight_given(question)
+  claim if model.range(question) returns range and range.decimal_text(places) returns text {
+    encloses(text, part, whole, places, "")
+  }
+
+  claim if model.range(question) returns range and range.percent_text(places) returns text {
+    encloses(text, 100 * part, whole, places, "%")
+  }
+
+  if model.range(question) returns range {
+    (low, high) = (range.low.probability, range.high.probability)
+    prove other.excess(question, low) >= 0 and other.excess(question, high) <= 0
+    if range.decimal_text(places) returns text {
+      rounding.outward_encloses(text, low.value(), high.value(), part, whole, places, "")
+    }
+
+    if range.percent_text(places) returns text {
+      (least, most) = (in_percent(low), in_percent(high))
+      rounding.outward_encloses(text, least, most, 100 * part, whole, places, "%")
+    }
+  }
 }
 
 // Someone who's shown a reason needn't trust the solver. Wherever it came from, a reason that
