@@ -116,29 +116,6 @@ pub proof fn outward_encloses(
   require low.numerator * whole <= part * low.denominator
   require part * high.denominator <= high.numerator * whole
   claim encloses(text, part, whole, places, suffix)
-
-  scale = big.power(10, places)
-  prove every end: Text {
-    if is_just_below(end, low, places) and units_in(end, places) is some(least) {
-      least * whole <= part * scale
-    }
-  } by {
-    stays_below(units_in(end, places) else 0, scale, low, part, whole)
-  }
-
-  prove every end: Text {
-    if is_just_above(end, high, places) and units_in(end, places) is some(most) {
-      part * scale <= most * whole
-    }
-  } by {
-    stays_below(-(units_in(end, places) else 0), scale, high.negated(), -part, whole)
-  }
-}
-
-proof fn stays_below(units: Int, scale: Int, end: Rational, part: Int, whole: Int) {
-  require scale > 0, whole >= 0, units * end.denominator <= end.numerator * scale
-  require end.numerator * whole <= part * end.denominator
-  claim units * whole <= part * scale
 }
 
 proof fn zeros_add_nothing(count: Int, digits: [u8]) {
