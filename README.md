@@ -3,7 +3,7 @@
 A Stet package that finds the lowest and highest probability that an event can have, given partial
 probabilities for related events and no assumption that they're independent. With amounts on the
 events, it does the same for an expected loss, or the chance of passing a limit. Every number is an
-exact fraction.
+exact fraction, and a range can also be printed in decimals or in percent.
 
 Add it to your project with `stet add PATH/TO/THIS/FOLDER risk/odds`, and then:
 
@@ -90,6 +90,12 @@ fn main() {
   tail = odds.parse_expectation("E({losses} | {over})")
   Console.print("Expected loss if it's passed: {model.expected_range(tail)}")
 
+  // A report wants decimals or percentages, each with its number of places.
+  cause = model.range(odds.parse_question("P(flood | {over})"))
+  Console.print("Chance of a flood if it's passed: {cause}")
+  Console.print("The same for a report: {cause.decimal_text(3)}, or {cause.percent_text(1)}")
+  Console.print("Expected loss to the cent: {expected.decimal_text(2)}")
+
   // Records show that the reserve is passed in at most 15% of years.
   statements.push(odds.parse_statement("P({over}) <= 15%"))
   both = odds.Model(statements).range(odds.parse_question("P(fire and theft)"))
@@ -106,6 +112,9 @@ Chance of passing a reserve of 90: [1/10, 3/10]
 1/5: fire, theft
 1/10: flood
 Expected loss if it's passed: [100, 200]
+Chance of a flood if it's passed: [1/3, 1]
+The same for a report: [0.333, 1.000], or [33.3%, 100.0%]
+Expected loss to the cent: [30.00, 34.00]
 Then fire and theft together: [0, 3/20]
 ```
 
@@ -124,6 +133,16 @@ In code, a list is made of items such as `odds.Amount { value: odds.Fraction(100
 `odds.Event.total_is(amounts, :above, limit)`, where the other signs are `:at_least`, `:at_most`,
 `:below` and `:exactly`. A question is `odds.Expectation { amounts, given }`, and `given` is optional.
 
+## Printing for a report
+`range.decimal_text(places)` gives either kind of range in decimals, and `range.percent_text(places)`
+gives a probability's in percent, where the places come after the percentage's own point. Both keep
+every digit of a large amount, and the note about unknown names. `places` is an `odds.Places`, from 0
+to 100, and any other number panics.
+
+**The low end is rounded down and the high end up,** so the text never leaves out a value that the
+statements allow. A probability of exactly 2/3 is `[0.66, 0.67]` to 2 places, and one of 0.0004 is
+`[0.0%, 0.1%]` to 1. An end that fits in the places is exact. The package can read each end back.
+
 ## Calls
 
 | Call | What it gives |
@@ -132,6 +151,8 @@ In code, a list is made of items such as `odds.Amount { value: odds.Fraction(100
 | `Model(statements)` | A model to ask any number of questions, or it fails with a `Conflict` |
 | `model.range(question)` | The bounds `low` and `high`, each with a `probability`, an `example` and a `reason`, and the question's `unknown_names`. It fails with `ImpossibleCondition` if the question's condition can't happen |
 | `model.expected_range(expectation)` | The same for an expected total, where each bound has a `value` in place of a `probability` |
+| `range.decimal_text(places)` | The text of either kind of range in decimals, such as `[0.333, 0.667]` |
+| `range.percent_text(places)` | The text of a probability's range in percent, such as `[33.3%, 66.7%]` |
 | `model.example` | Some distribution that meets every statement |
 | `model.impossible_conditions()` | The statements' conditions that are forced to have probability 0 |
 | `conflict.reason`, `conflict.loss` | The weighted combination of statements that shows the conflict |
@@ -174,10 +195,14 @@ pays `w × (1 - p)` if `e` happens and `-w × p` if it doesn't, and is off unles
 - `impossible_conditions` lists only conditions of your statements that can't happen, each once.
 - A range's `unknown_names` has each name in the question that no statement mentions, once, and no
   other name. That's so for an expected total too.
+- In `decimal_text` and `percent_text`, the low end as it's written is at most the exact one and the
+  high end at least, each by less than one unit in the last place. So an end that fits is exact, and
+  the text leaves out nothing that the exact range has. Each end has just the places asked for, a
+  digit before the point, no separators or exponent, and a sign only if it's below 0.
 
 "Distribution" there means one over finitely many worlds, with fractions for probabilities. The
-proofs begin after the text is read and end before anything is printed, and they take the claims of
-Stet's own libraries as given.
+proofs begin after the text is read and, but for those ends, stop before anything is printed. They
+take the claims of Stet's own libraries as given.
 
 **Checked on every call,** by checks that are proved:
 - Each example meets every statement, and gives the question exactly the bound's probability, so the
@@ -199,8 +224,10 @@ isn't proved either.
 
 **Only tested:**
 - That calls finish without a panic, and that asking again gives the same examples and reasons.
-- Reading and printing text, including percentages, ratios and the limits on exponents and nesting,
-  an error's line and column, and that no comment or quote hides anything beyond its own line.
+- Reading text, including percentages, ratios and the limits on exponents and nesting, an error's
+  line and column, and that no comment or quote hides anything beyond its own line.
+- All other printing, including the note about unknown names after a range in decimals or in percent,
+  and that the package can read such a range's ends.
 - That `unknown_names` is in the order in which the names first appear.
 - That a fraction is in lowest terms, which `==` relies on, and `to_float`.
 - That a conflict's weights are whole numbers, and the least in their proportions.

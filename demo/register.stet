@@ -26,6 +26,12 @@ fn main() {
   tail = odds.parse_expectation("E({losses} | {over})")
   Console.print("Expected loss if it's passed: {model.expected_range(tail)}")
 
+  // A report wants decimals or percentages, each with its number of places.
+  cause = model.range(odds.parse_question("P(flood | {over})"))
+  Console.print("Chance of a flood if it's passed: {cause}")
+  Console.print("The same for a report: {cause.decimal_text(3)}, or {cause.percent_text(1)}")
+  Console.print("Expected loss to the cent: {expected.decimal_text(2)}")
+
   // Records show that the reserve is passed in at most 15% of years.
   statements.push(odds.parse_statement("P({over}) <= 15%"))
   both = Model(statements).range(odds.parse_question("P(fire and theft)"))

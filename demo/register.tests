@@ -13,6 +13,9 @@ test "the register prints what README.md says" {
     1/5: fire, theft
     1/10: flood
     Expected loss if it's passed: [100, 200]
+    Chance of a flood if it's passed: [1/3, 1]
+    The same for a report: [0.333, 1.000], or [33.3%, 100.0%]
+    Expected loss to the cent: [30.00, 34.00]
     Then fire and theft together: [0, 3/20]
     """
 }
