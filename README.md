@@ -176,12 +176,11 @@ pays `w × (1 - p)` if `e` happens and `-w × p` if it doesn't, and is off unles
 
 ## How sure the answers are
 
-**Proved,** for every call that returns, in terms of the statements as they were parsed:
+**Proved,** for every call that returns:
 - No distribution that meets the statements falls outside a probability's range, however its events
-  are related. That includes proofs that the decision diagrams are right and that the search
-  overlooks no world.
-- A limit on a total happens in just the worlds where the exact total meets it, so all that's said
-  here of events holds for it too. `total_in` and `distribution.average` are exact.
+  are related.
+- A limit such as `total(…) > 120` happens in just the worlds where the exact total meets it, so each
+  rule here about events covers it too. `total_in` and `distribution.average` are exact.
 - A `Conflict` is only reported if no distribution meets the statements, and an
   `ImpossibleCondition` only if none of those that do gives the condition a chance.
 - The lower bound for an event is exactly one minus the upper bound for its opposite.
@@ -190,30 +189,32 @@ pays `w × (1 - p)` if `e` happens and `-w × p` if it doesn't, and is off unles
   [Reading a reason](#reading-a-reason) says it does, in every world. Each term is one end of the
   statement that it names, with a weight above 0, and a conflict's `loss` is above 0. That's also so
   after `minimal`, and `payoff` gives exactly what the bets pay.
-- Such a reason can't back a false bound, conflict or impossible condition, whoever made it. Nor can
-  one for an expected total. So someone who checks one needn't trust the solver.
+- A reason can't back a false answer, whoever made it, if its terms quote your statements with weights
+  above 0 and it holds in every world. That covers expected totals too. So someone who checks both of
+  those things needn't trust the solver.
 - `impossible_conditions` lists only conditions of your statements that can't happen, each once.
 - A range's `unknown_names` has each name in the question that no statement mentions, once, and no
   other name. That's so for an expected total too.
-- In `decimal_text` and `percent_text`, the low end as it's written is at most the exact one and the
-  high end at least, each by less than one unit in the last place. So an end that fits is exact, and
-  the text leaves out nothing that the exact range has. Each end has just the places asked for, a
-  digit before the point, no separators or exponent, and a sign only if it's below 0.
+- `decimal_text` and `percent_text` round the low end down and the high end up, each by less than one
+  unit in the last place. So an end that fits is exact, and the text leaves out nothing that the exact
+  range has.
+- Each of those ends has just the places asked for, a digit before the point, no separators or
+  exponent, and a sign only if it's below 0.
 
-"Distribution" there means one over finitely many worlds, with fractions for probabilities. The
-proofs begin after the text is read and, but for those ends, stop before anything is printed. They
-take the claims of Stet's own libraries as given.
+The proofs are about your statements and question after they've been read. The only printed text that
+they cover is the two ends in decimals or in percent. In them, a distribution has finitely many worlds,
+with fractions for probabilities. They take the claims of Stet's own libraries as given.
 
 **Checked on every call,** by checks that are proved:
 - Each example meets every statement, and gives the question exactly the bound's probability, so the
   range is the tightest.
 - At each end of an expected total's range, the reason is made of your statements and holds in every
-  world, and the example meets every statement and has exactly that average. It's proved to follow
-  that no distribution that meets the statements has an average outside the range, and that the
-  lowest is exactly minus the highest for the list with every amount negated.
-- `impossible_conditions` misses none, since each condition that it leaves out has such an example,
-  in which it can happen.
-- A `minimal` conflict needs each end of a statement that it uses, since the rest have an example.
+  world, and the example meets every statement and has exactly that average.
+- From that check, it's proved that no distribution that meets the statements has an average outside
+  the range, and that negating every amount just negates the two ends and swaps them.
+- `impossible_conditions` misses none. For each condition that it leaves out, it has found a
+  distribution that meets the statements and gives that condition a chance.
+- A `minimal` conflict needs every term. Without any one of them, some distribution meets the rest.
 - Reducing a fraction doesn't change its value. Given that, `Fraction`'s arithmetic and `compare`
   are proved exact, as is turning a decimal's digits and exponent into a fraction.
 
@@ -226,8 +227,8 @@ isn't proved either.
 - That calls finish without a panic, and that asking again gives the same examples and reasons.
 - Reading text, including percentages, ratios and the limits on exponents and nesting, an error's
   line and column, and that no comment or quote hides anything beyond its own line.
-- All other printing, including the note about unknown names after a range in decimals or in percent,
-  and that the package can read such a range's ends.
+- Printing exact ranges, examples, reasons and the note about unknown names.
+- That the package can read back a range's ends in decimals or in percent.
 - That `unknown_names` is in the order in which the names first appear.
 - That a fraction is in lowest terms, which `==` relies on, and `to_float`.
 - That a conflict's weights are whole numbers, and the least in their proportions.
