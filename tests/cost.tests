@@ -1,8 +1,10 @@
 // Easy problems have to stay cheap. A test measures CPU time in steps, so these limits mean the
 // same on any machine.
 
-import odds { Model }
+import odds { Event, Expectation, ImpossibleCondition, Model, Question }
+import random { Rng }
 import tasks { Limits }
+import ../src/samples
 
 fn model_of(statements: [Text]) -> Model { Model(odds.parse_statements(statements.join("\n"))) }
 
@@ -33,4 +35,42 @@ test "a stated limit doesn't hold up a question about something else" {
   model = model_of(["P(x) = 0.5", "P({hard_limit(22)}) <= 0.5"])
   expect within_limits(5ms, 1, () => answer(model, "P(x)")) == "[1/2, 1/2]"
   expect within_limits(5ms, 1, () => answer(model, "E(10 if x)")) == "[5, 5]"
+}
+
+const easy_names: List<Text> = ["x", "y", "z", "unknown"]
+
+fn easy_question(edit rng: Rng) -> Text {
+  given = if rng.below(2) == 0 {
+    Event.always()
+  } else {
+    samples.random_event(edit rng, easy_names, 1)
+  }
+
+  if rng.below(2) == 0 {
+    "{Question { event: samples.random_event(edit rng, easy_names, 1), given }}"
+  } else {
+    "{Expectation { amounts: samples.random_amounts(edit rng, easy_names, 0), given }}"
+  }
+}
+
+fn answer_or_refusal(model: Model, question: Str) -> Text {
+  answer(model, question) catch ImpossibleCondition(impossible) { "{impossible}" }
+}
+
+test "no kind of question is changed or held up by hard statements that aren't linked to it" {
+  hard = each(
+    "P({hard_limit(22)}) in [0.4, 0.5]",
+    "P(e0 | {hard_limit(22)}) = 0.5",
+    "P({hard_limit(22)} | a) = 0.5  P({hard_limit(22)} | a) = 0.6",
+    "P(exactly 100 of ({samples.numbered_names(200).join(", ")})) <= 0.5",
+  )
+
+  easy: List<Text> = ["P(x) <= 0.5", "P(y | x) in [0.2, 0.4]", "P(z) = 0.1"]
+  (alone, beside) = (model_of(easy), model_of(easy + [hard]))
+  var rng = random.new(1)
+  for _ in 0..40 {
+    question = easy_question(edit rng)
+    expect within_limits(20ms, 1, () => answer_or_refusal(beside, question))
+      == answer_or_refusal(alone, question)
+  }
 }
