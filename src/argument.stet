@@ -35,24 +35,28 @@ pub data Premise { statement: Size, multiple: Integer } where not multiple.is_ze
 pub data Argument { limit: Fraction, scale: Integer, premises: List<Premise> }
   where scale.sign() > 0
 
-// Tests arguments about one goal. It has a split for each statement, and for each of the goal's
-// questions.
+// Tests arguments about one goal. It has a split for each of the goal's questions, and for the
+// position of each statement that those arguments may use.
 pub type Critic {
-  pub readonly statements: List<Statement>,
+  pub readonly statements: [Statement],
   pub readonly goal: Goal,
   pub readonly diagram: Diagram,
-  pub readonly splits: List<Split>,
+  pub readonly splits: Map<Size, Split>,
   pub readonly goal_splits: List<Split>,
 }
-  claim @goal.is_split_as(@goal_splits, @diagram) and @splits.size == @statements.size
-  claim every at, split in @splits { split.stands_for(@statements[at].question, @diagram) }
+  claim @goal.is_split_as(@goal_splits, @diagram)
+  claim every at, split in @splits {
+    at < @statements.size and split.stands_for(@statements[at].question, @diagram)
+  }
 
-pub fn Critic.new(take statements: List<Statement>, take goal: Goal) -> Critic {
-  claim result.statements == old statements and result.goal == old goal
+// Only the members go into the diagram, since one hard statement can take seconds to add.
+pub fn Critic.new(statements: [Statement], members: [Size], take goal: Goal) -> Critic {
+  from statements
+  claim result.statements == statements and result.goal == old goal
 
-  (stated, asked) = (statements.map(statement => statement.question), goal.questions())
-  var diagram = Diagram(order.order_names(stated + asked))
-  splits = split_each(edit diagram, stated)
+  (stated, asked) = (members.map(at => statements[at].question), goal.questions())
+  var diagram = Diagram(order.order_names(stated + asked)), splits = Map<Size, Split>()
+  for at in members { splits[at] = Split(edit diagram, statements[at].question) }
   goal_splits = split_each(edit diagram, asked)
   Critic { statements, goal, diagram, splits, goal_splits }
 }

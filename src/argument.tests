@@ -12,7 +12,8 @@ fn argue(limit: Fraction, scale: Int, multiples: [Int]) -> Argument {
 }
 
 test "Fréchet's bound can't be refuted, and a higher one can" {
-  critic = Critic(parse.statements("P(a) = 0.7  P(b) = 0.9"), :chance(parse.question("P(a and b)")))
+  statements = parse.statements("P(a) = 0.7  P(b) = 0.9")
+  critic = Critic(statements, [0, 1], :chance(parse.question("P(a and b)")))
   sound = argue(Fraction(3, 5), 2, [1, 1])
   expect critic.refute(sound) is none
   expect "{sound.combination(critic.statements)}" == "1 × [P(a) >= 7/10] + 1 × [P(b) >= 9/10]"
@@ -21,7 +22,8 @@ test "Fréchet's bound can't be refuted, and a higher one can" {
 }
 
 test "a negative multiple uses a statement's upper limit" {
-  critic = Critic(parse.statements("P(a) in [0.1, 0.3]"), :chance(parse.question("P(not a)")))
+  statements = parse.statements("P(a) in [0.1, 0.3]")
+  critic = Critic(statements, [0], :chance(parse.question("P(not a)")))
   sound = argue(Fraction(7, 10), 1, [-1])
   expect critic.refute(sound) is none
   expect "{sound.combination(critic.statements)}" == "1 × [P(a) <= 3/10]"
@@ -29,7 +31,8 @@ test "a negative multiple uses a statement's upper limit" {
 }
 
 test "a conditional bet is off where its condition doesn't happen" {
-  critic = Critic(parse.statements("P(a | b) = 0.5  P(b) = 0.4"), :chance(parse.question("P(a)")))
+  statements = parse.statements("P(a | b) = 0.5  P(b) = 0.4")
+  critic = Critic(statements, [0, 1], :chance(parse.question("P(a)")))
   sound = argue(Fraction(1, 5), 2, [5, 1])
   expect critic.refute(sound) is none
 
@@ -40,7 +43,8 @@ test "a conditional bet is off where its condition doesn't happen" {
 }
 
 test "a guess is only taken if it refutes the argument" {
-  critic = Critic(parse.statements("P(a) = 0.7  P(b) = 0.9"), :chance(parse.question("P(a and b)")))
+  statements = parse.statements("P(a) = 0.7  P(b) = 0.9")
+  critic = Critic(statements, [0, 1], :chance(parse.question("P(a and b)")))
   guess = List.filled_by(2, _ => each(false, true))
   expect critic.refute(argue(Fraction(3, 5), 2, [1, 1]), guess) is none
   expect critic.refute(argue(Fraction(3, 5), 2, [1, 0]), guess) == Set.of(["a"])

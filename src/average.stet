@@ -88,7 +88,7 @@ fn lowest_average(
   claim result.is_shown(expectation, :at_least, statements)
 
   (argument, found) = pieces.minimize(statements, expectation)
-  if Critic(statements, :average(expectation)).refute(argument) is not none {
+  if Critic(statements, pieces.members(), :average(expectation)).refute(argument) is not none {
     panic("the argument holds in every world")
   }
 

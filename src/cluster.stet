@@ -26,24 +26,19 @@ pub fn linked_by_names(lists: [List<Text>]) -> List<List<Size>> {
 }
 
 pub type Cluster {
-  pub readonly members: List<Size>,
   pub readonly names: Set<Text>,
-  program: Program,
+  pub readonly program: Program,
   pub readonly example: Distribution,
 }
 
-// The program has to meet the statements at these positions already.
-pub fn Cluster.new(
-  statements: [Statement],
-  take members: List<Size>,
-  take program: Program,
-) -> Cluster {
-  names = Set.of(members.flat_map(at => statements[at].question.leanings().keys()))
-  Cluster { members, names, example: program.distribution(), program }
+// The program has to meet its statements already.
+pub fn Cluster.new(statements: [Statement], take program: Program) -> Cluster {
+  names = Set.of(program.members.flat_map(at => statements[at].question.leanings().keys()))
+  Cluster { names, example: program.distribution(), program }
 }
 
-pub fn joint_example(clusters: [Cluster]) -> Distribution {
-  Distribution.joint(clusters.map(cluster => cluster.example), world => world.size)
+pub fn joint_example(examples: [Distribution]) -> Distribution {
+  Distribution.joint(examples, world => world.size)
 }
 
 // Returns worlds that can meet the examples' statements. Lining up those that favor the question's
@@ -60,19 +55,26 @@ pub type Focus { pub program: Program, others: Distribution }
 pub fn Focus.new(clusters: [Cluster], statements: [Statement], question: Question) -> Focus {
   leanings = question.leanings()
   names = Set.of(leanings.keys())
-  mentioned = clusters.filter(cluster => cluster.names.has_any(names))
-  others = joint_example(clusters.filter(cluster => not cluster.names.has_any(names)))
+  var mentioned = List<Cluster>(), examples = List<Distribution>()
+  for cluster in clusters {
+    if cluster.names.has_any(names) {
+      mentioned.push(cluster)
+    } else {
+      examples.push(cluster.example)
+    }
+  }
+
+  others = joint_example(examples)
   if mentioned is [only] { return Focus { program: only.program, others } }
 
-  var program = Program(statements, mentioned.flat_map(cluster => cluster.members).sorted())
+  var program = Program(statements, mentioned.flat_map(cluster => cluster.program.members).sorted())
   program.meet_statements_among(
     starting_worlds(mentioned.map(cluster => cluster.example), leanings)
   )
   Focus { program, others }
 }
 
-// The program's worlds have none of the others' names. Those make no difference to the search, so
-// it leaves them as they are in a world of the program's own.
+// The program's worlds have none of the others' names, since its critics don't.
 pub fn Focus.distribution(self) -> Distribution {
   Distribution.joint([@program.distribution(), @others], _ => 0)
 }

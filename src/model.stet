@@ -104,10 +104,10 @@ pub fn Model.new(take statements: List<Statement>) -> Model fails Conflict {
     every term in found.reason.terms { not term.is_idle() }
   }
 
-  critic = Critic(statements, :chance(Question { event: :any_of([]) }))
   var clusters = List<Cluster>()
   for members in cluster.linked(statements) {
     var program = Program(statements, members)
+    critic = program.critic(statements, :chance(Question { event: :any_of([]) }))
     if program.meet_statements(critic) is some(argument) {
       prove every other: Distribution { not other.satisfies_all(statements) } by {
         never_is_not_certain(other, argument.limit)
@@ -123,10 +123,10 @@ pub fn Model.new(take statements: List<Statement>) -> Model fails Conflict {
       fail conflict
     }
 
-    clusters.push(Cluster(statements, members, program))
+    clusters.push(Cluster(statements, program))
   }
 
-  example = checked(cluster.joint_example(clusters), statements)
+  example = checked(cluster.joint_example(clusters.map(cluster => cluster.example)), statements)
   Model { example, mentioned: mentioned_names(statements), statements, clusters }
 }
 
@@ -344,8 +344,8 @@ fn Model.focus_where_possible(self, question: Question) -> Focus {
   var focus = Focus(@clusters, @statements, question)
   if checked(focus.distribution(), @statements).allows(condition) { return focus }
 
-  argument =
-    focus.program.minimize(Critic(@statements, :chance(Question { event: :opposite(condition) })))
+  critic = focus.program.critic(@statements, :chance(Question { event: :opposite(condition) }))
+  argument = focus.program.minimize(critic)
   if argument.limit == Fraction(1) {
     prove every other: Distribution {
       if other.satisfies_all(@statements) {
@@ -372,7 +372,7 @@ fn lower_bound(take focus: Focus, statements: [Statement], question: Question) -
   claim result.is_reached(question, statements)
   claim result.is_shown(question, :at_least, statements)
 
-  argument = focus.program.minimize(Critic(statements, :chance(question)))
+  argument = focus.program.minimize(focus.program.critic(statements, :chance(question)))
   example = checked(focus.distribution(), statements)
   if example.probability(question) != argument.limit { panic("the example is at the bound") }
   Bound { probability: argument.limit, example, reason: argument.combination(statements) }

@@ -7,7 +7,7 @@
 
 part condition
 
-import ./argument { Argument, Critic, Premise }
+import ./argument { Argument, Premise }
 import ./cluster { Cluster }
 import ./distribution { Distribution }
 import ./event { Amount, Event, World }
@@ -50,13 +50,16 @@ pub fn Pieces.new(clusters: [Cluster], expectation: Expectation) -> Pieces {
 
     pieces.all.push(Piece {
       items: group.filter(at => 0 < at < events.size).map(at => Size(at - 1)),
-      members: own.flat_map(at => clusters[at].members).sorted(),
+      members: own.flat_map(at => clusters[at].program.members).sorted(),
       worlds: cluster.starting_worlds(examples, leanings),
     })
   }
 
   pieces
 }
+
+// Returns the positions of the statements that are linked to the list or to its condition.
+pub fn Pieces.members(self) -> List<Size> { @all.flat_map(piece => piece.members).sorted() }
 
 // Returns an argument for the least average, and an example that reaches it. The expectation has to
 // have the events that the pieces were made from, and a condition that can happen.
@@ -99,10 +102,11 @@ fn Piece.minimize(
   var program = Program(own, List.filled_by(own.size, at => Size(at)))
   program.meet_statements_among(@worlds)
   if not program.distribution().allows(expectation.given) {
-    _ = program.minimize(Critic(own, :chance(Question { event: :opposite(expectation.given) })))
+    against = Question { event: :opposite(expectation.given) }
+    _ = program.minimize(program.critic(own, :chance(against)))
   }
 
-  argument = program.minimize(Critic(own, :average(expectation)))
+  argument = program.minimize(program.critic(own, :average(expectation)))
   var least = Least { average: argument.limit, parts: [program.distribution()] }
   for term in argument.combination(own).terms {
     weight = if term.side == :at_least { term.weight } else { term.weight.neg() }

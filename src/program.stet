@@ -9,6 +9,7 @@ import ./expectation { Expectation }
 import ./fraction {
   Fraction, Probability, certain, common_denominator, exact_quotient, rough_quotient,
 }
+import ./goal { Goal }
 import ./simplex { Column, Constraint, Tableau }
 import ./scout { Feature, Scout }
 import ./split { Split, always_hit }
@@ -21,7 +22,13 @@ data Limit { statement: Size, question: Question, value: Probability, sign: Int,
 // The tableau has a constraint for each limit, and a last one that makes the amounts add up to
 // `total`. That's a common denominator, so that plain statements have whole targets, and entries of
 // only 0 and ±1, which keeps the determinant small.
-pub type Program { limits: List<Limit>, total: Integer, tableau: Tableau<World>, quiet: World }
+pub type Program {
+  pub readonly members: List<Size>,
+  limits: List<Limit>,
+  total: Integer,
+  tableau: Tableau<World>,
+  quiet: World,
+}
 
 // Makes a program for just the statements at these positions.
 pub fn Program.new(statements: [Statement], members: [Size]) -> Program {
@@ -48,7 +55,15 @@ pub fn Program.new(statements: [Statement], members: [Size]) -> Program {
   var constraints = limits.map(limit => limit.constraint(total))
   constraints.push(Constraint { target: total, is_exact: true })
   quiet = quiet_world(members.map(at => statements[at]))
-  Program { limits, total, tableau: Tableau<World>.new(constraints), quiet }
+  Program { members, limits, total, tableau: Tableau<World>.new(constraints), quiet }
+}
+
+// Returns a critic for this program's arguments about a goal.
+pub fn Program.critic(self, statements: [Statement], take goal: Goal) -> Critic {
+  from statements
+  claim result.statements == statements and result.goal == old goal
+
+  Critic(statements, @members, goal)
 }
 
 // Guesses a world in which none of the unlikely events happens. It's the empty world, unless some
