@@ -74,3 +74,9 @@ test "no kind of question is changed or held up by hard statements that aren't l
       == answer_or_refusal(alone, question)
   }
 }
+
+test "3,000 separate statements with different probabilities take little memory" {
+  statements = List.filled_by(3_000, n => "P(e{n}) = {n + 1}/1000000")
+  expect within_limits(10s, 100, () => answer(model_of(statements), "P(e0 and e1)"))
+    == "[0, 1/1000000]"
+}
