@@ -1,7 +1,7 @@
 // Easy problems have to stay cheap. A test measures CPU time in steps, so these limits mean the
 // same on any machine.
 
-import odds { Event, Expectation, ImpossibleCondition, Model, Question }
+import odds { Distribution, Event, Expectation, ImpossibleCondition, Model, Question }
 import random { Rng }
 import tasks { Limits }
 import ../src/samples
@@ -79,4 +79,42 @@ test "3,000 separate statements with different probabilities take little memory"
   statements = List.filled_by(3_000, n => "P(e{n}) = {n + 1}/1000000")
   expect within_limits(10s, 100, () => answer(model_of(statements), "P(e0 and e1)"))
     == "[0, 1/1000000]"
+}
+
+type Risk = rare | nearly_certain | any_chance | ranged | with_effect
+
+// Each number has at most six decimal places.
+fn random_risk(edit rng: Rng, risk: Risk, name: Str) -> Text {
+  match risk {
+    :rare => "P({name}) = {1 + rng.below(9_999)}e-6"
+    :nearly_certain => "P({name}) = {990_000 + rng.below(9_999)}e-6"
+    :any_chance => "P({name}) = {1 + rng.below(999_999)}e-6"
+    :ranged => "P({name}) in [{1 + rng.below(499_999)}e-6, {500_000 + rng.below(499_999)}e-6]"
+    :with_effect =>
+      "P({name}) = {1 + rng.below(999)}e-3  P({name}_loss | {name}) = {1 + rng.below(999)}e-3"
+  }
+}
+
+// Each world may list every name, so the memory goes by the square of the risks if they each bring
+// a world of their own.
+test "every example for a register of separate risks has far fewer worlds than risks" {
+  // Each kind of risk is tried alone, and then all of them are mixed.
+  kind = Risk.all.get(each(0..=Risk.all.size))
+  var rng = random.new(1), names = samples.numbered_names(300)
+  risks =
+    names.map(name => random_risk(edit rng, kind else Risk.all[rng.below(Risk.all.size)], name))
+  model = model_of(risks + ["P(storm) in [0.3, 0.4]"])
+
+  range = model.range(odds.parse_question("P(e0 and e1 | e2)"))
+  var examples: List<Distribution> = [model.example, range.low.example, range.high.example]
+  losses = names.map(name => "{1 + rng.below(100)} if {name}").join(", ")
+  for question in ["E(5 if e0)", "E({losses})", "E({losses} | not storm)"] {
+    expected = model.expected_range(odds.parse_expectation(question))
+    examples.extend([expected.low.example, expected.high.example])
+  }
+
+  for example in examples {
+    expect example.outcomes().size <= 60
+    expect model.statements.all(statement => example.meets(statement))
+  }
 }
