@@ -37,10 +37,6 @@ pub fn Cluster.new(statements: [Statement], take program: Program) -> Cluster {
   Cluster { names, example: program.distribution(), program }
 }
 
-pub fn joint_example(examples: [Distribution]) -> Distribution {
-  Distribution.joint(examples, world => world.size)
-}
-
 // Returns worlds that can meet the examples' statements. Lining up those that favor the question's
 // event often starts a program at one end of its range.
 pub fn starting_worlds(examples: [Distribution], leanings: Map<Text, Int>) -> List<World> {
@@ -64,7 +60,7 @@ pub fn Focus.new(clusters: [Cluster], statements: [Statement], question: Questio
     }
   }
 
-  others = joint_example(examples)
+  others = Distribution.packed(examples)
   if mentioned is [only] { return Focus { program: only.program, others } }
 
   var program = Program(statements, mentioned.flat_map(cluster => cluster.program.members).sorted())

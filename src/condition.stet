@@ -59,9 +59,8 @@ fn Pieces.try_chance(
   chance: Fraction,
 ) -> Trial {
   var least = @all[0].minimize(statements, @all[0].share_of(expectation), chance)
-  least.parts[0] = lined_up(least.parts[0], expectation.given, none)
   for piece in @all[1..] {
-    least.add(piece.minimize_apart(statements, expectation, chance))
+    least.add(piece.minimize_apart(statements, expectation, chance, @stand_in))
   }
 
   tilt = least.weights.swap_remove(statements.size) else Fraction(0)
@@ -74,31 +73,42 @@ fn Piece.minimize_apart(
   statements: [Statement],
   expectation: Expectation,
   chance: Fraction,
+  stand_in: Text,
 ) -> Least {
-  share = @share_of(expectation)
-  var taken = Set.of(@members.flat_map(at => statements[at].question.leanings().keys()))
-  for amount in share.amounts { taken.extend(amount.event.leanings().keys()) }
-  var stand_in = "given"
-  while taken.has(stand_in) { stand_in.push('_') }
-
   widened = Piece {
     ..self,
     worlds: @worlds + @worlds.map(world => world.union(Set.of([stand_in]))),
   }
 
-  var least = widened.minimize(statements, Expectation { ..share, given: :named(stand_in) }, chance)
-  least.parts[0] = lined_up(least.parts[0], :named(stand_in), stand_in)
-  least
+  widened.minimize(
+    statements,
+    Expectation { ..@share_of(expectation), given: :named(stand_in) },
+    chance,
+  )
 }
 
-// Puts the worlds that have the condition last, and takes any stand-in out of them. They have the
-// same probability in every piece, so in a joint distribution they happen together.
-fn lined_up(example: Distribution, condition: Event, stand_in: Text?) -> Distribution {
-  var shares = example.shares.sorted_by(share => condition.happens_in(share.world))
-  if stand_in is some(name) {
-    for edit share in shares { _ = share.world.swap_remove(name) }
+// Joins the pieces' examples. The condition has the same probability in the first as the stand-in
+// does in each of the rest, so the worlds that have them can be joined apart from those that don't.
+fn Pieces.lined_up(self, parts: [Distribution], condition: Event) -> Distribution {
+  var sides = List<(Fraction, Distribution)>()
+  stand_in = Event.named(@stand_in)
+  for (own, standing) in [
+    (condition, stand_in),
+    (Event.opposite(condition), Event.opposite(stand_in)),
+  ] {
+    chance = parts[0].probability(Question { event: own }) else panic("it has no condition")
+    if chance == Fraction(0) { continue }
+    halves = [@narrowed(parts[0], own)] + parts[1..].map(part => @narrowed(part, standing))
+    sides.push((chance, Distribution.packed(halves + copy @others)))
   }
 
+  Distribution.mixture(sides)
+}
+
+// Keeps just the worlds that have the event, and takes the stand-in out of them.
+fn Pieces.narrowed(self, example: Distribution, event: Event) -> Distribution {
+  var shares = example.shares.filter(share => event.happens_in(share.world))
+  for edit share in shares { _ = share.world.swap_remove(@stand_in) }
   Distribution.of(shares)
 }
 

@@ -1,5 +1,7 @@
 // Probability distributions over possible worlds.
 
+part packing
+
 import big { Integer }
 import ./event { Event, World, denominator_of, happens, total_in, total_of }
 import ./expectation { Expectation }
@@ -66,6 +68,35 @@ internal fn Distribution.joint(parts: [Distribution], rank: fn(World) -> Int) ->
   }
 
   Distribution.of(shares)
+}
+
+// Returns the distribution that is each of these with its chance. The chances have to add up to
+// one.
+internal fn Distribution.mixture(parts: [(Fraction, Distribution)]) -> Distribution {
+  var outcomes = List<Outcome>()
+  for (chance, part) in parts {
+    for outcome in part.outcomes() {
+      outcomes.push(Outcome { ..outcome, probability: outcome.probability.mul(chance) })
+    }
+  }
+
+  total = common_denominator(outcomes.map(outcome => outcome.probability))
+  Distribution.of(merged(outcomes.map(outcome => outcome.share_of(total))))
+}
+
+// Lists each world once, with the sum of its weights.
+fn merged(take shares: List<Share>) -> List<Share> {
+  var distinct = List<Share>(), positions = Map<List<Text>, Size>()
+  for share in take shares {
+    at = positions.get_or_insert(share.world.keys().sorted(), distinct.size)
+    if at == distinct.size {
+      distinct.push(share)
+    } else {
+      distinct[at].weight = distinct[at].weight.add(share.weight)
+    }
+  }
+
+  distinct
 }
 
 fn Outcome.share_of(self, total: Integer) -> Share {
@@ -173,14 +204,19 @@ fn Distribution.weigh(self, question: Question) -> (Integer, Integer) {
   claim result.0.value() == @weight_of_both(question)
   claim result.1.value() == @weight_given(question)
 
+  // Adding up the total again would be most of the work, where the weights are long.
+  is_conditional = question.is_conditional()
   var both = Integer.from_int(0), given = Integer.from_int(0)
   for share in @shares {
-    if not question.given.happens_in(share.world) { continue }
-    given = given.add(share.weight)
+    if is_conditional {
+      if not question.given.happens_in(share.world) { continue }
+      given = given.add(share.weight)
+    }
+
     if question.event.happens_in(share.world) { both = both.add(share.weight) }
   }
 
-  (both, given)
+  (both, if is_conditional { given } else { @total })
 }
 
 // The package's claims are written in terms of these definitions.

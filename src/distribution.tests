@@ -1,3 +1,4 @@
+import random
 import ./parse
 
 fn weather() -> Distribution {
@@ -73,8 +74,9 @@ test "a joint distribution lines its parts' worlds up by rank" {
 type Weight = u8 where it > 0
 type Weights = List<Weight> where 1 <= it.size <= 5
 
-test "a joint distribution agrees with each of its parts, and has few worlds" (
+test "a joint or packed distribution agrees with each of its parts, and has few worlds" (
   weights: List<Weights>,
+  is_packed: Bool,
 ) {
   parts = List.filled_by(
     weights.size,
@@ -84,12 +86,53 @@ test "a joint distribution agrees with each of its parts, and has few worlds" (
     })),
   )
 
-  joint = Distribution.joint(parts, _ => 0)
-  expect joint.outcomes().size <= 1 + weights.sum(part => part.size - 1)
+  joint = if is_packed { Distribution.packed(parts) } else { Distribution.joint(parts, _ => 0) }
+  most = 1 + weights.sum(part => part.size - 1)
+
+  // A slice that's trimmed off can have as many worlds again.
+  expect joint.outcomes().size <= if is_packed and parts.size > many { 2 * most } else { most }
   for part, own in weights {
     for at, weight in own {
       expect joint.probability(Question { event: :named("e{part}_{at}") })
         == Fraction(weight, own.sum(other => Int(other)))
     }
   }
+}
+
+// Some parts have no empty world, some have a world that's lighter than a step, and some are alike.
+test "parts with unrelated denominators are trimmed, and each keeps its probabilities" {
+  var rng = random.new(u64(each(1..=8)))
+  parts = List.filled_by(250, part => {
+    (first, most) = (rng.below(2), [3, 10_000][rng.below(2)])
+    Distribution.of(List.filled_by(1 + rng.below(4), at => Share {
+      world: Set.of(List.filled_by(first + at, n => "e{part}_{n}")),
+      weight: Integer.from_int(1 + rng.below(most)).shl(if rng.below(8) == 0 { 80 } else { 0 }),
+    }))
+  })
+
+  packed = Distribution.packed(parts)
+  for at, part in parts {
+    for count in 0..=4 {
+      question = Question {
+        event: :exactly(count, List.filled_by(4, n => Event.named("e{at}_{n}"))),
+      }
+
+      expect packed.probability(question) == part.probability(question)
+    }
+  }
+}
+
+test "a world that's both in the trimmed slice and in the rest is listed once" {
+  parts = List.filled_by(250, n => Distribution.of([
+    Share { world: Set.of(["e{n}"]), weight: Integer.from_int(1) },
+    Share { world: Set(), weight: Integer.from_int(1_000 + n) },
+  ]))
+
+  expect Distribution.packed(parts).shares.count(share => share.world.is_empty()) == 1
+}
+
+test "a mixture lists each world once" {
+  calm = Distribution.of([Share { world: Set(), weight: Integer.from_int(7) }])
+  expect "{Distribution.mixture([(Fraction(1, 3), weather()), (Fraction(2, 3), calm)])}"
+    == "1/30: flood, storm\n1/15: storm\n9/10: (nothing)"
 }

@@ -126,7 +126,7 @@ pub fn Model.new(take statements: List<Statement>) -> Model fails Conflict {
     clusters.push(Cluster(statements, program))
   }
 
-  example = checked(cluster.joint_example(clusters.map(cluster => cluster.example)), statements)
+  example = checked(Distribution.packed(clusters.map(cluster => cluster.example)), statements)
   Model { example, mentioned: mentioned_names(statements), statements, clusters }
 }
 

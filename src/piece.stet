@@ -21,8 +21,9 @@ import ./statement { Question, Statement }
 data Piece { items: List<Size>, members: List<Size>, worlds: List<World> }
 
 // The pieces of one list, and an example for each cluster of statements that's in none of them. The
-// first piece is the condition's, and may have no amounts.
-pub type Pieces { all: List<Piece>, others: List<Distribution> }
+// first piece is the condition's, and may have no amounts. The stand-in is a name that nothing else
+// uses, which takes the condition's place in the other pieces.
+pub type Pieces { all: List<Piece>, others: List<Distribution>, stand_in: Text }
 
 // A least average. Its reason has a weight for some statements' positions, which is negative for an
 // upper limit, and its example has a part for each piece.
@@ -38,8 +39,11 @@ pub fn Pieces.new(clusters: [Cluster], expectation: Expectation) -> Pieces {
   names =
     events.map(event => event.leanings().keys()) + clusters.map(cluster => cluster.names.keys())
 
+  var stand_in = "given"
+  while names.any(own => own.has(stand_in)) { stand_in.push('_') }
+
   leanings = expectation.as_question().leanings()
-  var pieces = Pieces { all: [], others: [] }
+  var pieces = Pieces { all: [], others: [], stand_in }
   for group in cluster.linked_by_names(names) {
     own = group.filter(at => at >= events.size).map(at => at - events.size)
     examples = own.map(at => clusters[at].example)
@@ -68,17 +72,17 @@ pub fn Pieces.minimize(
   statements: [Statement],
   expectation: Expectation,
 ) -> (Argument, Distribution) {
-  var least = Least {}
   if expectation.is_conditional() and @all.size > 1 {
     least = @minimize_given(statements, expectation)
-  } else {
-    for piece in @all {
-      least.add(piece.minimize(statements, piece.share_of(expectation)))
-    }
+    return (least.argument(statements, expectation), @lined_up(least.parts, expectation.given))
   }
 
-  example = Distribution.joint(least.parts + @others, _ => 0)
-  (least.argument(statements, expectation), example)
+  var least = Least {}
+  for piece in @all {
+    least.add(piece.minimize(statements, piece.share_of(expectation)))
+  }
+
+  (least.argument(statements, expectation), Distribution.packed(least.parts + @others))
 }
 
 fn Piece.share_of(self, expectation: Expectation) -> Expectation {

@@ -118,3 +118,11 @@ test "every example for a register of separate risks has far fewer worlds than r
     expect model.statements.all(statement => example.meets(statement))
   }
 }
+
+// These need a world for each risk, so the worlds have to be short.
+test "risks whose probabilities have unrelated denominators take little memory too" {
+  numerator = each(1, 500, 999)
+  statements = List.filled_by(1_000, n => "P(e{n}) = {numerator}/{1_000 + n}")
+  expect within_limits(10s, 40, () => answer(model_of(statements), "P(e0)"))
+    == "[{odds.Fraction(numerator, 1_000)}, {odds.Fraction(numerator, 1_000)}]"
+}
