@@ -126,3 +126,28 @@ test "risks whose probabilities have unrelated denominators take little memory t
   expect within_limits(10s, 40, () => answer(model_of(statements), "P(e0)"))
     == "[{odds.Fraction(numerator, 1_000)}, {odds.Fraction(numerator, 1_000)}]"
 }
+
+// Returns the statements about one register of 40 events, each of which is linked to the next.
+fn register(letter: Str) -> (List<Text>, List<Text>) {
+  (
+    List.filled_by(40, n => "P({letter}{n}) = 0.01"),
+    List.filled_by(39, n => "P({letter}{n + 1} | {letter}{n}) <= 0.9"),
+  )
+}
+
+fn in_turns(ones: [Text], others: [Text]) -> List<Text> {
+  List.filled_by(2 * ones.size, n => if n % 2 == 0 { ones[n / 2] } else { others[n / 2] })
+}
+
+test "a question can pair the events of two registers in little memory" {
+  set_time_limit(120s)
+  ((e_singles, e_links), (f_singles, f_links)) = (register("e"), register("f"))
+  statements = if each(false, true) {
+    in_turns(e_singles, f_singles) + in_turns(e_links, f_links)
+  } else {
+    e_singles + f_singles + e_links + f_links
+  }
+
+  question = "P({List.filled_by(40, n => "e{n} and f{7 * n % 40}").join(" or ")})"
+  expect within_limits(60s, 300, () => answer(model_of(statements), question)) == "[0, 2/5]"
+}
