@@ -4,11 +4,16 @@
 import ./event { Event }
 import ./statement { Question }
 
-// A group pulls on each of its names with this strength, divided by how many it still lacks.
+// The group of a whole question pulls on each of its names with this strength, divided by how many
+// it still lacks.
 const full_pull = 1 << 30
 
-// A group has the names in one question, or in one part of an event, as positions in `names`.
-type Groups { names: Map<Text, Size> = Map(), all: Set<List<Size>> = Set() }
+// That's enough for a part to outweigh thousands of statements.
+const most_doublings = 12
+
+// A group has the names in one question, or in one part of an event, as positions in `names`. Each
+// is kept with its strength.
+type Groups { names: Map<Text, Size> = Map(), strengths: Map<List<Size>, Int> = Map() }
 
 type Candidate {
   groups: List<Size> = [],
@@ -22,8 +27,9 @@ type Candidate {
 // the groups that have been opened.
 pub fn order_names(questions: [Question]) -> List<Text> {
   var found = Groups {}
-  for question in questions { _ = found.add(:all_of([question.given, question.event])) }
-  (names, groups) = (found.names.keys(), found.all.keys())
+  for question in questions { found.add_question(question) }
+  (names, groups, strengths) =
+    (found.names.keys(), found.strengths.keys(), found.strengths.values())
 
   var candidates = List.filled(names.size, Candidate {})
   for group, members in groups {
@@ -38,8 +44,8 @@ pub fn order_names(questions: [Question]) -> List<Text> {
     order.push(names[chosen])
     candidates[chosen].is_placed = true
     for group in copy candidates[chosen].groups {
-      size = groups[group].size
-      gain = pull(size, lacking[group] - 1) - pull(size, lacking[group])
+      (size, strength) = (groups[group].size, strengths[group])
+      gain = pull(strength, size, lacking[group] - 1) - pull(strength, size, lacking[group])
       for member in groups[group] {
         edit candidate = candidates[member]
         candidate.pull += gain
@@ -54,8 +60,8 @@ pub fn order_names(questions: [Question]) -> List<Text> {
   order
 }
 
-fn pull(size: Size, lacking: Int) -> Int {
-  if 0 < lacking < size { full_pull / lacking } else { 0 }
+fn pull(strength: Int, size: Size, lacking: Int) -> Int {
+  if 0 < lacking < size { strength / lacking } else { 0 }
 }
 
 // Breaking ties by the latest pull takes a tree one branch at a time.
@@ -67,31 +73,44 @@ fn next_name(candidates: [Candidate]) -> Size? {
   if candidates[best].is_placed { none } else { best }
 }
 
-// Adds a group for an event and for each of its parts, and returns the event's names.
-fn Groups.add(edit self, event: Event) -> List<Size> {
+// Each part of an event that's left open can double its diagram, which has to fit in the memory.
+// Separate questions that are left open only make the search longer. So a part pulls twice as hard
+// for each other one of its size that its question has room for.
+fn Groups.add_question(edit self, question: Question) {
+  var parts = List<List<Size>>()
+  whole = @add(:all_of([question.given, question.event]), edit parts)
+  for part in take parts {
+    doublings = min(whole.size / part.size - 1, most_doublings)
+    edit strength = @strengths.get_or_insert(part, 0)
+    strength = max(strength, full_pull << doublings)
+  }
+}
+
+// Lists a group for an event and for each of its parts, and returns the event's names.
+fn Groups.add(edit self, event: Event, edit groups: List<List<Size>>) -> List<Size> {
   match event {
     :named(name) => [@names.get_or_insert(name, @names.size)]
-    :opposite(inner) => @add(inner)
+    :opposite(inner) => @add(inner, edit groups)
     :all_of(parts)
         | :any_of(parts)
         | :at_least(_, parts)
         | :at_most(_, parts)
         | :exactly(_, parts) => {
       var members = List<Size>()
-      for part in parts { members.append(@add(part)) }
-      @add_group(members)
+      for part in parts { members.append(@add(part, edit groups)) }
+      add_group(members, edit groups)
     }
     :total(amounts, _, _) => {
       var members = List<Size>()
-      for amount in amounts { members.append(@add(amount.event)) }
-      @add_group(members)
+      for amount in amounts { members.append(@add(amount.event, edit groups)) }
+      add_group(members, edit groups)
     }
   }
 }
 
-fn Groups.add_group(edit self, take members: List<Size>) -> List<Size> {
+fn add_group(take members: List<Size>, edit groups: List<List<Size>>) -> List<Size> {
   members.sort()
   members.dedup()
-  if members.size > 1 { @all.add(members) }
+  if members.size > 1 { groups.push(members) }
   members
 }
