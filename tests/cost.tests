@@ -151,3 +151,17 @@ test "a question can pair the events of two registers in little memory" {
   question = "P({List.filled_by(40, n => "e{n} and f{7 * n % 40}").join(" or ")})"
   expect within_limits(60s, 300, () => answer(model_of(statements), question)) == "[0, 2/5]"
 }
+
+fn causes(count: Size) -> List<Text> {
+  List.filled_by(count, n => "P(cause{n}) <= 0.1  P(loss{n} | cause{n}) in [0.2, 0.4]")
+}
+
+fn impossible_text(model: Model) -> Text {
+  model.impossible_conditions().map(found => "{found.condition}").join("; ")
+}
+
+test "the conditions of 2,000 separate pairs of statements are soon tried" {
+  (slip, expected) = each(("", ""), ("P(loss7 | cause7) = 0.5", "cause7"))
+  model = model_of(causes(2_000) + [slip])
+  expect within_limits(3s, 100, () => impossible_text(model)) == expected
+}
