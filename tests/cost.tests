@@ -165,3 +165,28 @@ test "the conditions of 2,000 separate pairs of statements are soon tried" {
   model = model_of(causes(2_000) + [slip])
   expect within_limits(3s, 100, () => impossible_text(model)) == expected
 }
+
+// None of these conditions has to happen, and the statements often rule some of them out.
+fn random_topic(edit rng: Rng, topic: Size) -> Text {
+  (cause, loss) = ("cause{topic}", "loss{topic}")
+  var lines: List<Text> = ["P({[cause, loss][rng.below(2)]}) <= {1 + rng.below(999)}/1000"]
+  for _ in 0..1 + rng.below(3) {
+    given = [cause, "{cause} and other{topic}", "{cause} and not other{topic}"][rng.below(3)]
+    lines.push("P({loss} | {given}) {["<=", ">=", "="][rng.below(3)]} {1 + rng.below(999)}/1000")
+  }
+
+  lines.join("  ")
+}
+
+// The limit is for each topic, so work that goes by their square can't meet it at both sizes.
+test "separate topics have the impossible conditions that each has alone, in as little work" {
+  count = each(100, 1_000)
+  var rng = random.new(u64(count))
+  topics = List.filled_by(count, topic => random_topic(edit rng, topic))
+  alone =
+    topics.map(topic => impossible_text(model_of([topic]))).filter(text => not text.is_empty())
+  expect count / 10 < alone.size < count / 2
+
+  model = model_of(topics)
+  expect within_limits(5ms * count, 100, () => impossible_text(model)) == alone.join("; ")
+}
