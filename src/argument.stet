@@ -61,6 +61,14 @@ pub fn Critic.new(statements: [Statement], members: [Size], take goal: Goal) -> 
   Critic { statements, goal, diagram, splits, goal_splits }
 }
 
+// Changes the goal, without adding the statements again. The new one can't have any new names.
+pub fn Critic.aim_at(edit self, take goal: Goal) {
+  claim @statements == old @statements and @goal == old goal
+
+  @goal_splits = split_each(edit @diagram, goal.questions())
+  @goal = goal
+}
+
 fn split_each(edit diagram: Diagram, questions: [Question]) -> List<Split> {
   claim diagram.keeps(old diagram) and result.size == questions.size
   claim every at, split in result { split.stands_for(questions[at], diagram) }

@@ -84,8 +84,17 @@ internal fn Distribution.mixture(parts: [(Fraction, Distribution)]) -> Distribut
   Distribution.of(merged(outcomes.map(outcome => outcome.share_of(total))))
 }
 
+// Mixes in some more worlds, in their own proportions. Their chance is chosen to add only a power
+// of two to the denominators, which keeps the result easy to pack.
+internal fn Distribution.widened(self, shares: [Share]) -> Distribution {
+  if shares.is_empty() { return self }
+  other = Distribution.of(shares)
+  chance = Fraction.ratio(other.total, Integer.from_int(1).shl(other.total.magnitude.bit_length()))
+  Distribution.mixture([(chance, other), (chance.complement(), self)])
+}
+
 // Lists each world once, with the sum of its weights.
-fn merged(take shares: List<Share>) -> List<Share> {
+internal fn merged(take shares: List<Share>) -> List<Share> {
   var distinct = List<Share>(), positions = Map<List<Text>, Size>()
   for share in take shares {
     at = positions.get_or_insert(share.world.keys().sorted(), distinct.size)

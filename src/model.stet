@@ -1,15 +1,15 @@
 // Answers questions from a set of statements.
 
-part average, proofs/average, proofs/model
+part average, impossible, proofs/average, proofs/model
 
 import ./argument { Critic }
 import ./cluster { Cluster, Focus }
 import ./combination { Combination, Side, Term, bet, total_pay }
 import ./distribution {
-  Distribution, Share, is_lower_average, is_lower_bound, is_upper_average, is_upper_bound,
+  Distribution, Share, is_lower_average, is_lower_bound, is_upper_average, is_upper_bound, merged,
   weighted_total,
 }
-import ./event { Event, World, denominator_of, happens, total_of }
+import ./event { Amount, Event, World, denominator_of, happens, total_of }
 import ./expectation { Expectation }
 import ./fraction { Fraction, Probability, common_denominator }
 import ./names
@@ -296,43 +296,6 @@ fn Model.unknown_names(self, question: Question) -> List<Text> {
   question.leanings().keys().filter(name => not @mentioned.has(name))
 }
 
-// Lists the statements' conditions that the statements force to have probability 0. That's how
-// conditional statements that disagree are reconciled, so it's often a sign of a mistake in them.
-pub fn Model.impossible_conditions(self) -> List<ImpossibleCondition> {
-  // None is missed, and none is listed twice.
-  claim every statement in @statements {
-    condition = statement.question.given
-    result.count(listed => listed.condition == condition)
-      == if is_impossible(condition, @statements) { 1 } else { 0 }
-  }
-
-  claim every listed in result {
-    listed.is_shown(@statements)
-      and any statement in @statements { statement.question.given == listed.condition }
-  }
-
-  var found = List<ImpossibleCondition>()
-  conditions = Set.of(@statements.map(statement => statement.question.given))
-  for condition in conditions {
-    invariant every event: Event {
-      found.count(listed => listed.condition == event)
-        == if conditions.has(event) and not _rest.has(event) and is_impossible(event, @statements) {
-          1
-        } else {
-          0
-        }
-    }
-
-    if @example.allows(condition) { continue }
-    question = Question { event: Event.always(), given: condition }
-    _ = @focus_where_possible(question) catch ImpossibleCondition(impossible) {
-      found.push(impossible)
-    }
-  }
-
-  found
-}
-
 // Returns a focus on the question, at a distribution that gives its condition some probability.
 fn Model.focus_where_possible(self, question: Question) -> Focus {
   claim fails == is_impossible(question.given, @statements)
@@ -344,22 +307,7 @@ fn Model.focus_where_possible(self, question: Question) -> Focus {
   var focus = Focus(@clusters, @statements, question)
   if checked(focus.distribution(), @statements).allows(condition) { return focus }
 
-  critic = focus.program.critic(@statements, :chance(Question { event: :opposite(condition) }))
-  argument = focus.program.minimize(critic)
-  if argument.limit == Fraction(1) {
-    prove every other: Distribution {
-      if other.satisfies_all(@statements) {
-        other.weight_of_both(Question { event: condition }) == 0
-      }
-    } by {
-      opposite_is_certain(other, condition, argument.limit)
-    }
-
-    reason = argument.combination(@statements)
-    proof bet_against_loses(ImpossibleCondition { condition, reason }, argument.limit, @statements)
-    fail ImpossibleCondition { condition, reason }
-  }
-
+  if make_likeliest(edit focus.program, @statements, condition) is some(found) { fail found }
   if not checked(focus.distribution(), @statements).allows(condition) {
     panic("the example gives the condition a chance")
   }

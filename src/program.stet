@@ -140,11 +140,23 @@ pub fn Program.meet_statements_among(edit self, worlds: [World]) {
 // Moves to a distribution in which the critic's goal has its least value, and returns a sound
 // argument for that. The present distribution has to meet the statements, and give the goal's
 // condition some probability.
-//
-// The value is a ratio, both / given. If it's now r, then any step that lowers
-// both - r × given also lowers the ratio, and can't bring `given` to 0.
 pub fn Program.minimize(edit self, critic: Critic) -> Argument {
   claim result.settles(critic.goal, critic.statements)
+
+  @descend(critic, stops_below_zero: false) else panic("it goes on to the least value")
+}
+
+// The same, but it stops and returns none as soon as the value is below 0.
+pub fn Program.find_negative(edit self, critic: Critic) -> Argument? {
+  claim if result is some(argument) { argument.settles(critic.goal, critic.statements) }
+
+  @descend(critic, stops_below_zero: true)
+}
+
+// The value is a ratio, both / given. If it's now r, then any step that lowers
+// both - r × given also lowers the ratio, and can't bring `given` to 0.
+fn Program.descend(edit self, critic: Critic, stops_below_zero: Bool) -> Argument? {
+  claim if result is some(argument) { argument.settles(critic.goal, critic.statements) }
 
   goal = critic.goal.as_expectation()
   (unit, floor) = (goal.unit(), goal.floor())
@@ -159,6 +171,7 @@ pub fn Program.minimize(edit self, critic: Critic) -> Argument {
   loop {
     (both, given) = (@tableau.prices(0), @tableau.prices(1))
     ratio = Fraction.ratio(both.value, given.value)
+    if stops_below_zero and ratio.numerator.sign() < 0 { return none }
 
     // The floor is the least whatever the statements say, so it needs no prices.
     prices = List.filled_by(@limits.size + 1, at => {

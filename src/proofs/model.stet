@@ -40,15 +40,6 @@ proof fn opposite_is_backed(
   claim reason.backs(question, :at_most, complement)
 }
 
-proof fn opposite_is_certain(other: Distribution, event: Event, one: Fraction) {
-  require one.numerator.value() == one.denominator.value()
-  claim if other.excess(Question { event: :opposite(event) }, one) >= 0 {
-    other.weight_of_both(Question { event }) == 0
-  }
-
-  opposite_weights(other, Question { event })
-}
-
 // Each bound's example is one of the distributions that the other bound covers.
 proof fn tight_bounds_mirror(low: Bound, high: Bound, question: Question, statements: [Statement]) {
   require is_lower_bound(low.probability, question, statements)
