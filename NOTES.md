@@ -20,6 +20,9 @@
 15. In that text, an end that fits in the places I ask for is exact. Any other is off by less than one
     unit in the last place, however many digits it has.
 16. Each end in decimals or in percent is a number that the package can read.
+17. A range lists every condition of a linked statement that can't happen, once, and no other.
+18. Each example meets all of my statements, even those that the question doesn't use.
+19. A hard statement that isn't linked to my question hardly adds to its time.
 
 ## Other rules
 - A conditional statement says nothing when its condition has probability 0. `P(a | b) = 0.9` means
@@ -31,6 +34,9 @@
 - Any event may be asked about. A range's `unknown_names` has each name once, in the order in which
   they first appear, the event's or the list's before the condition's. A statement mentions each name
   in its event or its condition, even if it limits nothing. A name counts even if its amount is 0.
+- A range's `ruled_out` holds events, and `impossible_conditions` gives their reasons. A name links
+  statements wherever it's written, even in one that limits nothing, or with an amount of 0. A
+  statement with no names is linked to nothing.
 - Names are compared byte by byte, so the two ways to encode "é" make two names.
 - A range in a statement includes both of its ends. `<` and `>` are refused, since a strict limit
   might leave a bound that no distribution reaches. A limit on a total may be strict.
@@ -59,6 +65,6 @@
 - The same statements and question always give the same examples and reasons. Where several would
   do, which one is given may change from one version to the next.
 - A term's `statement` is its position in the caller's list, counted from 0.
-- Two conditions are the same to `impossible_conditions` only if they parse alike, so `a and b` and
-  `b and a` are both listed.
+- Two conditions are the same to `impossible_conditions` and `ruled_out` only if they parse alike, so
+  `a and b` and `b and a` are both listed.
 - A conflict's weights are the least whole numbers in their proportions.

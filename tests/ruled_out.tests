@@ -1,0 +1,63 @@
+// The note about the conditions that the statements rule out.
+
+import odds { ImpossibleCondition, Model }
+
+fn model_of(statements: Str) -> Model { Model(odds.parse_statements(statements)) }
+
+fn answer(statements: Str, question: Str) -> Text {
+  model = model_of(statements)
+  if question.starts_with("E") {
+    return "{model.expected_range(odds.parse_expectation(question))}"
+  }
+
+  "{model.range(odds.parse_question(question))}"
+}
+
+const slip = "P(outage | flood) = 0.9  P(outage | flood) = 0.85  P(flood) <= 0.2  P(fire) = 0.1"
+
+const two_slips = """
+  P(x | b) = 1  P(x | b) = 0
+  P(y | a and x) >= 0.6  P(y | a and x) <= 0.5
+  P(z implies y) = 1
+  """
+
+const effect = "P(loss | cause) in [0.2, 0.4]"
+
+test answer {
+  slip, "P(outage)"                                => "[0, 1] (the statements rule out flood)"
+  slip, "P(fire)"                                  => "[1/10, 1/10]"
+  slip, "P(fire | outage)"                         => "[0, 1] (the statements rule out flood)"
+  slip, "E(1000000 if flood)"                      => "[0, 0] (the statements rule out flood)"
+  slip, "E(10 if fire, 0 if outage)"               => "[1, 1] (the statements rule out flood)"
+  slip, "E(10 if fire | not flood)"                => "[1, 1] (the statements rule out flood)"
+  slip, "E(10 if fire)"                            => "[1, 1]"
+  two_slips, "P(z)"                                => "[0, 1] (the statements rule out b, a and x)"
+  "P(cause) <= 0.1  {effect}", "P(loss and cause)" => "[0, 1/25]"
+  "P(cause) = 0  {effect}", "P(loss and cause)"    => "[0, 0] (the statements rule out cause)"
+  "P(cause) = 0", "P(cause)"                       => "[0, 0]"
+  // A statement links its names even if it limits nothing.
+  "{slip}  P(fire or outage) in [0, 1]", "P(fire)" => "[1/10, 1/10] (the statements rule out flood)"
+  // A condition with no names doesn't link the statements that have it.
+  "P(a | never) = 1  P(b | c) = 1  P(c) = 0  P(b | never) = 1", "P(b)" => "[0, 1] (the statements rule out c, never)"
+  "P(a | never) = 1  P(always | never) = 1  P(b) = 1", "P(b)" => "[1, 1]"
+  // Conditions are printed as events are, and are only the same if they parse alike.
+  `P("p 1") = 0  P(x | "p 1" and y) = 1  P(x | y and "p 1") = 1`, "P(x)" => `[0, 1] (the statements rule out "p 1" and y, y and "p 1")`
+}
+
+test "the note is in a report too, after any about unknown names" {
+  model = model_of(slip)
+  expected = model.expected_range(odds.parse_expectation("E(1000000 if flood, 500 if fire)"))
+  expect expected.decimal_text(2) == "[50.00, 50.00] (the statements rule out flood)"
+
+  range = model.range(odds.parse_question("P(flood or flod)"))
+  notes = "(no statement mentions flod) (the statements rule out flood)"
+  expect range.percent_text(0) == "[0%, 100%] {notes}"
+  expect range.decimal_text(1) == "[0.0, 1.0] {notes}"
+}
+
+test "a question whose own condition is ruled out still fails" {
+  expect answer(
+    slip,
+    each("P(outage | flood)", "E(1 if outage | flood)"),
+  ) fails ImpossibleCondition { .. }
+}
