@@ -12,6 +12,7 @@ import ./distribution {
 import ./event { Amount, Event, World, denominator_of, happens, total_of }
 import ./expectation { Expectation }
 import ./fraction { Fraction, Probability, common_denominator }
+import ./link { is_linked }
 import ./names
 import ./piece { Pieces }
 import ./program { Program }
@@ -53,8 +54,9 @@ ImpossibleCondition is Shown {
 pub data Bound { probability: Probability, example: Distribution, reason: Combination }
 
 // The unknown names are those in the question that no statement mentions, which are often
-// misspelled. Each is listed once, in the order in which they first appear.
-pub data Range { low: Bound, high: Bound, unknown_names: List<Text> }
+// misspelled. The ruled-out events are the conditions of linked statements that can't happen, which
+// is often because those disagree. Each is listed once, in the order in which they first appear.
+pub data Range { low: Bound, high: Bound, unknown_names: List<Text>, ruled_out: List<Event> = [] }
 
 Range is Shown {
   fn text(self) -> Text {
@@ -266,6 +268,9 @@ pub fn Model.range(self, question: Question) -> Range fails ImpossibleCondition 
     are_unknown_names(result.unknown_names, question, @statements)
   }
 
+  // So is each condition of a linked statement that can't happen, and no other event is.
+  claim if succeeds { are_ruled_out(result.ruled_out, question, @statements) }
+
   claim if fails { is_impossible(question.given, @statements) }
   claim if fails ImpossibleCondition(found) {
     found.condition == question.given and found.is_shown(@statements)
@@ -356,6 +361,14 @@ pub spec fn is_mentioned(name: Text, statements: [Statement]) -> Bool {
 pub spec fn are_unknown_names(listed: [Text], question: Question, statements: [Statement]) -> Bool {
   (every at, name in listed { not listed[..at].has(name) }) and every name: Text {
     listed.has(name) == (question.has_name(name) and not is_mentioned(name, statements))
+  }
+}
+
+pub spec fn are_ruled_out(listed: [Event], question: Question, statements: [Statement]) -> Bool {
+  (every at, event in listed { not listed[..at].has(event) }) and every event: Event {
+    listed.has(event) == (is_impossible(event, statements) and any statement in statements {
+      statement.question.given == event and is_linked(statement, question, statements)
+    })
   }
 }
 

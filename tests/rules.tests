@@ -250,6 +250,65 @@ test "each condition is listed once with a reason, or else has an example" (seed
   }
 }
 
+// Goes through the statements again and again, until no more of them can have become linked.
+fn linked_statements(statements: [Statement], question: Question) -> List<Statement> {
+  var names = names_as_printed(question), linked = List<Statement>()
+  for _ in statements {
+    linked = statements.filter(statement => {
+      names_as_printed(statement.question).any(name => names.has(name))
+    })
+
+    names.append(linked.flat_map(statement => names_as_printed(statement.question)))
+  }
+
+  linked
+}
+
+// A condition can't happen if its highest probability is 0, which the other tests judge.
+fn plain_ruled_out(model: Model, question: Question) -> List<Event> {
+  var found = List<Event>()
+  for statement in linked_statements(model.statements, question) {
+    condition = statement.question.given
+    if model.range(Question { event: condition }).high.probability == Fraction(0) {
+      _ = found.push_unique(condition)
+    }
+  }
+
+  found
+}
+
+// Each statement is about two names that are close together, so some are linked only through
+// others, and some not at all. They can't conflict, since no condition happens in the empty world.
+test "a range lists the linked conditions that can't happen, as they first appear" (seed: u64) {
+  var rng = random.new(seed), names = samples.numbered_names(9), statements = List<Statement>()
+  for _ in 0..rng.below(7) {
+    first = rng.below(8)
+    own = names[first..first + 2]
+    given =
+      Event.all_of([:named(own[rng.below(2)]), samples.random_event(edit rng, own, rng.below(2))])
+    question = Question { event: :named(own[rng.below(2)]), given }
+    for _ in 0..1 + rng.below(2) {
+      statements.push(Statement.at_least(question, random_fraction(edit rng)))
+      if rng.below(2) == 0 {
+        statements.push(Statement.at_most(question, random_fraction(edit rng)))
+      }
+    }
+  }
+
+  rng.shuffle(edit statements)
+  model = Model(statements)
+  asked = List.filled_by(2, _ => names[rng.below(9)])
+  expectation = random_expectation(edit rng, asked)
+  question = Question {
+    event: Event.total_is(expectation.amounts, :above, Fraction(0)),
+    given: expectation.given,
+  }
+
+  range = model.range(question) catch ImpossibleCondition(_) { return }
+  expect range.ruled_out == plain_ruled_out(model, question)
+  expect model.expected_range(expectation).ruled_out == range.ruled_out
+}
+
 // A few worlds have all of the probability, so the events are far from independent.
 fn random_truth(edit rng: Rng, worlds: [World]) -> List<Outcome> {
   var weights = List<Int>(), outcomes = List<Outcome>()
