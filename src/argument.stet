@@ -16,7 +16,7 @@ part proofs/argument
 
 import big { Integer }
 import ./combination { Combination, Term, margin, total_pay }
-import ./diagram { Diagram, NodeId, never_node }
+import ./diagram { Diagram, NodeId, always_node, never_node }
 import ./distribution { Distribution, is_lower_bound }
 import ./event { World, happens, total_of }
 import ./expectation { Expectation }
@@ -61,12 +61,17 @@ pub fn Critic.new(statements: [Statement], members: [Size], take goal: Goal) -> 
   Critic { statements, goal, diagram, splits, goal_splits }
 }
 
-// Changes the goal, without adding the statements again. The new one can't have any new names.
-pub fn Critic.aim_at(edit self, take goal: Goal) {
-  claim @statements == old @statements and @goal == old goal
+// Makes the goal the probability that a member's condition doesn't happen. The diagram has that
+// already, so nothing is added to it again.
+pub fn Critic.aim_against_condition(edit self, member: Size) {
+  claim @statements == old @statements and member < @statements.size
+  claim @goal == :chance(Question { event: :opposite(@statements[member].question.given) })
 
-  @goal_splits = split_each(edit @diagram, goal.questions())
-  @goal = goal
+  off = @splits[member].off
+  @goal_splits = [
+    Split { hit: off, miss: @diagram.choose(off, never_node, always_node), off: never_node },
+  ]
+  @goal = :chance(Question { event: :opposite(@statements[member].question.given) })
 }
 
 fn split_each(edit diagram: Diagram, questions: [Question]) -> List<Split> {

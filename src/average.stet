@@ -10,7 +10,12 @@ pub data ExpectedBound { value: Fraction, example: Distribution, reason: Combina
 
 // The unknown names and the ruled-out events are as in a `Range`. A name counts even if its amount
 // is 0.
-pub data ExpectedRange { low: ExpectedBound, high: ExpectedBound, unknown_names: List<Text>, ruled_out: List<Event> = [] }
+pub data ExpectedRange {
+  low: ExpectedBound,
+  high: ExpectedBound,
+  unknown_names: List<Text>,
+  ruled_out: List<Event> = [],
+}
 
 ExpectedRange is Shown {
   fn text(self) -> Text { range_text("{@low.value}", "{@high.value}", @unknown_names) }
@@ -56,7 +61,9 @@ pub fn Model.expected_range(self, expectation: Expectation) -> ExpectedRange
   }
 
   // So is each condition of a linked statement that can't happen, and no other event is.
-  claim if succeeds { are_ruled_out(result.ruled_out, expectation.as_question(), @statements) }
+  claim if succeeds {
+    are_ruled_out(result.ruled_out, expectation.as_question(), @statements)
+  }
 
   claim fails == is_impossible(expectation.given, @statements)
   claim if fails ImpossibleCondition(found) {

@@ -44,34 +44,30 @@ pub fn starting_worlds(examples: [Distribution], leanings: Map<Text, Int>) -> Li
   start.shares.map(share => share.world)
 }
 
-// Returns a program that meets the statements which are linked to the question.
-pub fn program_for(clusters: [Cluster], statements: [Statement], question: Question) -> Program {
+// A program that meets the statements which are linked to one question, and an example that meets
+// all of the others.
+pub type Focus { pub program: Program, others: Distribution }
+
+pub fn Focus.new(clusters: [Cluster], statements: [Statement], question: Question) -> Focus {
   leanings = question.leanings()
   names = Set.of(leanings.keys())
-  mentioned = clusters.filter(cluster => cluster.names.has_any(names))
-  if mentioned is [only] { return only.program }
+  var mentioned = List<Cluster>(), examples = List<Distribution>()
+  for cluster in clusters {
+    if cluster.names.has_any(names) {
+      mentioned.push(cluster)
+    } else {
+      examples.push(cluster.example)
+    }
+  }
+
+  others = Distribution.packed(examples)
+  if mentioned is [only] { return Focus { program: only.program, others } }
 
   var program = Program(statements, mentioned.flat_map(cluster => cluster.program.members).sorted())
   program.meet_statements_among(
     starting_worlds(mentioned.map(cluster => cluster.example), leanings)
   )
-  program
-}
-
-// A program for one question, and an example that meets all of the other statements.
-pub type Focus { pub program: Program, others: Distribution }
-
-pub fn Focus.new(clusters: [Cluster], statements: [Statement], question: Question) -> Focus {
-  names = Set.of(question.leanings().keys())
-  var others = List<Distribution>()
-  for cluster in clusters {
-    if not cluster.names.has_any(names) { others.push(cluster.example) }
-  }
-
-  Focus {
-    program: program_for(clusters, statements, question),
-    others: Distribution.packed(others),
-  }
+  Focus { program, others }
 }
 
 // The program's worlds have none of the others' names, since its critics don't.

@@ -1,4 +1,4 @@
-// Finds the statements' conditions that can't happen. Each cluster tries all of its own together,
+// Finds the statements' conditions that can't happen. Each cluster tries its own in one program,
 // and one example is then checked for all the rest, since an example for each condition would take
 // time by the square of the statements.
 
@@ -19,96 +19,99 @@ pub fn Model.impossible_conditions(self) -> List<ImpossibleCondition> {
       and any statement in @statements { statement.question.given == listed.condition }
   }
 
-  // Each is solved again by itself, so that its reason isn't mixed up with those of the others.
+  @impossible_among(List.filled_by(@statements.size, at => Size(at)))
+}
+
+// The same, for just the statements at these positions.
+fn Model.impossible_among(self, positions: [Size]) -> List<ImpossibleCondition> {
+  doubtful = positions.filter(at => not @example.allows(@statements[at].question.given))
+  if doubtful.is_empty() { return [] }
+
+  (reasons, example) = try_conditions(@clusters, @statements, Set.of(doubtful))
   var found = List<ImpossibleCondition>()
-  conditions = @impossible_among(List.filled_by(@statements.size, at => Size(at)))
-  for condition in conditions {
-    var program = cluster.program_for(@clusters, @statements, Question { event: condition })
-    found.push(make_likeliest(edit program, @statements, condition) else panic("it can't happen"))
+  for condition in Set.of(doubtful.map(at => @statements[at].question.given)) {
+    if example.allows(condition) { continue }
+    found.push(reasons.get(condition) else panic("each condition has a chance or a reason"))
   }
 
   found
 }
 
-// Returns the impossible conditions of the statements at these positions, as they first appear.
-fn Model.impossible_among(self, positions: [Size]) -> List<Event> {
-  conditions = Set.of(positions.map(at => @statements[at].question.given))
-  doubtful = conditions.filter(condition => not @example.allows(condition))
-  if doubtful.is_empty() { return [] }
-
-  chosen = Set.of(positions.filter(at => doubtful.has(@statements[at].question.given)))
-  var impossible = Set<Event>(), parts = List<Distribution>()
-  for cluster in @clusters {
-    own = cluster.program.members.filter(at => chosen.has(at))
-    (found, part) =
-      try_conditions(cluster, @statements, own.map(at => @statements[at].question.given))
-    impossible.extend(found)
+// Tries the conditions of the statements at these positions. Returns those that can't happen, and
+// an example in which all the others do.
+fn try_conditions(
+  clusters: [Cluster],
+  statements: [Statement],
+  positions: Set<Size>,
+) -> (Map<Event, ImpossibleCondition>, Distribution) {
+  var reasons = Map<Event, ImpossibleCondition>(), parts = List<Distribution>()
+  for cluster in clusters {
+    doubts = doubts_of(statements, cluster.program.members.filter(at => positions.has(at)))
+    (found, part) = try_in_cluster(cluster, statements, doubts)
+    for impossible in found { reasons[impossible.condition] = impossible }
     parts.push(part)
   }
 
-  example = checked(Distribution.packed(parts), @statements)
-  for condition in doubtful {
-    if not impossible.has(condition) and not example.allows(condition) {
-      panic("the example gives each other condition a chance")
-    }
-  }
-
-  doubtful.keys().filter(condition => impossible.has(condition))
+  (reasons, checked(Distribution.packed(parts), statements))
 }
 
-// Takes conditions that the cluster's example gives no chance. Returns those that can't happen, and
-// an example for the cluster in which all the others do.
-fn try_conditions(
+// A condition that hasn't been given a chance yet, and the position of a statement that has it. The
+// effects are the names in the events that are stated given this condition.
+data Doubt { statement: Size, names: List<Text>, effects: Set<Text> = Set() }
+
+fn doubts_of(statements: [Statement], positions: [Size]) -> List<Doubt> {
+  var doubts = Map<Event, Doubt>()
+  for at in positions {
+    question = statements[at].question
+    edit doubt = doubts.get_or_insert(question.given, Doubt {
+      statement: at,
+      names: question.given.leanings().keys(),
+    })
+
+    doubt.effects.extend(question.event.leanings().keys())
+  }
+
+  doubts.values()
+}
+
+fn try_in_cluster(
   cluster: Cluster,
   statements: [Statement],
-  conditions: [Event],
-) -> (List<Event>, Distribution) {
-  claim every condition in result.0 { is_impossible(condition, statements) }
+  take doubts: List<Doubt>,
+) -> (List<ImpossibleCondition>, Distribution) {
+  if doubts.is_empty() { return ([], cluster.example) }
 
-  if conditions.is_empty() { return ([], cluster.example) }
+  // Staying close to one world all the way keeps the tableau sparse.
+  usual = cluster.example.likeliest_world()
+  var program = copy cluster.program, found = List<ImpossibleCondition>(), shares = List<Share>()
+  var critic = program.critic(statements, :chance(Question { event: Event.always() }))
+  while next_doubt(doubts) is some(next) {
+    at = doubts.remove(next).statement
+    critic.aim_against_condition(at)
+    if program.show_certain(critic, usual) is some(argument) {
+      impossible = ImpossibleCondition {
+        condition: statements[at].question.given,
+        reason: argument.combination(statements),
+      }
 
-  var open = Set.of(conditions).keys(), program = copy cluster.program, shares = List<Share>()
-  var critic = program.critic(statements, :average(costing_one(open)))
-  loop {
-    if program.find_negative(critic) is some(argument) {
-      if not argument.limit.numerator.is_zero() { panic("none of the conditions has happened") }
-      return (open, cluster.example.widened(shares))
+      proof bet_against_loses(impossible, argument.limit, statements)
+      found.push(impossible)
+      continue
     }
 
     example = program.distribution()
+    doubts.retain(doubt => not example.allows(statements[doubt.statement].question.given))
     shares = merged(shares + example.shares)
-    open.retain(condition => not example.allows(condition))
-    if open.is_empty() { return ([], cluster.example.widened(shares)) }
-    critic.aim_at(:average(costing_one(open)))
   }
+
+  (found, cluster.example.widened(shares))
 }
 
-// The total's average is below 0 just if one of the events has some chance.
-fn costing_one(events: [Event]) -> Expectation {
-  Expectation { amounts: events.map(event => Amount { value: Fraction(-1), event }) }
-}
-
-// Moves the program to where the condition is likeliest, and says why if it still has no chance.
-fn make_likeliest(
-  edit program: Program,
-  statements: [Statement],
-  condition: Event,
-) -> ImpossibleCondition? {
-  claim if result is some(found) {
-    found.condition == condition
-      and found.is_shown(statements)
-      and is_impossible(condition, statements)
-  }
-
-  critic = program.critic(statements, :chance(Question { event: :opposite(condition) }))
-  argument = program.minimize(critic)
-  if argument.limit != Fraction(1) { return none }
-
-  found = ImpossibleCondition { condition, reason: argument.combination(statements) }
-  proof {
-    bet_against_loses(found, argument.limit, statements)
-    shown_condition_is_impossible(found, statements)
-  }
-
-  found
+// Takes effects before their causes, so that each needs only a few pivots. Starting at the root of
+// a tree of 100 conditionals would take seconds.
+fn next_doubt(doubts: [Doubt]) -> Size? {
+  waiting = Set.of(doubts.flat_map(doubt => doubt.names))
+  doubts.find_min_by(
+    doubt => doubt.effects.any(name => waiting.has(name) and not doubt.names.has(name))
+  )
 }

@@ -21,5 +21,7 @@ spec fn has_some(names: Set<Text>, question: Question) -> Bool {
 }
 
 spec fn has_all(names: Set<Text>, question: Question) -> Bool {
-  every name: Text { if question.has_name(name) { names.has(name) } }
+  every name: Text {
+    if question.has_name(name) { names.has(name) }
+  }
 }

@@ -9,7 +9,7 @@ import ./distribution {
   Distribution, Share, is_lower_average, is_lower_bound, is_upper_average, is_upper_bound, merged,
   weighted_total,
 }
-import ./event { Amount, Event, World, denominator_of, happens, total_of }
+import ./event { Event, World, denominator_of, happens, total_of }
 import ./expectation { Expectation }
 import ./fraction { Fraction, Probability, common_denominator }
 import ./link { is_linked }
@@ -312,7 +312,14 @@ fn Model.focus_where_possible(self, question: Question) -> Focus {
   var focus = Focus(@clusters, @statements, question)
   if checked(focus.distribution(), @statements).allows(condition) { return focus }
 
-  if make_likeliest(edit focus.program, @statements, condition) is some(found) { fail found }
+  critic = focus.program.critic(@statements, :chance(Question { event: :opposite(condition) }))
+  argument = focus.program.minimize(critic)
+  if argument.limit == Fraction(1) {
+    impossible = ImpossibleCondition { condition, reason: argument.combination(@statements) }
+    proof bet_against_loses(impossible, argument.limit, @statements)
+    fail impossible
+  }
+
   if not checked(focus.distribution(), @statements).allows(condition) {
     panic("the example gives the condition a chance")
   }
@@ -366,9 +373,10 @@ pub spec fn are_unknown_names(listed: [Text], question: Question, statements: [S
 
 pub spec fn are_ruled_out(listed: [Event], question: Question, statements: [Statement]) -> Bool {
   (every at, event in listed { not listed[..at].has(event) }) and every event: Event {
-    listed.has(event) == (is_impossible(event, statements) and any statement in statements {
-      statement.question.given == event and is_linked(statement, question, statements)
-    })
+    listed.has(event)
+      == (is_impossible(event, statements) and any statement in statements {
+        statement.question.given == event and is_linked(statement, question, statements)
+      })
   }
 }
 

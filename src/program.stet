@@ -143,20 +143,28 @@ pub fn Program.meet_statements_among(edit self, worlds: [World]) {
 pub fn Program.minimize(edit self, critic: Critic) -> Argument {
   claim result.settles(critic.goal, critic.statements)
 
-  @descend(critic, stops_below_zero: false) else panic("it goes on to the least value")
+  // Staying close to the likeliest world keeps the tableau sparse.
+  usual = @distribution().likeliest_world()
+  @descend(critic, usual, only_if_certain: false) else panic("it goes on to the least value")
 }
 
-// The same, but it stops and returns none as soon as the value is below 0.
-pub fn Program.find_negative(edit self, critic: Critic) -> Argument? {
-  claim if result is some(argument) { argument.settles(critic.goal, critic.statements) }
+// Returns a sound argument that the critic's goal is 1, or else stops at the first distribution in
+// which it isn't. New worlds are as close to the usual one as they can be.
+pub fn Program.show_certain(edit self, critic: Critic, usual: World) -> Argument? {
+  claim if result is some(argument) {
+    argument.limit == certain and argument.settles(critic.goal, critic.statements)
+  }
 
-  @descend(critic, stops_below_zero: true)
+  @descend(critic, usual, only_if_certain: true)
 }
 
 // The value is a ratio, both / given. If it's now r, then any step that lowers
 // both - r × given also lowers the ratio, and can't bring `given` to 0.
-fn Program.descend(edit self, critic: Critic, stops_below_zero: Bool) -> Argument? {
-  claim if result is some(argument) { argument.settles(critic.goal, critic.statements) }
+fn Program.descend(edit self, critic: Critic, usual: World, only_if_certain: Bool) -> Argument? {
+  claim if result is some(argument) {
+    (argument.limit == certain or not only_if_certain)
+      and argument.settles(critic.goal, critic.statements)
+  }
 
   goal = critic.goal.as_expectation()
   (unit, floor) = (goal.unit(), goal.floor())
@@ -165,13 +173,11 @@ fn Program.descend(edit self, critic: Critic, stops_below_zero: Bool) -> Argumen
     @tableau.add_objective(world => costs(goal, unit, world)[objective])
   }
 
-  // Staying close to the likeliest world keeps the tableau sparse.
-  usual = @distribution().likeliest_world()
   var scout = @scout(critic)
   loop {
     (both, given) = (@tableau.prices(0), @tableau.prices(1))
     ratio = Fraction.ratio(both.value, given.value)
-    if stops_below_zero and ratio.numerator.sign() < 0 { return none }
+    if only_if_certain and ratio != certain { return none }
 
     // The floor is the least whatever the statements say, so it needs no prices.
     prices = List.filled_by(@limits.size + 1, at => {
@@ -190,7 +196,9 @@ fn Program.descend(edit self, critic: Critic, stops_below_zero: Bool) -> Argumen
 
     var guess: List<Bool>? = none
     if scout.takes_turn() {
-      guess = scout.guess(critic.diagram, @features(critic, prices, ratio, unit), @tableau.labels())
+      // The tableau's worlds would bring in the conditions that were tried earlier.
+      starts = if only_if_certain { [copy usual] } else { @tableau.labels() }
+      guess = scout.guess(critic.diagram, @features(critic, prices, ratio, unit), starts)
     }
 
     world = critic.refute(argument, guess, usual) else return argument

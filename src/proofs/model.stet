@@ -87,7 +87,9 @@ proof fn bet_against_loses(found: ImpossibleCondition, one: Fraction, statements
   require one.numerator.value() == one.denominator.value()
   require found.reason.quotes(statements), found.reason.backs(against, :at_least, one)
 
-  claim found.is_shown(statements)
+  claim found.is_shown(statements) and is_impossible(found.condition, statements)
+
+  shown_condition_is_impossible(found, statements)
 }
 
 proof fn scaled_conflict_is_shown(
