@@ -165,7 +165,7 @@ test "two conflicts that were found together can be narrowed to one" {
 
 test "conditional statements that disagree rule out their condition" {
   known = "P(a | b) = 0.9  P(a | b) = 0.1"
-  expect range_text(known, "P(b)") == "[0, 0]"
+  expect range_text(known, "P(b)") == "[0, 0] (the statements rule out b)"
   expect model_of("{known}  P(c) <= 0.1  P(a | c) = 1")
       .impossible_conditions()
       .map(found => "{found}")

@@ -18,7 +18,9 @@ pub data ExpectedRange {
 }
 
 ExpectedRange is Shown {
-  fn text(self) -> Text { range_text("{@low.value}", "{@high.value}", @unknown_names) }
+  fn text(self) -> Text {
+    range_text("{@low.value}", "{@high.value}", @unknown_names, @ruled_out)
+  }
 }
 
 // Gives the range in decimals, such as [-66.67, -33.33]. The ends are rounded as a `Range`'s are.
@@ -27,7 +29,7 @@ pub fn ExpectedRange.decimal_text(self, places: Places) -> Text {
 
   low = rounding.decimal_text(@low.value, places, :floor)
   high = rounding.decimal_text(@high.value, places, :ceiling)
-  range_text(low, high, @unknown_names)
+  range_text(low, high, @unknown_names, @ruled_out)
 }
 
 // Returns the least and the greatest average of the total that the statements allow. With a
@@ -86,7 +88,13 @@ pub fn Model.expected_range(self, expectation: Expectation) -> ExpectedRange
     shown_average_is_true(high, expectation, :at_most, @statements)
   }
 
-  ExpectedRange { low, high, unknown_names: @unknown_names(expectation.as_question()) }
+  question = expectation.as_question()
+  ExpectedRange {
+    low,
+    high,
+    unknown_names: @unknown_names(question),
+    ruled_out: @ruled_out(question),
+  }
 }
 
 // Putting the pieces together isn't proved, so the whole argument is tried in every world.

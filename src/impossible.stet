@@ -22,7 +22,13 @@ pub fn Model.impossible_conditions(self) -> List<ImpossibleCondition> {
   @impossible_among(List.filled_by(@statements.size, at => Size(at)))
 }
 
-// The same, for just the statements at these positions.
+fn Model.ruled_out(self, question: Question) -> List<Event> {
+  claim are_ruled_out(result, question, @statements)
+
+  @impossible_among(link.linked_to(question, @statements)).map(found => found.condition)
+}
+
+// Lists the impossible conditions of the statements at these positions, as they first appear.
 fn Model.impossible_among(self, positions: [Size]) -> List<ImpossibleCondition> {
   doubtful = positions.filter(at => not @example.allows(@statements[at].question.given))
   if doubtful.is_empty() { return [] }

@@ -60,7 +60,7 @@ pub data Range { low: Bound, high: Bound, unknown_names: List<Text>, ruled_out: 
 
 Range is Shown {
   fn text(self) -> Text {
-    range_text("{@low.probability}", "{@high.probability}", @unknown_names)
+    range_text("{@low.probability}", "{@high.probability}", @unknown_names, @ruled_out)
   }
 }
 
@@ -71,7 +71,7 @@ pub fn Range.decimal_text(self, places: Places) -> Text {
 
   low = rounding.decimal_text(@low.probability, places, :floor)
   high = rounding.decimal_text(@high.probability, places, :ceiling)
-  range_text(low, high, @unknown_names)
+  range_text(low, high, @unknown_names, @ruled_out)
 }
 
 // Gives the range in percent, such as [33.3%, 66.7%]. The ends are rounded as they are in decimals.
@@ -86,13 +86,17 @@ pub fn Range.percent_text(self, places: Places) -> Text {
 
   low = rounding.percent_text(@low.probability, places, :floor)
   high = rounding.percent_text(@high.probability, places, :ceiling)
-  range_text(low, high, @unknown_names)
+  range_text(low, high, @unknown_names, @ruled_out)
 }
 
-fn range_text(low: Str, high: Str, unknown_names: [Text]) -> Text {
-  ends = "[{low}, {high}]"
-  if unknown_names.is_empty() { return ends }
-  "{ends} (no statement mentions {unknown_names.map(name => names.written(name)).join(", ")})"
+fn range_text(low: Str, high: Str, unknown_names: [Text], ruled_out: [Event]) -> Text {
+  unknown = note("no statement mentions", unknown_names.map(name => names.written(name)))
+  impossible = note("the statements rule out", ruled_out.map(condition => "{condition}"))
+  "[{low}, {high}]{unknown}{impossible}"
+}
+
+fn note(words: Str, items: [Text]) -> Text {
+  if items.is_empty() { "" } else { " ({words} {items.join(", ")})" }
 }
 
 pub fn Model.new(take statements: List<Statement>) -> Model fails Conflict {
@@ -292,6 +296,7 @@ pub fn Model.range(self, question: Question) -> Range fails ImpossibleCondition 
     low,
     high: Bound { ..opposite, probability: high },
     unknown_names: @unknown_names(question),
+    ruled_out: @ruled_out(question),
   }
 }
 

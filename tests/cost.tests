@@ -166,6 +166,14 @@ test "the conditions of 2,000 separate pairs of statements are soon tried" {
   expect within_limits(3s, 100, () => impossible_text(model)) == expected
 }
 
+test "a question about 2,000 separate pairs soon says which condition is ruled out" {
+  model = model_of(causes(2_000) + ["P(loss7 | cause7) = 0.5"])
+  expected = "E({List.filled_by(2_000, n => "1 if cause{n}").join(", ")})"
+  expect within_limits(10s, 100, () => answer(model, expected))
+    == "[0, 1999/10] (the statements rule out cause7)"
+  expect within_limits(500ms, 100, () => answer(model, "P(cause8)")) == "[0, 1/10]"
+}
+
 // None of these conditions has to happen, and the statements often rule some of them out.
 fn random_topic(edit rng: Rng, topic: Size) -> Text {
   (cause, loss) = ("cause{topic}", "loss{topic}")
