@@ -30,12 +30,34 @@ fn Model.ruled_out(self, question: Question) -> List<Event> {
 
 // Lists the impossible conditions of the statements at these positions, as they first appear.
 fn Model.impossible_among(self, positions: [Size]) -> List<ImpossibleCondition> {
+  proved require every at in positions { at < @statements.size }
+  claim every event: Event {
+    is_asked = any at in positions { @statements[at].question.given == event }
+    result.count(listed => listed.condition == event)
+      == if is_asked and is_impossible(event, @statements) { 1 } else { 0 }
+  }
+
+  claim every listed in result {
+    listed.is_shown(@statements)
+      and any at in positions { @statements[at].question.given == listed.condition }
+  }
+
   doubtful = positions.filter(at => not @example.allows(@statements[at].question.given))
   if doubtful.is_empty() { return [] }
 
   (reasons, example) = try_conditions(@clusters, @statements, Set.of(doubtful))
+  conditions = Set.of(doubtful.map(at => @statements[at].question.given))
   var found = List<ImpossibleCondition>()
-  for condition in Set.of(doubtful.map(at => @statements[at].question.given)) {
+  for condition in conditions {
+    invariant every event: Event {
+      found.count(listed => listed.condition == event)
+        == if conditions.has(event) and not _rest.has(event) and is_impossible(event, @statements) {
+          1
+        } else {
+          0
+        }
+    }
+
     if example.allows(condition) { continue }
     found.push(reasons.get(condition) else panic("each condition has a chance or a reason"))
   }
@@ -50,6 +72,14 @@ fn try_conditions(
   statements: [Statement],
   positions: Set<Size>,
 ) -> (Map<Event, ImpossibleCondition>, Distribution) {
+  claim every condition, found in result.0 {
+    found.condition == condition
+      and found.is_shown(statements)
+      and is_impossible(condition, statements)
+  }
+
+  claim result.1.satisfies_all(statements)
+
   var reasons = Map<Event, ImpossibleCondition>(), parts = List<Distribution>()
   for cluster in clusters {
     doubts = doubts_of(statements, cluster.program.members.filter(at => positions.has(at)))
@@ -85,6 +115,10 @@ fn try_in_cluster(
   statements: [Statement],
   take doubts: List<Doubt>,
 ) -> (List<ImpossibleCondition>, Distribution) {
+  claim every found in result.0 {
+    found.is_shown(statements) and is_impossible(found.condition, statements)
+  }
+
   if doubts.is_empty() { return ([], cluster.example) }
 
   // Staying close to one world all the way keeps the tableau sparse.
@@ -92,6 +126,8 @@ fn try_in_cluster(
   var program = copy cluster.program, found = List<ImpossibleCondition>(), shares = List<Share>()
   var critic = program.critic(statements, :chance(Question { event: Event.always() }))
   while next_doubt(doubts) is some(next) {
+    invariant critic.statements == statements
+
     at = doubts.remove(next).statement
     critic.aim_against_condition(at)
     if program.show_certain(critic, usual) is some(argument) {
