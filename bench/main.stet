@@ -12,6 +12,10 @@ type Shape =
   | pairs
   | clauses
   | one_wide_statement
+  | separate
+  | separate_odds
+  | two_registers
+  | causes
   | limit
   | limit_on_few_values
   | expected
@@ -83,6 +87,21 @@ fn make_problem(shape: Shape, names: [Text]) -> Problem {
       statements: ["P({any_one}) = 0.3"],
       question: fault_tree(names),
     }
+    :separate => Problem {
+      statements: List.filled_by(names.size, n => "P({names[n]}) = {1 + rng.below(999_999)}e-6"),
+      question: "e0 and e1",
+    }
+    :separate_odds => Problem {
+      statements: List.filled_by(names.size, n => "P({names[n]}) = 1/{n + 2}"),
+      question: "e0 and e1",
+    }
+    :two_registers => two_registers(names)
+    :causes => Problem {
+      statements: names.map(
+        name => "P({name}) <= 0.1  P(loss | {name}) in [0.2, 0.{4 + rng.below(5)}]"
+      ),
+      question: "loss",
+    }
     :limit => Problem {
       statements: singles(edit rng, names, 300),
       question: half_is_lost(edit rng, names, most_cents),
@@ -142,6 +161,18 @@ fn chain(edit rng: Rng, names: [Text]) -> List<Text> {
   }
 
   lines
+}
+
+// Each half of the names is a chain, and the question pairs them out of step.
+fn two_registers(names: [Text]) -> Problem {
+  half = names.size / 2
+  var statements = names.map(name => "P({name}) = 0.01")
+  for n in 1..names.size {
+    if n != half { statements.push("P({names[n]} | {names[n - 1]}) <= 0.9") }
+  }
+
+  question = List.filled_by(half, n => "{names[n]} and {names[half + 7 * n % half]}").join(" or ")
+  Problem { statements, question }
 }
 
 fn common_cause(edit rng: Rng, names: [Text]) -> List<Text> {
