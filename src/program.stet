@@ -174,6 +174,10 @@ fn Program.descend(edit self, critic: Critic, usual: World, only_if_certain: Boo
   }
 
   var scout = @scout(critic)
+
+  // A few of the search's simple worlds usually give a condition some chance. A guess would mix in
+  // those that were tried earlier, and so fill the tableau.
+  if only_if_certain { scout.sit_out(10) }
   loop {
     (both, given) = (@tableau.prices(0), @tableau.prices(1))
     ratio = Fraction.ratio(both.value, given.value)
@@ -196,9 +200,7 @@ fn Program.descend(edit self, critic: Critic, usual: World, only_if_certain: Boo
 
     var guess: List<Bool>? = none
     if scout.takes_turn() {
-      // The tableau's worlds would bring in the conditions that were tried earlier.
-      starts = if only_if_certain { [copy usual] } else { @tableau.labels() }
-      guess = scout.guess(critic.diagram, @features(critic, prices, ratio, unit), starts)
+      guess = scout.guess(critic.diagram, @features(critic, prices, ratio, unit), @tableau.labels())
     }
 
     world = critic.refute(argument, guess, usual) else return argument

@@ -71,6 +71,8 @@ fn width(last_linked: [Int]) -> Int {
   most
 }
 
+pub fn Scout.sit_out(edit self, turns: Size) { @idle_turns = max(@idle_turns, turns) }
+
 // Call this once for each pivot. It says whether to ask for a guess.
 pub fn Scout.takes_turn(edit self) -> Bool {
   if @idle_turns == 0 { return true }

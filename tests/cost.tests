@@ -206,17 +206,17 @@ fn linked_conditionals(linking: Linking) -> List<Text> {
   match linking {
     :chain => List.filled_by(100, n => "P(e{n + 1} | e{n}) in [0.2, 0.4]")
     :tree => List.filled_by(100, n => "P(e{n + 1} | e{n / 2}) in [0.{1 + n % 3}, 0.{5 + n % 4}]")
-    :scenarios => List.filled_by(100, n => "P(loss | e{n}) = 0.{1 + n % 9}")
-      + ["P(at most 1 of ({samples.numbered_names(100).join(", ")})) = 1"]
+    :scenarios => List.filled_by(200, n => "P(loss | e{n}) = 0.{1 + n % 9}")
+      + ["P(at most 1 of ({samples.numbered_names(200).join(", ")})) = 1"]
     :ruled_out_chain => List.filled_by(100, n => "P(e{n + 1} | e{n}) = 1") + ["P(e100) = 0"]
   }
 }
 
-test "100 linked conditions are soon tried, in whatever order they're listed" {
+test "many linked conditions are soon tried, in whatever order they're listed" {
   linking = each(Linking.all)
   var statements = linked_conditionals(linking), rng = random.new(1)
   if each(false, true) { rng.shuffle(edit statements) }
   model = model_of(statements)
-  expect within_limits(3s, 100, () => "{model.impossible_conditions().size}")
+  expect within_limits(30ms * statements.size, 100, () => "{model.impossible_conditions().size}")
     == if linking == :ruled_out_chain { "100" } else { "0" }
 }
