@@ -59,7 +59,12 @@ widen the range. So a range lists such names in `unknown_names`, and prints them
 `[0, 1/10] (no statement mentions flod)`.
 
 **A conditional statement says nothing if its condition has probability 0.** So `P(a | b) = 0.9` and
-`P(a | b) = 0.1` don't conflict, but force `P(b)` to 0. `impossible_conditions` finds such cases.
+`P(a | b) = 0.1` don't conflict, but force `P(b)` to 0. That can make a risk vanish, so a range lists
+such conditions in `ruled_out`, and prints them last: `[0, 0] (the statements rule out b)`. It lists
+only those of statements that are *linked* to the question, which means that they share a name with it,
+directly or through other statements. Each is listed once, in the order of those statements. If you
+didn't mean to rule one out, call `impossible_conditions`, which lists them for the whole model, each
+with a reason that points to the statements at fault.
 
 ## Amounts: a register from start to end
 
@@ -136,8 +141,8 @@ In code, a list is made of items such as `odds.Amount { value: odds.Fraction(100
 ## Printing for a report
 `range.decimal_text(places)` gives either kind of range in decimals, and `range.percent_text(places)`
 gives a probability's in percent, where the places come after the percentage's own point. Both keep
-every digit of a large amount, and the note about unknown names. `places` is an `odds.Places`, from 0
-to 100, and any other number panics.
+every digit of a large amount, and the notes about unknown names and ruled-out conditions. `places` is
+an `odds.Places`, from 0 to 100, and any other number panics.
 
 **The low end is rounded down and the high end up,** so the text never leaves out a value that the
 statements allow. A probability of exactly 2/3 is `[0.66, 0.67]` to 2 places, and one of 0.0004 is
@@ -149,7 +154,7 @@ statements allow. A probability of exactly 2/3 is `[0.66, 0.67]` to 2 places, an
 |-|-|
 | `parse_statements`, `parse_statement`, `parse_question`, `parse_expectation`, `parse_event` | What the text says, or a `ParseError` with its line and column |
 | `Model(statements)` | A model to ask any number of questions, or it fails with a `Conflict` |
-| `model.range(question)` | The bounds `low` and `high`, each with a `probability`, an `example` and a `reason`, and the question's `unknown_names`. It fails with `ImpossibleCondition` if the question's condition can't happen |
+| `model.range(question)` | The bounds `low` and `high`, each with a `probability`, an `example` and a `reason`, the question's `unknown_names`, and the linked conditions that are `ruled_out`. It fails with `ImpossibleCondition` if the question's condition can't happen |
 | `model.expected_range(expectation)` | The same for an expected total, where each bound has a `value` in place of a `probability` |
 | `range.decimal_text(places)` | The text of either kind of range in decimals, such as `[0.333, 0.667]` |
 | `range.percent_text(places)` | The text of a probability's range in percent, such as `[33.3%, 66.7%]` |
@@ -195,6 +200,8 @@ pays `w × (1 - p)` if `e` happens and `-w × p` if it doesn't, and is off unles
 - `impossible_conditions` lists only conditions of your statements that can't happen, each once.
 - A range's `unknown_names` has each name in the question that no statement mentions, once, and no
   other name. That's so for an expected total too.
+- A range's `ruled_out` lists only conditions of linked statements that can't happen, each once. That's
+  so for an expected total too.
 - `decimal_text` and `percent_text` round the low end down and the high end up, each by less than one
   unit in the last place. So an end that fits is exact, and the text leaves out nothing that the exact
   range has.
@@ -212,14 +219,16 @@ with fractions for probabilities. They take the claims of Stet's own libraries a
   world, and the example meets every statement and has exactly that average.
 - From that check, it's proved that no distribution that meets the statements has an average outside
   the range, and that negating every amount just negates the two ends and swaps them.
-- `impossible_conditions` misses none. For each condition that it leaves out, it has found a
-  distribution that meets the statements and gives that condition a chance.
+- `impossible_conditions` misses none, and `ruled_out` misses none of a linked statement. For each
+  condition that they leave out, they've found a distribution that meets the statements and gives that
+  condition a chance.
 - A `minimal` conflict needs every term. Without any one of them, some distribution meets the rest.
 - Reducing a fraction doesn't change its value. Given that, `Fraction`'s arithmetic and `compare`
   are proved exact, as is turning a decimal's digits and exponent into a fraction.
 
 The code that finds the examples isn't proved: that's the simplex method, the splitting of
-statements into clusters, and the solving of an expected total in pieces. A bug there could cause a
+statements into clusters, the joining of their examples, and the solving of an expected total in
+pieces. A bug there could cause a
 panic or a call that never ends, but not a wrong range or a false reason. The gcd that reduces fractions
 isn't proved either.
 
@@ -227,9 +236,10 @@ isn't proved either.
 - That calls finish without a panic, and that asking again gives the same examples and reasons.
 - Reading text, including percentages, ratios and the limits on exponents and nesting, an error's
   line and column, and that no comment or quote hides anything beyond its own line.
-- Printing exact ranges, examples, reasons and the note about unknown names.
+- Printing exact ranges, examples, reasons and the notes about unknown names and ruled-out conditions.
 - That the package can read back a range's ends in decimals or in percent.
-- That `unknown_names` is in the order in which the names first appear.
+- That `unknown_names` and `ruled_out` are in the order in which their items first appear.
+- That separate statements take little time and memory, and don't hold up a question about others.
 - That a fraction is in lowest terms, which `==` relies on, and `to_float`.
 - That a conflict's weights are whole numbers, and the least in their proportions.
 
@@ -242,8 +252,9 @@ statement. The simplex method's prices say what a useful world would look like, 
 or a full branch-and-bound search finds one, until the search shows that there's none left.
 
 Statements are solved in *clusters*, which are linked by the names that they share, and a question
-only uses the clusters that it mentions. So the time depends mostly on how many statements are
-linked, and thousands about separate things take seconds.
+only solves the clusters that it mentions. The rest are only checked against its examples. So the time
+depends mostly on how many statements are linked, and thousands about separate things take seconds,
+as does `impossible_conditions` on them.
 
 The problem is NP-hard, and nothing limits a call's time or memory, so set your own limit if the
 statements come from someone you don't trust. These are rough times on one core, from
@@ -261,6 +272,9 @@ statements come from someone you don't trust. These are rough times on one core,
 | The same | 18 | 171 | 60 |
 | Random clauses | 60 | 120 | 10 |
 | The same | 80 | 160 | over 90 |
+| Any of 40 pairs across two chains | 80 | 158 | 1 |
+| Causes of one loss, none of which has to happen | 101 | 200 | 0.1 |
+| The same | 301 | 600 | 3 |
 
 Some problems that look easy are slow too:
 - A chain or a tree of 100 exact conditionals takes about 25 seconds.
@@ -272,6 +286,31 @@ Some problems that look easy are slow too:
 - 2,000 ranges for the same event take two minutes, so give only the tightest.
 - An event that's built in code by wrapping it once for each of 3,000 names takes half a minute. Put
   them all in one `any_of` or `all_of`. Nesting in code has no limit but the stack.
+- Each question looks for `ruled_out` afresh, by trying the linked conditions that `model.example`
+  gives no chance. A chain of 100 of those adds 0.3 seconds, and one of 300 adds about 10.
+
+### Memory
+A world lists all that happens in it, so most of a large register's memory goes to its examples. This
+is for a model of separate statements, and one question about two of them:
+
+| Probabilities | Statements | Seconds | MB |
+|-|-:|-:|-:|
+| All different, with six decimal places | 3,000 | 0.1 | 20 |
+| The same | 8,000 | 0.2 | 50 |
+| The same | 100,000 | 2 | 600 |
+| With unrelated denominators: 1/2, 1/3, 1/4 and so on | 3,000 | 0.3 | 50 |
+| The same | 8,000 | 2 | 170 |
+| The same | 20,000 | 16 | 550 |
+
+Decimals of 17 digits take two or three times as much as those of six. These take far more:
+- Unrelated denominators need a world for each statement, so their time and memory grow faster than the
+  register does. If much is also certain to happen, each of those worlds lists it: 3,000 of them beside
+  3,000 statements such as `P(a or b) = 1` take 30 seconds and 3 GB. Ranges with decimal ends avoid that.
+- Linked statements take memory by the square of their number, and `P(…)` links all that it names. The
+  chance of any of 1,000 events takes 80 MB, and that of 2,000 takes over 900 MB and a minute.
+- An event with many parts, such as the `or` of 40 pairs, is cheap if they have no name in common. If
+  they share their names in many ways, or several such events group the same names differently, the
+  memory can double with every few parts.
 
 ### Amounts
 An expected total is solved in *pieces*, which are linked by the names that their events and
@@ -282,8 +321,8 @@ is about the hardest:
 
 | Problem | Risks | Seconds |
 |-|-:|-:|
-| An expected total | 300 | 0.1 |
-| The same | 3,000 | 3 |
+| An expected total | 3,000 | 0.1 |
+| The same | 30,000 | 6 |
 | An expected total, given a storm | 300 | 0.1 |
 | An expected total, given that some risk happens | 100 | 2 |
 | The same | 200 | 45 |
@@ -299,4 +338,4 @@ So they get slow in these cases:
   that are small multiples of one unit go further, but the amounts 1 to 300 take over a minute.
 - An expected total in which more than about 150 risks are linked: by statements, by a condition that
   names them all, or by items such as `5 if a and storm` that share a name. 300 can take minutes.
-- An expected total over 10,000 separate risks takes about a minute.
+- An expected total over 100,000 separate risks takes over a minute.
