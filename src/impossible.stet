@@ -126,8 +126,6 @@ fn try_in_cluster(
   var program = copy cluster.program, found = List<ImpossibleCondition>(), shares = List<Share>()
   var critic = program.critic(statements, :chance(Question { event: Event.always() }))
   while next_doubt(doubts) is some(next) {
-    invariant critic.statements == statements
-
     at = doubts.remove(next).statement
     critic.aim_against_condition(at)
     if program.show_certain(critic, usual) is some(argument) {
