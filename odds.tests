@@ -1,21 +1,16 @@
 import sim
 import tasks
-
-fn model_of(statements: Str) -> Model { Model(parse_statements(statements)) }
-
-fn range_text(statements: Str, question: Str) -> Text {
-  "{model_of(statements).range(parse_question(question))}"
-}
+import ./tests/helpers { answer, conflict_of, impossible_conditions_text, model_of }
 
 test "two events have Fréchet's bounds, and not the product" {
   known = "P(a) = 0.7  P(b) = 0.6"
-  expect range_text(known, "P(a and b)") == "[3/10, 3/5]"
-  expect range_text(known, "P(a or b)") == "[7/10, 1]"
-  expect range_text(known, "P(a | b)") == "[1/2, 1]"
-  expect range_text(known, "P(a)") == "[7/10, 7/10]"
+  expect answer(known, "P(a and b)") == "[3/10, 3/5]"
+  expect answer(known, "P(a or b)") == "[7/10, 1]"
+  expect answer(known, "P(a | b)") == "[1/2, 1]"
+  expect answer(known, "P(a)") == "[7/10, 7/10]"
 }
 
-test range_text {
+test answer {
   // Nilsson's modus ponens, with an implication and with a conditional probability.
   "P(a) = 0.8  P(a implies b) = 0.9", "P(b)"     => "[7/10, 9/10]"
   "P(a) = 0.8  P(b | a) = 0.9", "P(b)"           => "[18/25, 23/25]"
@@ -37,9 +32,9 @@ const floods = "P(storm) = 0.1  P(flood | storm) in [0.2, 0.4]  P(flood | not st
 
 test "a range says which names in the question no statement mentions" {
   expect model_of(floods).range(parse_question("P(flood)")).unknown_names.is_empty()
-  expect range_text(floods, "P(flood)") == "[1/50, 49/1000]"
-  expect range_text(floods, "P(Flood)") == "[0, 1] (no statement mentions Flood)"
-  expect range_text(floods, "P(flod and storm)") == "[0, 1/10] (no statement mentions flod)"
+  expect answer(floods, "P(flood)") == "[1/50, 49/1000]"
+  expect answer(floods, "P(Flood)") == "[0, 1] (no statement mentions Flood)"
+  expect answer(floods, "P(flod and storm)") == "[0, 1/10] (no statement mentions flod)"
 }
 
 test "unknown names are listed once each, in order, and printed as they'd be written" {
@@ -47,7 +42,7 @@ test "unknown names are listed once each, in order, and printed as they'd be wri
   range = model_of(floods).range(question)
   expect range.unknown_names == ["pump 2", "Flood", "strom"]
   expect "{range}" == `[0, 1] (no statement mentions "pump 2", Flood, strom)`
-  expect range_text("", `P("not" or "6"" pipe" or "")`)
+  expect answer("", `P("not" or "6"" pipe" or "")`)
     == `[0, 1] (no statement mentions "not", "6"" pipe", "")`
 }
 
@@ -59,7 +54,7 @@ test "a statement mentions its names even if it limits nothing" {
 }
 
 test "two ways to encode a letter make two names" {
-  expect range_text("P(caf\u{e9}) = 0.1", "P(\"cafe\u{301}\")")
+  expect answer("P(caf\u{e9}) = 0.1", "P(\"cafe\u{301}\")")
     == "[0, 1] (no statement mentions \"cafe\u{301}\")"
 }
 
@@ -127,11 +122,6 @@ test "statements that conflict are refused" {
   expect model_of(known) fails Conflict { .. }
 }
 
-fn conflict_of(statements: Str) -> Conflict {
-  _ = model_of(statements) catch Conflict(conflict) { return conflict }
-  panic("the statements should conflict")
-}
-
 test "a conflict has whole weights, and says how much it loses" {
   expect "{conflict_of("P(a) = 0.7  P(c) = 0.5  P(b) = 0.6  P(a and b) <= 0.2")}"
     == "the statements conflict: 1 × [P(a) >= 7/10] + 1 × [P(b) >= 3/5] + 1 × [P(a and b) <= 1/5]"
@@ -165,20 +155,20 @@ test "two conflicts that were found together can be narrowed to one" {
 
 test "conditional statements that disagree rule out their condition" {
   known = "P(a | b) = 0.9  P(a | b) = 0.1"
-  expect range_text(known, "P(b)") == "[0, 0] (the statements rule out b)"
+  expect answer(known, "P(b)") == "[0, 0] (the statements rule out b)"
   expect model_of("{known}  P(c) <= 0.1  P(a | c) = 1")
       .impossible_conditions()
       .map(found => "{found}")
     == ["the condition b has probability 0, by 5/4 × [P(a | b) >= 9/10] + 5/4 × [P(a | b) <= 1/10]"]
-  expect range_text(known, "P(a | b)") fails ImpossibleCondition { .. }
-  expect range_text("", "P(a | b and not b)") fails ImpossibleCondition { .. }
+  expect answer(known, "P(a | b)") fails ImpossibleCondition { .. }
+  expect answer("", "P(a | b and not b)") fails ImpossibleCondition { .. }
 }
 
-fn ruled_out(statements: Str) -> Text {
-  model_of(statements).impossible_conditions().map(found => "{found.condition}").join("; ")
+fn impossible_conditions_of(statements: Str) -> Text {
+  impossible_conditions_text(model_of(statements))
 }
 
-test ruled_out {
+test impossible_conditions_of {
   ""                       => ""
   // These conditions needn't happen, but they can.
   "P(a | b) = 0.9  P(c | d) = 0.1  P(d) <= 1e-30" => ""
@@ -191,5 +181,5 @@ test ruled_out {
 }
 
 test "a condition that's possible but needn't happen can be asked about" {
-  expect range_text("P(b) <= 0.1  P(a | b) in [0.2, 0.3]", "P(not a | b)") == "[7/10, 4/5]"
+  expect answer("P(b) <= 0.1  P(a | b) in [0.2, 0.3]", "P(not a | b)") == "[7/10, 4/5]"
 }

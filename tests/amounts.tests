@@ -1,28 +1,19 @@
 // Amounts on events, as a caller sees them.
 
-import odds {
-  Amount, Conflict, Event, Expectation, ExpectedRange, Fraction, ImpossibleCondition, Model,
-  Question,
-}
+import odds { Amount, Conflict, Event, Expectation, Fraction, ImpossibleCondition, Question }
+import ./helpers { answer, expected_range_of, model_of }
 
 const register = "P(flood) = 0.1  P(fire) = 0.2  P(theft) = 0.3"
 const losses = "100 if flood, 60 if fire, 40 if theft"
 
-fn model_of(statements: Str) -> Model { Model(odds.parse_statements(statements)) }
-
-// An L in the question stands for the losses.
-fn chance_text(statements: Str, question: Str) -> Text {
-  "{model_of(statements).range(odds.parse_question(question.replace("L", losses)))}"
-}
-
-test chance_text {
-  register, "P(total(L) >= 100)"                               => "[1/10, 3/10]"
-  register, "P(total(L) > 100)"                                => "[0, 1/10]"
-  register, "P(total(L) = 100)"                                => "[0, 3/10]"
-  register, "P(total(L) < 100)"                                => "[7/10, 9/10]"
-  register, "P(total(L) <= 100)"                               => "[9/10, 1]"
-  register, "P(not total(L) > 100)"                            => "[9/10, 1]"
-  register, "P(flood | total(L) > 100)"                        => "[1, 1]"
+test answer {
+  register, "P(total({losses}) >= 100)"                        => "[1/10, 3/10]"
+  register, "P(total({losses}) > 100)"                         => "[0, 1/10]"
+  register, "P(total({losses}) = 100)"                         => "[0, 3/10]"
+  register, "P(total({losses}) < 100)"                         => "[7/10, 9/10]"
+  register, "P(total({losses}) <= 100)"                        => "[9/10, 1]"
+  register, "P(not total({losses}) > 100)"                     => "[9/10, 1]"
+  register, "P(flood | total({losses}) > 100)"                 => "[1, 1]"
   register, "P(total() = 0)"                                   => "[1, 1]"
   register, "P(total(0 if x, 1 if flod) > 0)"                  => "[0, 1] (no statement mentions x, flod)"
   // Nothing is rounded.
@@ -34,8 +25,8 @@ test chance_text {
 
 test "a statement about a total narrows other ranges, or conflicts" {
   reserve = "{register}  P(total({losses}) >= 100)"
-  expect chance_text(register, "P(fire and theft)") == "[0, 1/5]"
-  expect chance_text("{reserve} <= 0.1", "P(fire and theft)") == "[0, 1/10]"
+  expect answer(register, "P(fire and theft)") == "[0, 1/5]"
+  expect answer("{reserve} <= 0.1", "P(fire and theft)") == "[0, 1/10]"
   expect model_of("{reserve} <= 0.05") fails Conflict { .. }
 }
 
@@ -59,19 +50,13 @@ test "a limit can be built in code, and a list has a total in each world" {
   expect odds.total_in(built_amounts(), Set.of(["flood"])) == Fraction(399, 4)
 }
 
-fn expected_range(statements: Str, question: Str) -> ExpectedRange {
-  model_of(statements).expected_range(odds.parse_expectation(question.replace("L", losses)))
-}
-
-fn average_text(statements: Str, question: Str) -> Text { "{expected_range(statements, question)}" }
-
 const project = "P(late) = 0.7  P(over) = 0.6"
 
-test average_text {
-  register, "E(L)"                                       => "[34, 34]"
-  register, "E(L | fire)"                                => "[60, 150]"
-  register, "E(L | total(L) >= 100)"                     => "[100, 200]"
-  register, "E(10 if total(L) >= 100)"                   => "[1, 3]"
+test answer {
+  register, "E({losses})"                                => "[34, 34]"
+  register, "E({losses} | fire)"                         => "[60, 150]"
+  register, "E({losses} | total({losses}) >= 100)"       => "[100, 200]"
+  register, "E(10 if total({losses}) >= 100)"            => "[1, 3]"
   register, "E(100 if flod, 0 if x, 60 if fire | strom)" => "[0, 160] (no statement mentions flod, x, strom)"
   project, "E(100 if late and over, 80 if late or over)" => "[110, 116]"
   project, "E(1 if late and over)"                       => "[3/10, 3/5]"
@@ -87,30 +72,28 @@ test average_text {
 // Each of these has amounts that are linked to the condition only by its probability.
 test "the condition is as likely as suits each end" {
   // The other risks can be confined to a storm, or kept out of it, most easily when it's rare.
-  expect average_text("{register}  P(storm) in [1/4, 1/2]", "E(L | storm)") == "[0, 128]"
-  expect average_text("P(a) = 1e-9999", "E(7 if a | storm)")
-    == "[0, 7] (no statement mentions storm)"
+  expect answer("{register}  P(storm) in [1/4, 1/2]", "E({losses} | storm)") == "[0, 128]"
+  expect answer("P(a) = 1e-9999", "E(7 if a | storm)") == "[0, 7] (no statement mentions storm)"
 
   // A loss that only comes with a storm is thinned out as the storm gets likelier.
   gales = "P(storm) in [1/10, 9/10]  P(gale and storm) = 1/10  P(a) = 1/2"
-  expect average_text(gales, "E(90 if gale, 1 if a | storm)") == "[94/9, 91]"
+  expect answer(gales, "E(90 if gale, 1 if a | storm)") == "[94/9, 91]"
 
   // Past a chance of 1/2, though, a storm has to overlap the other risk.
-  expect average_text(gales, "E(10 if gale, 90 if a | storm)") == "[2, 100]"
+  expect answer(gales, "E(10 if gale, 90 if a | storm)") == "[2, 100]"
 
   // Here every chance from 1/2 to 7/10 gives the least.
-  expect average_text("{gales}  P(b) = 3/10", "E(100 if gale, 20 if a, 20 if b | storm)")
-    == "[20, 140]"
+  expect answer("{gales}  P(b) = 3/10", "E(100 if gale, 20 if a, 20 if b | storm)") == "[20, 140]"
 }
 
 test "a name can't be mistaken for the solver's stand-in for the condition" {
   known = "P(given) = 0.9  P(given_ | given) = 1  P(storm) = 0.5"
-  expect average_text(known, "E(10 if given, 5 if given__ and given | storm)")
+  expect answer(known, "E(10 if given, 5 if given__ and given | storm)")
     == "[8, 15] (no statement mentions given__)"
 }
 
 test "each end of an expected total has an example and a reason" {
-  range = expected_range(project, "E(100 if late and over, 80 if late or over)")
+  range = expected_range_of(project, "E(100 if late and over, 80 if late or over)")
   both = odds.parse_question("P(late and over)")
   expect range.low.example.probability(both) == Fraction(3, 10)
   expect range.high.example.probability(both) == Fraction(3, 5)
@@ -126,10 +109,10 @@ test "an expected total's examples and reasons don't depend on what was asked be
 }
 
 test "an expected total is refused if its condition can't happen" {
-  expect expected_range(register, "E(L | total(L) > 200)") fails ImpossibleCondition { .. }
-  _ = expected_range(
+  expect answer(register, "E({losses} | total({losses}) > 200)") fails ImpossibleCondition { .. }
+  _ = expected_range_of(
     "{register}  P(storm) = 0",
-    each("E(L | storm)", "E( | storm)"),
+    each("E({losses} | storm)", "E( | storm)"),
   ) catch ImpossibleCondition(found) {
     expect "{found}" == "the condition storm has probability 0, by 1 × [P(storm) <= 0]"
     return
@@ -147,7 +130,7 @@ test "an expected total can be built in code, and asked of any distribution" {
 }
 
 test "amounts that no float can hold are still exact" {
-  range = expected_range(
+  range = expected_range_of(
     "P(at least 3 of (a, b, c, d, e, f)) = 1/2",
     "E(1e400 if a or b or c or d, -1e-400 if e)",
   )

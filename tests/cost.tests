@@ -3,38 +3,13 @@
 
 import odds { Distribution, Event, Expectation, ImpossibleCondition, Model, Question }
 import random { Rng }
-import tasks { Limits }
 import ../src/samples
-
-fn model_of(statements: [Text]) -> Model { Model(odds.parse_statements(statements.join("\n"))) }
-
-fn answer(model: Model, question: Str) -> Text {
-  if question.starts_with("E") {
-    return "{model.expected_range(odds.parse_expectation(question))}"
-  }
-
-  "{model.range(odds.parse_question(question))}"
-}
-
-fn within_limits(time: Duration, megabytes: Size, work: fn() -> Text) -> Text {
-  tasks.isolated(limits: Limits { cpu: :total(time), memory: megabytes << 20 }, () => work())
-}
-
-// The amounts are unrelated, and the limit is half of their sum.
-fn hard_limit(count: Size) -> Text {
-  var amounts = List<Int>(), power = 1
-  for exponent in 0..20 + count {
-    if exponent >= 20 { amounts.push(power) }
-    power = power * 7 % 99_999_989
-  }
-
-  "total({List.filled_by(count, n => "{amounts[n]} if e{n}").join(", ")}) > {amounts.sum() / 2}"
-}
+import ./helpers { answer, ask, hard_limit, impossible_conditions_text, model_of, within_limits }
 
 test "a stated limit doesn't hold up a question about something else" {
-  model = model_of(["P(x) = 0.5", "P({hard_limit(22)}) <= 0.5"])
-  expect within_limits(5ms, 1, () => answer(model, "P(x)")) == "[1/2, 1/2]"
-  expect within_limits(5ms, 1, () => answer(model, "E(10 if x)")) == "[5, 5]"
+  model = model_of("P(x) = 0.5  P({hard_limit(22)}) <= 0.5")
+  expect within_limits(5ms, 1, () => ask(model, "P(x)")) == "[1/2, 1/2]"
+  expect within_limits(5ms, 1, () => ask(model, "E(10 if x)")) == "[5, 5]"
 }
 
 const easy_names: List<Text> = ["x", "y", "z", "unknown"]
@@ -54,7 +29,7 @@ fn easy_question(edit rng: Rng) -> Text {
 }
 
 fn answer_or_refusal(model: Model, question: Str) -> Text {
-  answer(model, question) catch ImpossibleCondition(impossible) { "{impossible}" }
+  ask(model, question) catch ImpossibleCondition(impossible) { "{impossible}" }
 }
 
 test "no kind of question is changed or held up by hard statements that aren't linked to it" {
@@ -65,8 +40,8 @@ test "no kind of question is changed or held up by hard statements that aren't l
     "P(exactly 100 of ({samples.numbered_names(200).join(", ")})) <= 0.5",
   )
 
-  easy: List<Text> = ["P(x) <= 0.5", "P(y | x) in [0.2, 0.4]", "P(z) = 0.1"]
-  (alone, beside) = (model_of(easy), model_of(easy + [hard]))
+  easy = "P(x) <= 0.5  P(y | x) in [0.2, 0.4]  P(z) = 0.1"
+  (alone, beside) = (model_of(easy), model_of("{easy}  {hard}"))
   var rng = random.new(1)
   for _ in 0..40 {
     question = easy_question(edit rng)
@@ -77,7 +52,7 @@ test "no kind of question is changed or held up by hard statements that aren't l
 
 test "3,000 separate statements with different probabilities take little memory" {
   statements = List.filled_by(3_000, n => "P(e{n}) = {n + 1}/1000000")
-  expect within_limits(10s, 100, () => answer(model_of(statements), "P(e0 and e1)"))
+  expect within_limits(10s, 100, () => answer(statements.join("\n"), "P(e0 and e1)"))
     == "[0, 1/1000000]"
 }
 
@@ -103,7 +78,7 @@ test "every example for a register of separate risks has far fewer worlds than r
   var rng = random.new(1), names = samples.numbered_names(300)
   risks =
     names.map(name => random_risk(edit rng, kind else Risk.all[rng.below(Risk.all.size)], name))
-  model = model_of(risks + ["P(storm) in [0.3, 0.4]"])
+  model = model_of("{risks.join("\n")}  P(storm) in [0.3, 0.4]")
 
   range = model.range(odds.parse_question("P(e0 and e1 | e2)"))
   var examples: List<Distribution> = [model.example, range.low.example, range.high.example]
@@ -123,7 +98,7 @@ test "every example for a register of separate risks has far fewer worlds than r
 test "risks whose probabilities have unrelated denominators take little memory too" {
   numerator = each(1, 500, 999)
   statements = List.filled_by(1_000, n => "P(e{n}) = {numerator}/{1_000 + n}")
-  expect within_limits(10s, 40, () => answer(model_of(statements), "P(e0)"))
+  expect within_limits(10s, 40, () => answer(statements.join("\n"), "P(e0)"))
     == "[{odds.Fraction(numerator, 1_000)}, {odds.Fraction(numerator, 1_000)}]"
 }
 
@@ -149,29 +124,25 @@ test "a question can pair the events of two registers in little memory" {
   }
 
   question = "P({List.filled_by(40, n => "e{n} and f{7 * n % 40}").join(" or ")})"
-  expect within_limits(60s, 300, () => answer(model_of(statements), question)) == "[0, 2/5]"
+  expect within_limits(60s, 300, () => answer(statements.join("\n"), question)) == "[0, 2/5]"
 }
 
-fn causes(count: Size) -> List<Text> {
-  List.filled_by(count, n => "P(cause{n}) <= 0.1  P(loss{n} | cause{n}) in [0.2, 0.4]")
-}
-
-fn impossible_text(model: Model) -> Text {
-  model.impossible_conditions().map(found => "{found.condition}").join("; ")
+fn causes(count: Size) -> Text {
+  List.filled_by(count, n => "P(cause{n}) <= 0.1  P(loss{n} | cause{n}) in [0.2, 0.4]").join("\n")
 }
 
 test "the conditions of 2,000 separate pairs of statements are soon tried" {
   (slip, expected) = each(("", ""), ("P(loss7 | cause7) = 0.5", "cause7"))
-  model = model_of(causes(2_000) + [slip])
-  expect within_limits(3s, 100, () => impossible_text(model)) == expected
+  model = model_of("{causes(2_000)}  {slip}")
+  expect within_limits(3s, 100, () => impossible_conditions_text(model)) == expected
 }
 
 test "a question about 2,000 separate pairs soon says which condition is ruled out" {
-  model = model_of(causes(2_000) + ["P(loss7 | cause7) = 0.5"])
+  model = model_of("{causes(2_000)}  P(loss7 | cause7) = 0.5")
   expected = "E({List.filled_by(2_000, n => "1 if cause{n}").join(", ")})"
-  expect within_limits(10s, 100, () => answer(model, expected))
+  expect within_limits(10s, 100, () => ask(model, expected))
     == "[0, 1999/10] (the statements rule out cause7)"
-  expect within_limits(500ms, 100, () => answer(model, "P(cause8)")) == "[0, 1/10]"
+  expect within_limits(500ms, 100, () => ask(model, "P(cause8)")) == "[0, 1/10]"
 }
 
 // None of these conditions has to happen, and the statements often rule some of them out.
@@ -191,12 +162,14 @@ test "separate topics have the impossible conditions that each has alone, in as 
   count = each(100, 1_000)
   var rng = random.new(u64(count))
   topics = List.filled_by(count, topic => random_topic(edit rng, topic))
-  alone =
-    topics.map(topic => impossible_text(model_of([topic]))).filter(text => not text.is_empty())
+  alone = topics
+    .map(topic => impossible_conditions_text(model_of(topic)))
+    .filter(text => not text.is_empty())
   expect count / 10 < alone.size < count / 2
 
-  model = model_of(topics)
-  expect within_limits(5ms * count, 100, () => impossible_text(model)) == alone.join("; ")
+  model = model_of(topics.join("\n"))
+  expect within_limits(5ms * count, 100, () => impossible_conditions_text(model))
+    == alone.join("; ")
 }
 
 type Linking = chain | tree | scenarios | ruled_out_chain
@@ -216,7 +189,7 @@ test "many linked conditions are soon tried, in whatever order they're listed" {
   linking = each(Linking.all)
   var statements = linked_conditionals(linking), rng = random.new(1)
   if each(false, true) { rng.shuffle(edit statements) }
-  model = model_of(statements)
+  model = model_of(statements.join("\n"))
   expect within_limits(30ms * statements.size, 100, () => "{model.impossible_conditions().size}")
     == if linking == :ruled_out_chain { "100" } else { "0" }
 }

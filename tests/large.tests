@@ -1,25 +1,23 @@
 // Problems with far too many worlds to list, or awkward numbers, whose answers are known in closed
 // form.
 
-import odds { Conflict, Event, Fraction, Model, Question, Statement, World }
+import odds { Event, Fraction, Model, Question, Statement, World }
 import random
+import ./helpers { answer, conflict_of, model_of, range_of }
 
-fn model_of(statements: [Text]) -> Model { Model(odds.parse_statements(statements.join("\n"))) }
-
-fn range_text(statements: [Text], question: Str) -> Text {
-  "{model_of(statements).range(odds.parse_question(question))}"
+// Writes a line for each number below the count.
+fn lines(count: Size, line: fn(Size) -> Text) -> Text {
+  List.filled_by(count, n => "{line(n)}\n").join("")
 }
 
 fn listed(count: Size, separator: Str) -> Text {
   List.filled_by(count, n => "e{n}").join(separator)
 }
 
-fn rising_singles(count: Size) -> List<Text> {
-  List.filled_by(count, n => "P(e{n}) = {n + 1}/10000")
-}
+fn rising_singles(count: Size) -> Text { lines(count, n => "P(e{n}) = {n + 1}/10000") }
 
 test "a union of 100 events is between the largest and the sum" {
-  expect range_text(rising_singles(100), "P({listed(100, " or ")})") == "[1/100, 101/200]"
+  expect answer(rising_singles(100), "P({listed(100, " or ")})") == "[1/100, 101/200]"
 }
 
 // Only one combination shows that a union is at most the sum.
@@ -30,8 +28,7 @@ fn sum_of_singles(count: Size) -> Text {
 fn first_names(count: Size) -> World { Set.of(List.filled_by(count, n => "e{n}")) }
 
 test "a bound's reason has, prints and pays all of its 120 terms" {
-  union = odds.parse_question("P({listed(120, " or ")})")
-  reason = model_of(rising_singles(120)).range(union).high.reason
+  reason = range_of(rising_singles(120), "P({listed(120, " or ")})").high.reason
   expect reason.terms.map(term => Int(term.statement)) == List.filled_by(120, n => Int(n))
   expect "{reason}" == sum_of_singles(120)
   for count in [0, 1, 60, 120] {
@@ -41,20 +38,16 @@ test "a bound's reason has, prints and pays all of its 120 terms" {
 
 test "a conflict prints all of its 121 terms, and what they lose" {
   too_likely = "P({listed(120, " or ")}) >= 7261/10000"
-  _ = model_of(rising_singles(120) + [too_likely]) catch Conflict(conflict) {
-    expect "{conflict}"
-      == "the statements conflict: {sum_of_singles(120)} + 1 × [{too_likely}]"
-        + " loses at least 1/10000 in every world"
-    expect conflict.reason.payoff(first_names(0)) == conflict.loss.neg()
-    return
-  }
-
-  panic("the statements should conflict")
+  conflict = conflict_of(rising_singles(120) + too_likely)
+  expect "{conflict}"
+    == "the statements conflict: {sum_of_singles(120)} + 1 × [{too_likely}]"
+      + " loses at least 1/10000 in every world"
+  expect conflict.reason.payoff(first_names(0)) == conflict.loss.neg()
 }
 
 test "a chain rules out each of its 60 conditions, by all of the links after it" {
-  links = List.filled_by(60, n => "P(e{n + 1} | e{n}) = 1")
-  found = model_of(links + ["P(e60) = 0"]).impossible_conditions()
+  links = lines(60, n => "P(e{n + 1} | e{n}) = 1")
+  found = model_of(links + "P(e60) = 0").impossible_conditions()
   expect found.size == 60
   for n, impossible in found {
     expect impossible.condition == :named("e{n}")
@@ -67,37 +60,27 @@ test "a chain rules out each of its 60 conditions, by all of the links after it"
 }
 
 test "a count of 40 events meets Markov's bound" {
-  singles = List.filled_by(40, n => "P(e{n}) = 0.1")
-  expect range_text(singles, "P(at least 10 of ({listed(40, ", ")}))") == "[0, 2/5]"
+  singles = lines(40, n => "P(e{n}) = 0.1")
+  expect answer(singles, "P(at least 10 of ({listed(40, ", ")}))") == "[0, 2/5]"
 }
 
 test "a chain of 30 conditionals can lose a tenth at each link" {
-  links = List.filled_by(30, n => "P(e{n + 1} | e{n}) >= 0.9")
-  expect range_text(links + ["P(e0) = 1"], "P(e30)")
+  links = lines(30, n => "P(e{n + 1} | e{n}) >= 0.9")
+  expect answer(links + "P(e0) = 1", "P(e30)")
     == "[42391158275216203514294433201/1{"0".repeat(30)}, 1]"
 }
 
 test "a conflict can need all of 41 statements" {
-  known = rising_singles(40) + ["P({listed(40, " or ")}) >= 821/10000", "P(other) = 0.5"]
-  _ = model_of(known) catch Conflict(conflict) {
-    minimal = conflict.minimal()
-    expect minimal.reason.terms.size == 41 and minimal.loss == Fraction(1, 10_000)
-    expect minimal.reason.terms.all(term => term.weight == Fraction(1))
-    return
-  }
-
-  panic("the statements should conflict")
+  known = rising_singles(40) + "P({listed(40, " or ")}) >= 821/10000  P(other) = 0.5"
+  minimal = conflict_of(known).minimal()
+  expect minimal.reason.terms.size == 41 and minimal.loss == Fraction(1, 10_000)
+  expect minimal.reason.terms.all(term => term.weight == Fraction(1))
 }
 
 test "numbers that no float can hold are still exact" {
-  known: List<Text> = [
-    "P(a) = 1e-400",
-    "P(b | a) = 1e-400",
-    "P(b | not a) = 0",
-    "P(c | b) in [1e-400, 0.5]",
-  ]
-  expect range_text(known, "P(b and c)") == "[1/1{"0".repeat(1200)}, 1/2{"0".repeat(800)}]"
-  expect range_text(known, "P(a | c and b)") == "[1, 1]"
+  known = "P(a) = 1e-400  P(b | a) = 1e-400  P(b | not a) = 0  P(c | b) in [1e-400, 0.5]"
+  expect answer(known, "P(b and c)") == "[1/1{"0".repeat(1200)}, 1/2{"0".repeat(800)}]"
+  expect answer(known, "P(a | c and b)") == "[1, 1]"
 }
 
 test "an event that was built up one name at a time can be asked about" {
@@ -108,41 +91,41 @@ test "an event that was built up one name at a time can be asked about" {
 }
 
 test "a question about two events isn't held up by statements about others" {
-  unrelated = List.filled_by(50, n => {
+  unrelated = lines(50, n => {
     "P(a{n}) = {1 + n * 37 % 99}%  P(b{n} | a{n}) = {1 + n * 61 % 99}%"
   })
 
-  expect range_text(unrelated + ["P(x) = 0.7  P(y) = 0.6"], "P(x and y)") == "[3/10, 3/5]"
+  expect answer(unrelated + "P(x) = 0.7  P(y) = 0.6", "P(x and y)") == "[3/10, 3/5]"
 }
 
 test "300 reliable parts are as easy as 300 unreliable ones" {
-  singles = List.filled_by(300, n => "P(e{n}) = {100_000 - (n + 1)}/100000")
-  expect range_text(singles, "P({listed(300, " and ")})") == "[1097/2000, 997/1000]"
+  singles = lines(300, n => "P(e{n}) = {100_000 - (n + 1)}/100000")
+  expect answer(singles, "P({listed(300, " and ")})") == "[1097/2000, 997/1000]"
 }
 
 test "120 linked events are as easy when each is stated by its opposite" {
-  singles = List.filled_by(120, n => "P(not e{n}) = {n + 1}/10000")
+  singles = lines(120, n => "P(not e{n}) = {n + 1}/10000")
   union = "P(not {listed(120, " or not ")})"
-  expect range_text(singles + ["{union} <= 0.5"], "P(e119)") == "[247/250, 247/250]"
+  expect answer(singles + "{union} <= 0.5", "P(e119)") == "[247/250, 247/250]"
 }
 
 type Shape = union | intersection | vote | linked | chain
 
 // Returns statements about some of these 150 events, which are written as given, and a question.
-fn problem(shape: Shape, events: [Text]) -> (List<Text>, Text) {
+fn problem(shape: Shape, events: [Text]) -> (Text, Text) {
   require events.size == 150
 
-  rare = List.filled_by(150, n => "P({events[n]}) = {1 + n * 37 % 150}/100000")
+  rare = lines(150, n => "P({events[n]}) = {1 + n * 37 % 150}/100000")
   match shape {
     :union => (rare, "P({events.join(" or ")})")
     :intersection => (
-      List.filled_by(150, n => "P({events[n]}) >= {99_999 - n * 37 % 150}/100000"),
+      lines(150, n => "P({events[n]}) >= {99_999 - n * 37 % 150}/100000"),
       "P({events.join(" and ")})",
     )
     :vote => (rare, "P(at least 5 of ({events[..50].join(", ")}))")
-    :linked => (rare + ["P({events.join(" or ")}) <= 0.1"], "P({events[0]} or {events[1]})")
+    :linked => (rare + "P({events.join(" or ")}) <= 0.1", "P({events[0]} or {events[1]})")
     :chain => (
-      ["P({events[0]}) = 0.5"] + List.filled_by(40, n => {
+      "P({events[0]}) = 0.5\n" + lines(40, n => {
         (cause, effect) = (events[n], events[n + 1])
         "P({effect} | {cause}) in [0.99, 0.999]  P({effect} | not {cause}) <= 0.00{1 + n % 5}"
       }),
@@ -160,7 +143,7 @@ test "a large problem is as easy with some or all of its names turned round" {
 
   (statements, question) = problem(shape, turned)
   (plain_statements, plain_question) = problem(shape, List.filled_by(150, n => "e{n}"))
-  expect range_text(statements, question) == range_text(plain_statements, plain_question)
+  expect answer(statements, question) == answer(plain_statements, plain_question)
 }
 
 // Each of the 2^20 worlds has a total of its own.
@@ -168,10 +151,10 @@ fn amounts_to_the_cent() -> Text {
   List.filled_by(20, n => "{10_000_000 + (2 << n)}e-2 if e{n}").join(", ")
 }
 
-fn equal_singles(count: Size) -> List<Text> { List.filled_by(count, n => "P(e{n}) = 0.1") }
+fn equal_singles(count: Size) -> Text { lines(count, n => "P(e{n}) = 0.1") }
 
 test "a limit on 20 amounts to the cent meets Markov's bound" {
-  expect range_text(equal_singles(20), "P(total({amounts_to_the_cent()}) >= 1000000)") == "[0, 1/5]"
+  expect answer(equal_singles(20), "P(total({amounts_to_the_cent()}) >= 1000000)") == "[0, 1/5]"
 }
 
 // Only the whole list reaches its own sum.
@@ -179,29 +162,25 @@ test "a limit on 20 unrelated amounts can be stated, and tells totals a cent apa
   var rng = random.new(1)
   cents = List.filled_by(20, _ => 1_000_000 + rng.below(200_000_000))
   total = "total({List.filled_by(20, n => "{cents[n]}e-2 if e{n}").join(", ")})"
-  known = equal_singles(20) + ["P({total} > {cents.sum() / 2}e-2) <= 0.05"]
-  expect range_text(known, "P({total} >= {cents.sum()}e-2)") == "[0, 1/20]"
-  expect range_text(known, "P({total} >= {cents.sum() + 1}e-2)") == "[0, 0]"
-}
-
-fn average_text(statements: [Text], question: Str) -> Text {
-  "{model_of(statements).expected_range(odds.parse_expectation(question))}"
+  known = equal_singles(20) + "P({total} > {cents.sum() / 2}e-2) <= 0.05"
+  expect answer(known, "P({total} >= {cents.sum()}e-2)") == "[0, 1/20]"
+  expect answer(known, "P({total} >= {cents.sum() + 1}e-2)") == "[0, 0]"
 }
 
 // The least is the ten smallest amounts, and the most is all of them.
 test "20 amounts to the cent can be averaged given a limit on their own total" {
   amounts = amounts_to_the_cent()
-  expect average_text(equal_singles(20), "E({amounts} | total({amounts}) >= 1000000)")
+  expect answer(equal_singles(20), "E({amounts} | total({amounts}) >= 1000000)")
     == "[{Fraction(100_002_046, 100)}, {Fraction(202_097_150, 100)}]"
 }
 
 // The risk e0 has the amount 1, and so on.
 fn rising_amounts(count: Size) -> Text { List.filled_by(count, n => "{n + 1} if e{n}").join(", ") }
 
-fn rising_risks(count: Size) -> List<Text> { List.filled_by(count, n => "P(e{n}) = {n + 1}/1000") }
+fn rising_risks(count: Size) -> Text { lines(count, n => "P(e{n}) = {n + 1}/1000") }
 
 test "the expected total of 300 risks is the sum of their own" {
-  expect average_text(rising_risks(300), "E({rising_amounts(300)})") == "[180901/20, 180901/20]"
+  expect answer(rising_risks(300), "E({rising_amounts(300)})") == "[180901/20, 180901/20]"
 }
 
 test "that's also so when each risk has a range, and some amounts are negative" {
@@ -214,7 +193,7 @@ test "that's also so when each risk has a range, and some amounts are negative" 
     most += value * low + max(value * width, 0)
   }
 
-  expect average_text(known, "E({amounts.join(", ")})")
+  expect answer(known.join("\n"), "E({amounts.join(", ")})")
     == "[{Fraction(least, 1000)}, {Fraction(most, 1000)}]"
 }
 
@@ -222,7 +201,7 @@ test "that's also so when each risk has a range, and some amounts are negative" 
 test "300 risks can be averaged given a storm, or given a name that has no statement" {
   most = List.filled_by(300, n => (n + 1) * min(n + 1, 200)).sum()
   question = "E({rising_amounts(300)} | storm)"
-  expect average_text(rising_risks(300) + ["P(storm) in [0.2, 0.4]"], question)
+  expect answer(rising_risks(300) + "P(storm) in [0.2, 0.4]", question)
     == "[0, {Fraction(most, 200)}]"
-  expect average_text(rising_risks(300), question) == "[0, 45150] (no statement mentions storm)"
+  expect answer(rising_risks(300), question) == "[0, 45150] (no statement mentions storm)"
 }

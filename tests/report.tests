@@ -1,20 +1,13 @@
 // Ranges as they're printed for a report.
 
-import odds { ExpectedRange, Fraction, Model, Places, Range }
+import odds { Fraction, Places }
 import random { Rng }
 import sim
 import tasks
+import ./helpers { expected_range_of, range_of }
 
 const project = "P(late) = 0.7  P(over) = 0.6"
 const thirds = "P(a) in [1/3, 2/3]"
-
-fn range_of(statements: Str, question: Str) -> Range {
-  Model(odds.parse_statements(statements)).range(odds.parse_question(question))
-}
-
-fn expected_range_of(statements: Str, question: Str) -> ExpectedRange {
-  Model(odds.parse_statements(statements)).expected_range(odds.parse_expectation(question))
-}
 
 fn chance_in_decimals(statements: Str, question: Str, places: Places) -> Text {
   range_of(statements, question).decimal_text(places)

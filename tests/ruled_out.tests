@@ -1,17 +1,7 @@
 // The note about the conditions that the statements rule out.
 
-import odds { ImpossibleCondition, Model }
-
-fn model_of(statements: Str) -> Model { Model(odds.parse_statements(statements)) }
-
-fn answer(statements: Str, question: Str) -> Text {
-  model = model_of(statements)
-  if question.starts_with("E") {
-    return "{model.expected_range(odds.parse_expectation(question))}"
-  }
-
-  "{model.range(odds.parse_question(question))}"
-}
+import odds { ImpossibleCondition }
+import ./helpers { answer, model_of }
 
 const slip = "P(outage | flood) = 0.9  P(outage | flood) = 0.85  P(flood) <= 0.2  P(fire) = 0.1"
 
