@@ -1,7 +1,7 @@
 // Amounts on events, as a caller sees them.
 
 import odds { Amount, Conflict, Event, Expectation, Fraction, ImpossibleCondition, Question }
-import ./helpers { answer, expected_range_of, model_of }
+import ./helpers { answer, conflict_of, expected_range_of, model_of }
 
 const register = "P(flood) = 0.1  P(fire) = 0.2  P(theft) = 0.3"
 const losses = "100 if flood, 60 if fire, 40 if theft"
@@ -28,6 +28,14 @@ test "a statement about a total narrows other ranges, or conflicts" {
   expect answer(register, "P(fire and theft)") == "[0, 1/5]"
   expect answer("{reserve} <= 0.1", "P(fire and theft)") == "[0, 1/10]"
   expect model_of("{reserve} <= 0.05") fails Conflict { .. }
+}
+
+test "a minimal conflict with a limit leaves out the statement that isn't needed" {
+  known = "P(a) = 0.6  P(b) = 0.6  P(c) = 0.5  P(total(100 if a, 60 if b) > 120) <= 0.1"
+  minimal = conflict_of(known).minimal()
+  expect minimal.reason.terms.map(term => term.statement) == [0, 1, 3]
+  expect minimal.reason.terms.all(term => term.weight == Fraction(1))
+  expect minimal.loss == Fraction(1, 10)
 }
 
 test "a limit that can't be passed is an impossible condition" {

@@ -4,6 +4,7 @@
 import odds { Event, Fraction, Model, Question, Statement, World }
 import random
 import ./helpers { answer, conflict_of, model_of, range_of }
+import ./judges { expect_example }
 
 // Writes a line for each number below the count.
 fn lines(count: Size, line: fn(Size) -> Text) -> Text {
@@ -204,4 +205,15 @@ test "300 risks can be averaged given a storm, or given a name that has no state
   expect answer(rising_risks(300) + "P(storm) in [0.2, 0.4]", question)
     == "[0, {Fraction(most, 200)}]"
   expect answer(rising_risks(300), question) == "[0, 45150] (no statement mentions storm)"
+}
+
+test "beside 250 unrelated denominators, an average's examples meet them all and repeat no world" {
+  model = model_of("P(storm) = 1/2\n" + lines(250, n => "P(e{n}) = 1/{n + 2}"))
+  range = model.expected_range(odds.parse_expectation("E(6 if e0, 6 if e1 | storm)"))
+  expect "{range}" == "[0, 10]" and model.statements.size == 251
+  for example in [range.low.example, range.high.example] {
+    expect_example(example, model.statements)
+    worlds = example.outcomes().map(outcome => outcome.world.keys().sorted())
+    expect Set.of(worlds).size == worlds.size
+  }
 }
