@@ -10,7 +10,7 @@ import ./statement { Question, Statement }
 
 // Returns the positions of each cluster's statements.
 pub fn linked(statements: [Statement]) -> List<List<Size>> {
-  linked_by_names(statements.map(statement => statement.question.leanings().keys()))
+  linked_by_names(statements.map(statement => statement.question.names()))
 }
 
 // Groups the positions of the lists that share a name, even through others.
@@ -33,7 +33,7 @@ pub type Cluster {
 
 // The program has to meet its statements already.
 pub fn Cluster.new(statements: [Statement], take program: Program) -> Cluster {
-  names = Set.of(program.members.flat_map(at => statements[at].question.leanings().keys()))
+  names = Set.of(program.members.flat_map(at => statements[at].question.names()))
   Cluster { names, example: program.distribution(), program }
 }
 
@@ -49,8 +49,7 @@ pub fn starting_worlds(examples: [Distribution], leanings: Map<Text, Int>) -> Li
 pub type Focus { pub program: Program, others: Distribution }
 
 pub fn Focus.new(clusters: [Cluster], statements: [Statement], question: Question) -> Focus {
-  leanings = question.leanings()
-  names = Set.of(leanings.keys())
+  names = Set.of(question.names())
   var mentioned = List<Cluster>(), examples = List<Distribution>()
   for cluster in clusters {
     if cluster.names.has_any(names) {
@@ -65,7 +64,7 @@ pub fn Focus.new(clusters: [Cluster], statements: [Statement], question: Questio
 
   var program = Program(statements, mentioned.flat_map(cluster => cluster.program.members).sorted())
   program.meet_statements_among(
-    starting_worlds(mentioned.map(cluster => cluster.example), leanings)
+    starting_worlds(mentioned.map(cluster => cluster.example), question.leanings())
   )
   Focus { program, others }
 }

@@ -170,6 +170,37 @@ fn count_happening(parts: [Event], world: World) -> Int {
   count
 }
 
+// Returns each name in the event once, in the order in which they first appear.
+internal fn Event.names(self) -> List<Text> {
+  claim every name: Text { result.has(name) == mentions(self, name) }
+  claim every at, name in result { not result[..at].has(name) }
+
+  var found = Set<Text>()
+  @add_names(edit found)
+  found.keys()
+}
+
+internal fn Event.add_names(self, edit found: Set<Text>) {
+  claim every name: Text {
+    found.has(name) == ((old found).has(name) or mentions(self, name))
+  }
+
+  match self {
+    :named(name) => found.add(name)
+    :opposite(inner) => inner.add_names(edit found)
+    :all_of(parts)
+        | :any_of(parts)
+        | :at_least(_, parts)
+        | :at_most(_, parts)
+        | :exactly(_, parts) => {
+      for part in parts { part.add_names(edit found) }
+    }
+    :total(amounts, _, _) => {
+      for amount in amounts { amount.event.add_names(edit found) }
+    }
+  }
+}
+
 // Returns each name in the event, with a count of the places where it helps the event to happen,
 // less those where it hinders it. That only guides the solver, so `exactly` may count as helping.
 internal fn Event.leanings(self) -> Map<Text, Int> {

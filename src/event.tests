@@ -1,3 +1,5 @@
+import ./parse
+
 test "each kind of event happens in the worlds that it should" {
   (a, b, c) = (each(false, true), each(false, true), each(false, true))
   var world = Set<Text>()
@@ -31,4 +33,10 @@ test "a total counts each item, and is compared exactly" {
     sign => Event.total_is(amounts, sign, Fraction(limit, 100)).happens_in(world)
   )
   expect met.map(sign => sign.symbol).join(" ") == expected
+}
+
+test "an event's names are listed once each, as they first appear, even if they change nothing" {
+  event = parse.event("c and not (a or c) or at most 9 of (d, a) or total(0 if b, 1 if d) > 2")
+  expect event.names() == ["c", "a", "d", "b"]
+  expect Event.always().names().is_empty()
 }

@@ -99,12 +99,10 @@ fn doubts_of(statements: [Statement], positions: [Size]) -> List<Doubt> {
   var doubts = Map<Event, Doubt>()
   for at in positions {
     question = statements[at].question
-    edit doubt = doubts.get_or_insert(question.given, Doubt {
-      statement: at,
-      names: question.given.leanings().keys(),
-    })
+    edit doubt =
+      doubts.get_or_insert(question.given, Doubt { statement: at, names: question.given.names() })
 
-    doubt.effects.extend(question.event.leanings().keys())
+    doubt.effects.extend(question.event.names())
   }
 
   doubts.values()

@@ -18,7 +18,7 @@ pub fn linked_to(question: Question, statements: [Statement]) -> List<Size> {
       found.has(at) == has_some(names, earlier.question)
     }
 
-    if statement.question.leanings().keys().any(name => names.has(name)) { found.push(done) }
+    if statement.question.names().any(name => names.has(name)) { found.push(done) }
   }
 
   found
@@ -30,7 +30,7 @@ fn linked_names(question: Question, statements: [Statement]) -> Set<Text> {
   claim every name in result { is_reached(name, question, statements) }
 
   users = users_by_name(statements)
-  var waiting = question.leanings().keys(), names = Set<Text>(), opened = Set<Size>()
+  var waiting = question.names(), names = Set<Text>(), opened = Set<Size>()
   loop {
     invariant every name: Text {
       if names.has(name) or waiting.has(name) { is_reached(name, question, statements) }
@@ -84,9 +84,7 @@ fn open_each(edit opened: Set<Size>, positions: [Size], statements: [Statement])
       }
     }
 
-    if opened.add(position) {
-      names.extend(statements[position].question.leanings().keys())
-    }
+    if opened.add(position) { names.extend(statements[position].question.names()) }
   }
 
   names
@@ -100,7 +98,7 @@ fn users_by_name(statements: [Statement]) -> Map<Text, List<Size>> {
   for done, statement in statements {
     invariant lists_users(users, statements[..done])
 
-    add_user(edit users, done, statement.question.leanings().keys())
+    add_user(edit users, done, statement.question.names())
   }
 
   users

@@ -145,7 +145,7 @@ fn mentioned_names(statements: [Statement]) -> Set<Text> {
       mentioned.has(name) == is_mentioned(name, statements[..done])
     }
 
-    mentioned.extend(statement.question.leanings().keys())
+    mentioned.extend(statement.question.names())
   }
 
   mentioned
@@ -303,7 +303,7 @@ pub fn Model.range(self, question: Question) -> Range fails ImpossibleCondition 
 fn Model.unknown_names(self, question: Question) -> List<Text> {
   claim are_unknown_names(result, question, @statements)
 
-  question.leanings().keys().filter(name => not @mentioned.has(name))
+  question.names().filter(name => not @mentioned.has(name))
 }
 
 // Returns a focus on the question, at a distribution that gives its condition some probability.

@@ -36,8 +36,7 @@ data Least {
 pub fn Pieces.new(clusters: [Cluster], expectation: Expectation) -> Pieces {
   // The positions are the condition's, then the amounts', and then the clusters'.
   events = [expectation.given] + expectation.amounts.map(amount => amount.event)
-  names =
-    events.map(event => event.leanings().keys()) + clusters.map(cluster => cluster.names.keys())
+  names = events.map(event => event.names()) + clusters.map(cluster => cluster.names.keys())
 
   var stand_in = "given"
   while names.any(own => own.has(stand_in)) { stand_in.push('_') }

@@ -18,7 +18,18 @@ pub spec fn Question.has_name(self, name: Text) -> Bool {
   mentions(@event, name) or mentions(@given, name)
 }
 
-// Has every name in the event and then its condition, in the order in which they first appear.
+// Returns each name in the event and then its condition once, as they first appear.
+internal fn Question.names(self) -> List<Text> {
+  claim every name: Text { result.has(name) == @has_name(name) }
+  claim every at, name in result { not result[..at].has(name) }
+
+  var found = Set<Text>()
+  @event.add_names(edit found)
+  @given.add_names(edit found)
+  found.keys()
+}
+
+// Guesses which names help the event and its condition to happen, as a hint for the solver.
 internal fn Question.leanings(self) -> Map<Text, Int> {
   claim every name: Text { result.has(name) == @has_name(name) }
 
