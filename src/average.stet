@@ -73,7 +73,7 @@ pub fn Model.expected_range(self, expectation: Expectation) -> ExpectedRange
   }
 
   _ = @focus_where_possible(Question { event: Event.always(), given: expectation.given })
-  pieces = Pieces(@clusters, expectation)
+  pieces = Pieces(@clusters, @links, expectation)
   low = lowest_average(pieces, @statements, expectation)
   negated = lowest_average(pieces, @statements, expectation.negated())
   spec mirror = negated

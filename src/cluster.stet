@@ -2,39 +2,21 @@
 // of linked statements gets a program of its own, and a question only uses the clusters that it
 // mentions. In one program for them all, each pivot would disturb the rest.
 
-import graph { UnionFind }
 import ./distribution { Distribution }
 import ./event { World }
+import ./link { GroupId, Links }
 import ./program { Program }
 import ./statement { Question, Statement }
 
-// Returns the positions of each cluster's statements.
-pub fn linked(statements: [Statement]) -> List<List<Size>> {
-  linked_by_names(statements.map(statement => statement.question.names()))
-}
-
-// Groups the positions of the lists that share a name, even through others.
-pub fn linked_by_names(lists: [List<Text>]) -> List<List<Size>> {
-  var links = UnionFind(), first_uses = Map<Text, Size>()
-  for at, names in lists {
-    for name in names { _ = links.union(at, first_uses.get_or_insert(name, at)) }
-  }
-
-  var groups = Map<Size, List<Size>>()
-  for at in 0..lists.size { groups.get_or_insert(links.find(at), []).push(at) }
-  groups.values()
-}
-
 pub type Cluster {
-  pub readonly names: Set<Text>,
+  pub readonly group: GroupId,
   pub readonly program: Program,
   pub readonly example: Distribution,
 }
 
-// The program has to meet its statements already.
-pub fn Cluster.new(statements: [Statement], take program: Program) -> Cluster {
-  names = Set.of(program.members.flat_map(at => statements[at].question.names()))
-  Cluster { names, example: program.distribution(), program }
+// The program has to meet the group's statements already.
+pub fn Cluster.new(group: GroupId, take program: Program) -> Cluster {
+  Cluster { group, example: program.distribution(), program }
 }
 
 // Returns worlds that can meet the examples' statements. Lining up those that favor the question's
@@ -48,15 +30,16 @@ pub fn starting_worlds(examples: [Distribution], leanings: Map<Text, Int>) -> Li
 // all of the others.
 pub type Focus { pub program: Program, others: Distribution }
 
-pub fn Focus.new(clusters: [Cluster], statements: [Statement], question: Question) -> Focus {
-  names = Set.of(question.names())
+pub fn Focus.new(
+  clusters: [Cluster],
+  links: Links,
+  statements: [Statement],
+  question: Question,
+) -> Focus {
+  groups = links.groups_of(question)
   var mentioned = List<Cluster>(), examples = List<Distribution>()
   for cluster in clusters {
-    if cluster.names.has_any(names) {
-      mentioned.push(cluster)
-    } else {
-      examples.push(cluster.example)
-    }
+    if groups.has(cluster.group) { mentioned.push(cluster) } else { examples.push(cluster.example) }
   }
 
   others = Distribution.packed(examples)

@@ -25,7 +25,8 @@ pub fn Model.impossible_conditions(self) -> List<ImpossibleCondition> {
 fn Model.ruled_out(self, question: Question) -> List<Event> {
   claim are_ruled_out(result, question, @statements)
 
-  @impossible_among(link.linked_to(question, @statements)).map(found => found.condition)
+  @impossible_among(@links.linked_to(question, proof_only(@statements)))
+    .map(found => found.condition)
 }
 
 // Lists the impossible conditions of the statements at these positions, as they first appear.

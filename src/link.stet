@@ -1,165 +1,167 @@
-// Which statements are linked to a question.
+// Which names the statements have, and which statements are linked by them. This is worked out once
+// for a model, and its clusters and both of a range's notes come from it.
 
+part proofs/link
+
+import graph { UnionFind }
 import ./statement { Question, Statement }
 
-// Returns the positions of the linked statements, in order. The clusters have those too, but they
-// aren't proved.
-pub fn linked_to(question: Question, statements: [Statement]) -> List<Size> {
+// A group is known by the first position in it.
+pub type GroupId = Size
+
+// Puts lists of names into groups, in which they share names directly or through each other. It has
+// the position of the first list with each name, and the group of the list at each position.
+pub type Links {
+  first_uses: Map<Text, Size>,
+  group_ids: List<GroupId>,
+  lists: ProofOnly<List<List<Text>>>,
+}
+  claim @group_ids.size == @lists.size
+  claim every name, at in @first_uses { at < @lists.size and @lists[at].has(name) }
+
+  // Lists that share a name are in the same group.
+  claim every at, list in @lists {
+    every name in list {
+      @first_uses.get(name) is some(first) and @group_ids[first] == @group_ids[at]
+    }
+  }
+
+  // Nothing else is: a set of names that no list leads out of meets all of a group, or none of it.
+  claim every names: Names {
+    if keeps_together(names, @lists) {
+      every at, group in @group_ids {
+        every other_at, other in @group_ids {
+          if group == other { meets(names, @lists[at]) == meets(names, @lists[other_at]) }
+        }
+      }
+    }
+  }
+
+pub fn Links.new(lists: [List<Text>]) -> Links {
+  claim result.lists == lists
+
+  var sets = UnionFind(), first_uses = Map<Text, Size>()
+  for at, list in lists {
+    invariant every earlier in 0..at { is_joined(sets, first_uses, earlier, lists[earlier]) }
+    invariant joins_only_linked(sets, lists)
+
+    for done, name in list {
+      invariant every earlier in 0..at { is_joined(sets, first_uses, earlier, lists[earlier]) }
+      invariant joins_only_linked(sets, lists)
+      invariant is_joined(sets, first_uses, at, list[..done])
+
+      first = Size(first_uses.get_or_insert(name, at))
+      spec before = sets
+      _ = sets.union(at, first)
+      proof shared_name_links(before, sets, lists, at, first, name)
+    }
+  }
+
+  Links { first_uses, group_ids: sets.labels(lists.size), lists: proof_only(lists) }
+}
+
+pub fn Links.of(statements: [Statement]) -> Links {
+  claim result.is_for(statements)
+
+  Links(statements.map(statement => statement.question.names()))
+}
+
+// Returns the positions in each group, in order. A list with no names is a group by itself.
+pub fn Links.groups(self) -> Map<GroupId, List<Size>> {
+  var groups = Map<GroupId, List<Size>>()
+  for at, group in @group_ids { groups.get_or_insert(group, []).push(at) }
+  groups
+}
+
+pub fn Links.has(self, name: Text) -> Bool {
+  claim every statements: List<Statement> {
+    if @is_for(statements) { result == is_mentioned(name, statements) }
+  }
+
+  @first_uses.has(name)
+}
+
+pub fn Links.group_of(self, name: Text) -> GroupId? {
+  @first_uses.get(name).map(at => @group_ids[at])
+}
+
+// Returns the groups that have any of the question's names.
+pub fn Links.groups_of(self, question: Question) -> Set<GroupId> {
+  claim @has_groups_of(result, question)
+
+  Set.of(question.names().filter_map(name => @group_of(name)))
+}
+
+// Returns the positions of the statements that are linked to the question, in order.
+pub fn Links.linked_to(
+  self,
+  question: Question,
+  statements: ProofOnly<List<Statement>>,
+) -> List<Size> {
+  proved require @is_for(statements)
   claim every at in result { at < statements.size }
   claim every at, statement in statements {
     result.has(at) == is_linked(statement, question, statements)
   }
 
-  names = linked_names(question, statements)
+  groups = @groups_of(question)
   var found = List<Size>()
-  for done, statement in statements {
+  for done, group in @group_ids {
     invariant every at in found { at < done }
-    invariant every at, earlier in statements[..done] {
-      found.has(at) == has_some(names, earlier.question)
-    }
+    invariant every at, own in @group_ids[..done] { found.has(at) == groups.has(own) }
 
-    if statement.question.names().any(name => names.has(name)) { found.push(done) }
+    if groups.has(group) { found.push(done) }
+  }
+
+  proof other_groups_are_not(self, question, statements, groups, question.names())
+  prove every at, group in @group_ids {
+    every name: Text {
+      if question.has_name(name) and @is_in(group, name) {
+        is_linked(statements[at], question, statements)
+      }
+    }
+  } by {
+    own_groups_are_linked(self, question, statements, at, name)
   }
 
   found
 }
 
-// Returns the smallest set that has the question's names, and that no statement leads out of.
-fn linked_names(question: Question, statements: [Statement]) -> Set<Text> {
-  claim is_closed(result, question, statements)
-  claim every name in result { is_reached(name, question, statements) }
-
-  users = users_by_name(statements)
-  var waiting = question.names(), names = Set<Text>(), opened = Set<Size>()
-  loop {
-    invariant every name: Text {
-      if names.has(name) or waiting.has(name) { is_reached(name, question, statements) }
-    }
-
-    invariant every name: Text {
-      if question.has_name(name) { names.has(name) or waiting.has(name) }
-    }
-
-    invariant every at, statement in statements {
-      if has_some(names, statement.question) { opened.has(at) }
-    }
-
-    invariant every at, statement in statements {
-      every name: Text {
-        if opened.has(at) and statement.question.has_name(name) {
-          names.has(name) or waiting.has(name)
-        }
-      }
-    }
-
-    next = waiting.pop() else break
-    if not names.add(next) { continue }
-    waiting.extend(open_each(edit opened, users.get(next) else [], statements))
-  }
-
-  names
-}
-
-// Returns the names of the statements at these positions that hadn't been opened yet.
-fn open_each(edit opened: Set<Size>, positions: [Size], statements: [Statement]) -> List<Text> {
-  claim every at: Size {
-    opened.has(at) == ((old opened).has(at) or positions.has(at))
-  }
-
-  claim every name: Text {
-    result.has(name) == any at, statement in statements {
-      positions.has(at) and not (old opened).has(at) and statement.question.has_name(name)
-    }
-  }
-
-  var names = List<Text>()
-  for done, position in positions {
-    invariant every at: Size {
-      opened.has(at) == ((old opened).has(at) or positions[..done].has(at))
-    }
-
-    invariant every name: Text {
-      names.has(name) == any at, statement in statements {
-        positions[..done].has(at) and not (old opened).has(at) and statement.question.has_name(name)
-      }
-    }
-
-    if opened.add(position) { names.extend(statements[position].question.names()) }
-  }
-
-  names
-}
-
-// Returns the positions of the statements that have each name.
-fn users_by_name(statements: [Statement]) -> Map<Text, List<Size>> {
-  claim lists_users(result, statements)
-
-  var users = Map<Text, List<Size>>()
-  for done, statement in statements {
-    invariant lists_users(users, statements[..done])
-
-    add_user(edit users, done, statement.question.names())
-  }
-
-  users
-}
-
-fn add_user(edit users: Map<Text, List<Size>>, user: Size, names: [Text]) {
-  claim every name: Text {
-    every at: Size {
-      is_user(users, name, at) == (is_user(old users, name, at) or (at == user and names.has(name)))
-    }
-  }
-
-  for done, own in names {
-    invariant every name: Text {
-      every at: Size {
-        is_user(users, name, at)
-          == (is_user(old users, name, at) or (at == user and names[..done].has(name)))
-      }
-    }
-
-    users.get_or_insert(own, []).push(user)
+// The lists are the names of these statements.
+pub spec fn Links.is_for(self, statements: [Statement]) -> Bool {
+  @lists.size == statements.size and every at, statement in statements {
+    every name: Text { @lists[at].has(name) == statement.question.has_name(name) }
   }
 }
 
-spec fn is_user(users: Map<Text, List<Size>>, name: Text, at: Int) -> Bool {
-  users.get(name) is some(positions) and any position in positions { position == at }
-}
-
-spec fn lists_users(users: Map<Text, List<Size>>, statements: [Statement]) -> Bool {
-  every name: Text {
-    every at: Size {
-      is_user(users, name, at) == (at < statements.size and statements[at].question.has_name(name))
-    }
-  }
-}
-
-spec fn is_reached(name: Text, question: Question, statements: [Statement]) -> Bool {
-  every names: Set<Text> {
-    if is_closed(names, question, statements) { names.has(name) }
-  }
+pub spec fn is_mentioned(name: Text, statements: [Statement]) -> Bool {
+  any statement in statements { statement.question.has_name(name) }
 }
 
 // The statement shares a name with the question, directly or through other statements. That is, it
 // has one of the names in any set that has the question's and that no statement leads out of.
 pub spec fn is_linked(statement: Statement, question: Question, statements: [Statement]) -> Bool {
-  every names: Set<Text> {
+  every names: Names {
     if is_closed(names, question, statements) { has_some(names, statement.question) }
   }
 }
 
-spec fn is_closed(names: Set<Text>, question: Question, statements: [Statement]) -> Bool {
+// A set of names. Unlike a Set, it has no limit on its size, so a proof can build one.
+spec data Names { listed: List<Text> }
+
+spec fn Names.has(self, name: Text) -> Bool { @listed.has(name) }
+
+spec fn is_closed(names: Names, question: Question, statements: [Statement]) -> Bool {
   has_all(names, question) and every statement in statements {
     if has_some(names, statement.question) { has_all(names, statement.question) }
   }
 }
 
-spec fn has_some(names: Set<Text>, question: Question) -> Bool {
+spec fn has_some(names: Names, question: Question) -> Bool {
   any name: Text { question.has_name(name) and names.has(name) }
 }
 
-spec fn has_all(names: Set<Text>, question: Question) -> Bool {
+spec fn has_all(names: Names, question: Question) -> Bool {
   every name: Text {
     if question.has_name(name) { names.has(name) }
   }

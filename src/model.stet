@@ -12,7 +12,7 @@ import ./distribution {
 import ./event { Event, World, denominator_of, happens, total_of }
 import ./expectation { Expectation }
 import ./fraction { Fraction, Probability, common_denominator }
-import ./link { is_linked }
+import ./link { Links, is_linked, is_mentioned }
 import ./names
 import ./piece { Pieces }
 import ./program { Program }
@@ -24,11 +24,11 @@ import ./statement { Question, Statement }
 pub type Model {
   pub readonly statements: List<Statement>,
   pub readonly example: Distribution,
+  links: Links,
   clusters: List<Cluster>,
-  mentioned: Set<Text>,
 }
   claim @example.satisfies_all(@statements)
-  claim every name: Text { @mentioned.has(name) == is_mentioned(name, @statements) }
+  claim @links.is_for(@statements)
 
 // No distribution meets the statements. If one did, the reason's payoff would average at least 0,
 // but it loses at least `loss` in every world.
@@ -110,8 +110,9 @@ pub fn Model.new(take statements: List<Statement>) -> Model fails Conflict {
     every term in found.reason.terms { not term.is_idle() }
   }
 
+  links = Links.of(statements)
   var clusters = List<Cluster>()
-  for members in cluster.linked(statements) {
+  for group, members in links.groups() {
     var program = Program(statements, members)
     critic = program.critic(statements, :chance(Question { event: :any_of([]) }))
     if program.meet_statements(critic) is some(argument) {
@@ -129,26 +130,11 @@ pub fn Model.new(take statements: List<Statement>) -> Model fails Conflict {
       fail conflict
     }
 
-    clusters.push(Cluster(statements, program))
+    clusters.push(Cluster(group, program))
   }
 
   example = checked(Distribution.packed(clusters.map(cluster => cluster.example)), statements)
-  Model { example, mentioned: mentioned_names(statements), statements, clusters }
-}
-
-fn mentioned_names(statements: [Statement]) -> Set<Text> {
-  claim every name: Text { result.has(name) == is_mentioned(name, statements) }
-
-  var mentioned = Set<Text>()
-  for done, statement in statements {
-    invariant every name: Text {
-      mentioned.has(name) == is_mentioned(name, statements[..done])
-    }
-
-    mentioned.extend(statement.question.names())
-  }
-
-  mentioned
+  Model { example, statements, links, clusters }
 }
 
 // Rescales a combination that loses at least 1, so that its weights are the least whole numbers.
@@ -303,7 +289,7 @@ pub fn Model.range(self, question: Question) -> Range fails ImpossibleCondition 
 fn Model.unknown_names(self, question: Question) -> List<Text> {
   claim are_unknown_names(result, question, @statements)
 
-  question.names().filter(name => not @mentioned.has(name))
+  question.names().filter(name => not @links.has(name))
 }
 
 // Returns a focus on the question, at a distribution that gives its condition some probability.
@@ -314,7 +300,7 @@ fn Model.focus_where_possible(self, question: Question) -> Focus {
   }
 
   condition = question.given
-  var focus = Focus(@clusters, @statements, question)
+  var focus = Focus(@clusters, @links, @statements, question)
   if checked(focus.distribution(), @statements).allows(condition) { return focus }
 
   critic = focus.program.critic(@statements, :chance(Question { event: :opposite(condition) }))
@@ -364,10 +350,6 @@ pub spec fn Bound.is_reached(self, question: Question, statements: [Statement]) 
 // The reason quotes the statements, and never pays more than a bet on the bound does.
 pub spec fn Bound.is_shown(self, question: Question, side: Side, statements: [Statement]) -> Bool {
   @reason.quotes(statements) and @reason.backs(question, side, @probability)
-}
-
-pub spec fn is_mentioned(name: Text, statements: [Statement]) -> Bool {
-  any statement in statements { statement.question.has_name(name) }
 }
 
 pub spec fn are_unknown_names(listed: [Text], question: Question, statements: [Statement]) -> Bool {

@@ -13,6 +13,7 @@ import ./distribution { Distribution }
 import ./event { Amount, Event, World }
 import ./expectation { Expectation }
 import ./fraction { Fraction, common_denominator }
+import ./link { GroupId, Links }
 import ./program { Program }
 import ./statement { Question, Statement }
 
@@ -33,17 +34,25 @@ data Least {
   parts: List<Distribution> = [],
 }
 
-pub fn Pieces.new(clusters: [Cluster], expectation: Expectation) -> Pieces {
+pub fn Pieces.new(clusters: [Cluster], links: Links, expectation: Expectation) -> Pieces {
+  question = expectation.as_question()
+  (asked, leanings) = (question.names(), question.leanings())
+  var stand_in = "given"
+  while links.has(stand_in) or asked.has(stand_in) { stand_in.push('_') }
+
+  // Only the names that are asked about can link a cluster to anything else.
+  var asked_of = Map<GroupId, List<Text>>()
+  for name in asked {
+    if links.group_of(name) is some(group) { asked_of.get_or_insert(group, []).push(name) }
+  }
+
   // The positions are the condition's, then the amounts', and then the clusters'.
   events = [expectation.given] + expectation.amounts.map(amount => amount.event)
-  names = events.map(event => event.names()) + clusters.map(cluster => cluster.names.keys())
+  names = events.map(event => event.names())
+    + clusters.map(cluster => asked_of.swap_remove(cluster.group) else [])
 
-  var stand_in = "given"
-  while names.any(own => own.has(stand_in)) { stand_in.push('_') }
-
-  leanings = expectation.as_question().leanings()
   var pieces = Pieces { all: [], others: [], stand_in }
-  for group in cluster.linked_by_names(names) {
+  for _, group in Links(names).groups() {
     own = group.filter(at => at >= events.size).map(at => at - events.size)
     examples = own.map(at => clusters[at].example)
     if own.size == group.size {
