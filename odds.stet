@@ -5,6 +5,7 @@ pub module
 
 import scan
 import ./src/combination
+import ./src/conflict
 import ./src/model
 import ./src/distribution
 import ./src/event
@@ -34,7 +35,7 @@ pub type Range = model.Range
 pub type Bound = model.Bound
 pub type ExpectedRange = model.ExpectedRange
 pub type ExpectedBound = model.ExpectedBound
-pub type Conflict = model.Conflict
+pub type Conflict = conflict.Conflict
 pub type ImpossibleCondition = model.ImpossibleCondition
 
 // How many digits a range's text has after each point, from 0 to 100.

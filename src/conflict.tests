@@ -1,5 +1,4 @@
 import big { Integer }
-import ./combination { Term }
 
 type Positive = u8 where it > 0
 type Weights = List<(Positive, Positive)> where 1 <= it.size <= 6
