@@ -17,21 +17,6 @@ pub data ExpectedRange {
   ruled_out: List<Event> = [],
 }
 
-ExpectedRange is Shown {
-  fn text(self) -> Text {
-    range_text("{@low.value}", "{@high.value}", @unknown_names, @ruled_out)
-  }
-}
-
-// Gives the range in decimals, such as [-66.67, -33.33]. The ends are rounded as a `Range`'s are.
-pub fn ExpectedRange.decimal_text(self, places: Places) -> Text {
-  claim is_rounded_outward(result, @low.value.value(), @high.value.value(), places, "")
-
-  low = rounding.decimal_text(@low.value, places, :floor)
-  high = rounding.decimal_text(@high.value, places, :ceiling)
-  range_text(low, high, @unknown_names, @ruled_out)
-}
-
 // Returns the least and the greatest average of the total that the statements allow. With a
 // condition, that's among the distributions in which the condition can happen.
 pub fn Model.expected_range(self, expectation: Expectation) -> ExpectedRange
@@ -182,28 +167,5 @@ pub proof fn shown_average_is_true(
       denominator_of(expectation.amounts) * limit.denominator.value(),
     )
     average_spare(other, expectation, limit, sign)
-  }
-}
-
-// No distribution that meets the statements has an average outside the range as it's printed.
-pub proof fn printed_average_leaves_none_out(
-  model: Model,
-  expectation: Expectation,
-  places: Places,
-  other: Distribution,
-) {
-  require other.satisfies_all(model.statements)
-
-  spec sum = weighted_total(other.shares, expectation)
-  spec whole = sum.denominator * other.weight_of(expectation.given)
-  claim if model.expected_range(expectation) returns range
-      and range.decimal_text(places) returns text {
-    encloses(text, sum.numerator, whole, places, "")
-  }
-
-  if model.expected_range(expectation) returns range and range.decimal_text(places) returns text {
-    (low, high) = (range.low.value, range.high.value)
-    prove other.surplus(expectation, low) >= 0 and other.surplus(expectation, high) <= 0
-    rounding.outward_encloses(text, low.value(), high.value(), sum.numerator, whole, places, "")
   }
 }

@@ -1,6 +1,6 @@
 // Answers questions from a set of statements.
 
-part average, impossible, proofs/average, proofs/model
+part average, impossible, report, proofs/average, proofs/model
 
 import ./argument { Critic }
 import ./cluster { Cluster, Focus }
@@ -48,47 +48,6 @@ pub data Bound { probability: Probability, example: Distribution, reason: Combin
 // misspelled. The ruled-out events are the conditions of linked statements that can't happen, which
 // is often because those disagree. Each is listed once, in the order in which they first appear.
 pub data Range { low: Bound, high: Bound, unknown_names: List<Text>, ruled_out: List<Event> = [] }
-
-Range is Shown {
-  fn text(self) -> Text {
-    range_text("{@low.probability}", "{@high.probability}", @unknown_names, @ruled_out)
-  }
-}
-
-// Gives the range in decimals, such as [0.333, 0.667]. The low end is rounded down and the high end
-// up, since the nearest decimals could leave out a probability that the statements allow.
-pub fn Range.decimal_text(self, places: Places) -> Text {
-  claim is_rounded_outward(result, @low.probability.value(), @high.probability.value(), places, "")
-
-  low = rounding.decimal_text(@low.probability, places, :floor)
-  high = rounding.decimal_text(@high.probability, places, :ceiling)
-  range_text(low, high, @unknown_names, @ruled_out)
-}
-
-// Gives the range in percent, such as [33.3%, 66.7%]. The ends are rounded as they are in decimals.
-pub fn Range.percent_text(self, places: Places) -> Text {
-  claim is_rounded_outward(
-    result,
-    in_percent(@low.probability),
-    in_percent(@high.probability),
-    places,
-    "%",
-  )
-
-  low = rounding.percent_text(@low.probability, places, :floor)
-  high = rounding.percent_text(@high.probability, places, :ceiling)
-  range_text(low, high, @unknown_names, @ruled_out)
-}
-
-fn range_text(low: Str, high: Str, unknown_names: [Text], ruled_out: [Event]) -> Text {
-  unknown = note("no statement mentions", unknown_names.map(name => names.written(name)))
-  impossible = note("the statements rule out", ruled_out.map(condition => "{condition}"))
-  "[{low}, {high}]{unknown}{impossible}"
-}
-
-fn note(words: Str, items: [Text]) -> Text {
-  if items.is_empty() { "" } else { " ({words} {items.join(", ")})" }
-}
 
 pub fn Model.new(take statements: List<Statement>) -> Model fails Conflict {
   claim if succeeds { result.statements == old statements }
@@ -284,43 +243,8 @@ pub spec fn add_up_to_one(one: Fraction, other: Fraction) -> Bool {
     == one.denominator.value() * other.denominator.value()
 }
 
-// A report never understates a risk, or overstates it: no distribution that meets the statements
-// falls outside the range as it's printed, in either form.
-pub proof fn printed_range_leaves_none_out(
-  model: Model,
-  question: Question,
-  places: Places,
-  other: Distribution,
-) {
-  require other.satisfies_all(model.statements)
-
-  spec part = other.weight_of_both(question)
-  spec whole = other.weight_given(question)
-  claim if model.range(question) returns range and range.decimal_text(places) returns text {
-    encloses(text, part, whole, places, "")
-  }
-
-  claim if model.range(question) returns range and range.percent_text(places) returns text {
-    encloses(text, 100 * part, whole, places, "%")
-  }
-
-  if model.range(question) returns range {
-    (low, high) = (range.low.probability, range.high.probability)
-    prove other.excess(question, low) >= 0 and other.excess(question, high) <= 0
-    if range.decimal_text(places) returns text {
-      rounding.outward_encloses(text, low.value(), high.value(), part, whole, places, "")
-    }
-
-    if range.percent_text(places) returns text {
-      (least, most) = (in_percent(low), in_percent(high))
-      rounding.outward_encloses(text, least, most, 100 * part, whole, places, "%")
-    }
-  }
-}
-
 // Someone who's shown a reason needn't trust the solver. Wherever it came from, a reason that
-// quotes the statements and holds in every world can't back a false answer.
-
+// quotes the statements and holds in every world can't back a false bound.
 pub proof fn shown_bound_is_true(
   bound: Bound,
   question: Question,
