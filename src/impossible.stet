@@ -1,8 +1,40 @@
-// Finds the statements' conditions that can't happen. Each cluster tries its own in one program,
-// and one example is then checked for all the rest, since an example for each condition would take
-// time by the square of the statements.
+// Finds the conditions that can't happen, whether they're a question's or the statements' own.
 
 part of model
+
+// The statements force a question's condition to have probability 0. The reason's payoff is at most
+// 0 in every world, and at most -1 in those where the condition happens.
+pub data ImpossibleCondition { condition: Event, reason: Combination }
+
+ImpossibleCondition is Shown {
+  fn text(self) -> Text { "the condition {@condition} has probability 0, by {@reason}" }
+}
+
+// Returns a focus on the question, at a distribution that gives its condition some probability.
+fn Model.focus_where_possible(self, question: Question) -> Focus {
+  claim fails == is_impossible(question.given, @statements)
+  claim if fails ImpossibleCondition(found) {
+    found.condition == question.given and found.is_shown(@statements)
+  }
+
+  condition = question.given
+  var focus = Focus(@clusters, @links, @statements, question)
+  if checked(focus.distribution(), @statements).allows(condition) { return focus }
+
+  critic = focus.program.critic(@statements, :chance(Question { event: :opposite(condition) }))
+  argument = focus.program.minimize(critic)
+  if argument.limit == Fraction(1) {
+    impossible = ImpossibleCondition { condition, reason: argument.combination(@statements) }
+    proof bet_against_loses(impossible, argument.limit, @statements)
+    fail impossible
+  }
+
+  if not checked(focus.distribution(), @statements).allows(condition) {
+    panic("the example gives the condition a chance")
+  }
+
+  focus
+}
 
 // Lists the statements' conditions that the statements force to have probability 0. That's how
 // conditional statements that disagree are reconciled, so it's often a sign of a mistake in them.
@@ -22,14 +54,9 @@ pub fn Model.impossible_conditions(self) -> List<ImpossibleCondition> {
   @impossible_among(List.filled_by(@statements.size, at => Size(at)))
 }
 
-fn Model.ruled_out(self, question: Question) -> List<Event> {
-  claim are_ruled_out(result, question, @statements)
-
-  @impossible_among(@links.linked_to(question, proof_only(@statements)))
-    .map(found => found.condition)
-}
-
-// Lists the impossible conditions of the statements at these positions, as they first appear.
+// Lists the impossible conditions of the statements at these positions, as they first appear. Each
+// cluster tries its own in one program, and one example is then checked for all the rest, since an
+// example for each condition would take time by the square of the statements.
 fn Model.impossible_among(self, positions: [Size]) -> List<ImpossibleCondition> {
   proved require every at in positions { at < @statements.size }
   claim every event: Event {
@@ -153,4 +180,41 @@ fn next_doubt(doubts: [Doubt]) -> Size? {
   doubts.find_min_by(
     doubt => doubt.effects.any(name => waiting.has(name) and not doubt.names.has(name))
   )
+}
+
+// The reason quotes the statements, never gains, and loses 1 or more if the condition happens.
+pub spec fn ImpossibleCondition.is_shown(self, statements: [Statement]) -> Bool {
+  @reason.quotes(statements) and every world: World {
+    total_pay(@reason.terms, world)
+      .is_at_most(Rational { numerator: if happens(@condition, world) { -1 } else { 0 } })
+  }
+}
+
+// The event has probability 0 in every distribution that meets the statements.
+pub spec fn is_impossible(event: Event, statements: [Statement]) -> Bool {
+  every other: Distribution {
+    if other.satisfies_all(statements) { other.weight_of_both(Question { event }) == 0 }
+  }
+}
+
+// Wherever it came from, a reason that quotes the statements and holds in every world can't rule
+// out a condition that's possible.
+pub proof fn shown_condition_is_impossible(found: ImpossibleCondition, statements: [Statement]) {
+  require found.is_shown(statements)
+  claim is_impossible(found.condition, statements)
+
+  prove every other: Distribution {
+    if other.satisfies_all(statements) {
+      other.weight_of_both(Question { event: found.condition }) == 0
+    }
+  } by {
+    combination.average_gains(
+      found.reason,
+      statements,
+      other,
+      world => if happens(found.condition, world) { -1 } else { 0 },
+      1,
+    )
+    weight_against(other, found.condition)
+  }
 }
