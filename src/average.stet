@@ -41,10 +41,7 @@ pub fn Model.expected_range(self, expectation: Expectation) -> ExpectedRange
 
   // Each name in the question that no statement mentions is listed once, and no other name is.
   claim if succeeds {
-    listed = result.unknown_names
-    (every at, name in listed { not listed[..at].has(name) }) and every name: Text {
-      listed.has(name) == (expectation.has_name(name) and not is_mentioned(name, @statements))
-    }
+    are_unknown_names(result.unknown_names, expectation.as_question(), @statements)
   }
 
   // So is each condition of a linked statement that can't happen, and no other event is.
@@ -57,7 +54,8 @@ pub fn Model.expected_range(self, expectation: Expectation) -> ExpectedRange
     found.condition == expectation.given and found.is_shown(@statements)
   }
 
-  _ = @focus_where_possible(Question { event: Event.always(), given: expectation.given })
+  // The pieces have programs of their own, which take it for granted that the condition can happen.
+  @require_possible(expectation.given)
   pieces = Pieces(@clusters, @links, expectation)
   low = lowest_average(pieces, @statements, expectation)
   negated = lowest_average(pieces, @statements, expectation.negated())

@@ -10,6 +10,33 @@ ImpossibleCondition is Shown {
   fn text(self) -> Text { "the condition {@condition} has probability 0, by {@reason}" }
 }
 
+// Restates an argument that the condition's opposite is certain.
+fn impossible_by(
+  argument: Argument,
+  condition: Event,
+  statements: [Statement],
+) -> ImpossibleCondition {
+  proved require argument.limit.numerator.value() == argument.limit.denominator.value()
+  proved require argument.settles(:chance(Question { event: :opposite(condition) }), statements)
+  claim result.condition == condition and result.is_shown(statements)
+  claim is_impossible(condition, statements)
+
+  impossible = ImpossibleCondition { condition, reason: argument.combination(statements) }
+  proof bet_against_loses(impossible, argument.limit, statements)
+  impossible
+}
+
+// Fails unless some distribution that meets the statements gives the condition a chance.
+fn Model.require_possible(self, condition: Event) {
+  claim fails == is_impossible(condition, @statements)
+  claim if fails ImpossibleCondition(found) {
+    found.condition == condition and found.is_shown(@statements)
+  }
+
+  // Looking for such a focus settles it, whether or not there's a question to ask there.
+  _ = @focus_where_possible(Question { event: Event.always(), given: condition })
+}
+
 // Returns a focus on the question, at a distribution that gives its condition some probability.
 fn Model.focus_where_possible(self, question: Question) -> Focus {
   claim fails == is_impossible(question.given, @statements)
@@ -23,11 +50,7 @@ fn Model.focus_where_possible(self, question: Question) -> Focus {
 
   critic = focus.program.critic(@statements, :chance(Question { event: :opposite(condition) }))
   argument = focus.program.minimize(critic)
-  if argument.limit == Fraction(1) {
-    impossible = ImpossibleCondition { condition, reason: argument.combination(@statements) }
-    proof bet_against_loses(impossible, argument.limit, @statements)
-    fail impossible
-  }
+  if argument.limit == Fraction(1) { fail impossible_by(argument, condition, @statements) }
 
   if not checked(focus.distribution(), @statements).allows(condition) {
     panic("the example gives the condition a chance")
@@ -155,13 +178,7 @@ fn try_in_cluster(
     at = doubts.remove(next).statement
     critic.aim_against_condition(at)
     if program.show_certain(critic, usual) is some(argument) {
-      impossible = ImpossibleCondition {
-        condition: statements[at].question.given,
-        reason: argument.combination(statements),
-      }
-
-      proof bet_against_loses(impossible, argument.limit, statements)
-      found.push(impossible)
+      found.push(impossible_by(argument, statements[at].question.given, statements))
       continue
     }
 

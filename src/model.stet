@@ -2,7 +2,7 @@
 
 part range, average, impossible, notes, report, proofs/range, proofs/average, proofs/impossible
 
-import ./argument { Critic }
+import ./argument { Argument, Critic }
 import ./cluster { Cluster, Focus }
 import ./combination { Combination, Side, total_pay }
 import ./conflict { Conflict }

@@ -1,5 +1,4 @@
-// The two notes on a range, each of which points to a likely slip in the question or the
-// statements.
+// The two notes on a range, which point to likely slips in the question or the statements.
 
 part of model
 
