@@ -10,7 +10,7 @@ import ./fraction {
   Fraction, Probability, certain, common_denominator, exact_quotient, rough_quotient,
 }
 import ./goal { Goal }
-import ./simplex { Column, Constraint, Tableau }
+import ./simplex { Column, Constraint, Prices, Tableau }
 import ./scout { Feature, Scout }
 import ./split { Split, always_hit }
 import ./statement { Question, Statement }
@@ -145,7 +145,10 @@ pub fn Program.minimize(edit self, critic: Critic) -> Argument {
 
   // Staying close to the likeliest world keeps the tableau sparse.
   usual = @distribution().likeliest_world()
-  @descend(critic, usual, only_if_certain: false) else panic("it goes on to the least value")
+  var descent = @start_descent(critic, usual)
+  loop {
+    if @step_down(edit descent, critic, @present_value()) is some(argument) { return argument }
+  }
 }
 
 // Returns a sound argument that the critic's goal is 1, or else stops at the first distribution in
@@ -155,16 +158,27 @@ pub fn Program.show_certain(edit self, critic: Critic, usual: World) -> Argument
     argument.limit == certain and argument.settles(critic.goal, critic.statements)
   }
 
-  @descend(critic, usual, only_if_certain: true)
+  var descent = @start_descent(critic, usual)
+
+  // A few of the search's simple worlds usually give a condition some chance. A guess would mix in
+  // those that were tried earlier, and so fill the tableau.
+  descent.scout.sit_out(10)
+  loop {
+    value = @present_value()
+    if value.ratio != certain { return none }
+    if @step_down(edit descent, critic, value) is some(argument) { return argument }
+  }
 }
 
-// The value is a ratio, both / given. If it's now r, then any step that lowers
-// both - r × given also lowers the ratio, and can't bring `given` to 0.
-fn Program.descend(edit self, critic: Critic, usual: World, only_if_certain: Bool) -> Argument? {
-  claim if result is some(argument) {
-    (argument.limit == certain or not only_if_certain)
-      and argument.settles(critic.goal, critic.statements)
-  }
+// What each step towards a goal's least value needs. New worlds stay close to the usual one.
+data Descent { goal: Expectation, unit: Integer, floor: Fraction, usual: read World, scout: Scout }
+
+// The goal's value is the ratio of two objectives, both / given.
+data Value { ratio: Fraction, both: Prices, given: Prices }
+
+// Gives the tableau the two objectives for the critic's goal.
+fn Program.start_descent(edit self, critic: Critic, usual: World) -> Descent {
+  from usual
 
   goal = critic.goal.as_expectation()
   (unit, floor) = (goal.unit(), goal.floor())
@@ -173,39 +187,47 @@ fn Program.descend(edit self, critic: Critic, usual: World, only_if_certain: Boo
     @tableau.add_objective(world => costs(goal, unit, world)[objective])
   }
 
-  var scout = @scout(critic)
+  Descent { goal, unit, floor, usual, scout: @scout(critic) }
+}
 
-  // A few of the search's simple worlds usually give a condition some chance. A guess would mix in
-  // those that were tried earlier, and so fill the tableau.
-  if only_if_certain { scout.sit_out(10) }
-  loop {
-    (both, given) = (@tableau.prices(0), @tableau.prices(1))
-    ratio = Fraction.ratio(both.value, given.value)
-    if only_if_certain and ratio != certain { return none }
+fn Program.present_value(self) -> Value {
+  (both, given) = (@tableau.prices(0), @tableau.prices(1))
+  Value { ratio: Fraction.ratio(both.value, given.value), both, given }
+}
 
-    // The floor is the least whatever the statements say, so it needs no prices.
-    prices = List.filled_by(@limits.size + 1, at => {
-      if ratio == floor { return Integer.from_int(0) }
-      both.by_constraint[at].mul(ratio.denominator)
-        .sub(given.by_constraint[at].mul(ratio.numerator))
-    })
-
-    if @tableau.loosen(prices) { continue }
-
-    argument = Argument {
-      limit: ratio,
-      scale: @tableau.determinant.mul(@total).mul(unit),
-      premises: @premises(prices),
-    }
-
-    var guess: List<Bool>? = none
-    if scout.takes_turn() {
-      guess = scout.guess(critic.diagram, @features(critic, prices, ratio, unit), @tableau.labels())
-    }
-
-    world = critic.refute(argument, guess, usual) else return argument
-    @enter(world, costs(goal, unit, world))
+// Makes one pivot, or else returns a sound argument that the present value is the least. If that's
+// r, then any step that lowers both - r × given also lowers the ratio, and can't bring `given`
+// to 0.
+fn Program.step_down(edit self, edit descent: Descent, critic: Critic, value: Value) -> Argument? {
+  claim if result is some(argument) {
+    argument.limit == value.ratio and argument.settles(critic.goal, critic.statements)
   }
+
+  // The floor is the least whatever the statements say, so it needs no prices.
+  ratio = value.ratio
+  prices = List.filled_by(@limits.size + 1, at => {
+    if ratio == descent.floor { return Integer.from_int(0) }
+    value.both.by_constraint[at].mul(ratio.denominator)
+      .sub(value.given.by_constraint[at].mul(ratio.numerator))
+  })
+
+  if @tableau.loosen(prices) { return none }
+
+  argument = Argument {
+    limit: ratio,
+    scale: @tableau.determinant.mul(@total).mul(descent.unit),
+    premises: @premises(prices),
+  }
+
+  var guess: List<Bool>? = none
+  if descent.scout.takes_turn() {
+    features = @features(critic, prices, ratio, descent.unit)
+    guess = descent.scout.guess(critic.diagram, features, @tableau.labels())
+  }
+
+  world = critic.refute(argument, guess, descent.usual) else return argument
+  @enter(world, costs(descent.goal, descent.unit, world))
+  none
 }
 
 // Returns what a world adds to `both` and to `given`, which are times the unit to keep them whole.
