@@ -22,8 +22,11 @@ pub fn Cluster.new(group: GroupId, take program: Program) -> Cluster {
 // Returns worlds that can meet the examples' statements. Lining up those that favor the question's
 // event often starts a program at one end of its range.
 pub fn starting_worlds(examples: [Distribution], leanings: Map<Text, Int>) -> List<World> {
-  start = Distribution.joint(examples, world => world.keys().sum(name => leanings.get(name) else 0))
-  start.shares.map(share => share.world)
+  ranked = examples.map(example => {
+    example.ranked_by(world => world.keys().sum(name => leanings.get(name) else 0))
+  })
+
+  Distribution.joint(ranked).shares.map(share => share.world)
 }
 
 // A program that meets the statements which are linked to one question, and an example that meets
@@ -52,7 +55,9 @@ pub fn Focus.new(
   Focus { program, others }
 }
 
-// The program's worlds have none of the others' names, since its critics don't.
+// The program's worlds have none of the others' names, since its critics don't. The others are
+// packed already, and packing two parts isn't needed to keep their worlds few. It would still be
+// right, but would reorder the worlds and pair them differently, and so change callers' examples.
 pub fn Focus.distribution(self) -> Distribution {
-  Distribution.joint([@program.distribution(), @others], _ => 0)
+  Distribution.joint([@program.distribution(), @others])
 }

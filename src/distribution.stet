@@ -1,6 +1,6 @@
 // Probability distributions over possible worlds.
 
-part packing
+part joining
 
 import big { Integer }
 import ./event { Event, World, denominator_of, happens, total_in, total_of }
@@ -41,33 +41,9 @@ internal fn Distribution.of(take shares: List<Share>) -> Distribution {
   Distribution { shares, total }
 }
 
-// Returns a distribution that agrees with each of the parts, which have no name in common. Each
-// part's worlds are laid end to end, highest rank first, and those that overlap happen together.
-// So the result has no more worlds than the parts do in all, where a product would multiply them.
-internal fn Distribution.joint(parts: [Distribution], rank: fn(World) -> Int) -> Distribution {
-  ranked = parts.map(part => part.outcomes().sorted_by(outcome => rank(outcome.world)))
-  var left = common_denominator(ranked.flat_map(part => part.map(outcome => outcome.probability)))
-  var stacks = ranked.map(part => part.map(outcome => outcome.share_of(left)))
-
-  var shares = List<Share>()
-  while not left.is_zero() {
-    var overlap = Share { world: Set(), weight: left }
-    for stack in stacks {
-      top = stack[stack.size - 1]
-      overlap.world.add_all(top.world)
-      if top.weight.compare(overlap.weight) < 0 { overlap.weight = top.weight }
-    }
-
-    for edit stack in stacks {
-      rest = stack[stack.size - 1].weight.sub(overlap.weight)
-      if rest.is_zero() { _ = stack.pop() } else { stack[stack.size - 1].weight = rest }
-    }
-
-    left = left.sub(overlap.weight)
-    shares.push(overlap)
-  }
-
-  Distribution.of(shares)
+// Returns the same distribution with its worlds in order, lowest rank first.
+internal fn Distribution.ranked_by(self, rank: fn(World) -> Int) -> Distribution {
+  Distribution.of(@shares.sorted_by(share => rank(share.world)))
 }
 
 // Returns the distribution that is each of these with its chance. The chances have to add up to

@@ -66,9 +66,10 @@ test "a joint distribution lines its parts' worlds up by rank" {
     Share { world: Set(), weight: Integer.from_int(3) },
   ])
 
-  expect "{Distribution.joint([weather(), quake], world => world.size)}"
+  ranked = [weather(), quake].map(part => part.ranked_by(world => world.size))
+  expect "{Distribution.joint(ranked)}"
     == "1/10: flood, quake, storm\n3/20: quake, storm\n1/20: storm\n7/10: (nothing)"
-  expect "{Distribution.joint([], world => world.size)}" == "1: (nothing)"
+  expect "{Distribution.joint([])}" == "1: (nothing)"
 }
 
 type Weight = u8 where it > 0
@@ -86,11 +87,12 @@ test "a joint or packed distribution agrees with each of its parts, and has few 
     })),
   )
 
-  joint = if is_packed { Distribution.packed(parts) } else { Distribution.joint(parts, _ => 0) }
+  joint = if is_packed { Distribution.packed(parts) } else { Distribution.joint(parts) }
   most = 1 + weights.sum(part => part.size - 1)
 
   // A slice that's trimmed off can have as many worlds again.
-  expect joint.outcomes().size <= if is_packed and parts.size > many { 2 * most } else { most }
+  may_be_trimmed = is_packed and parts.size > most_untrimmed_parts
+  expect joint.outcomes().size <= if may_be_trimmed { 2 * most } else { most }
   for part, own in weights {
     for at, weight in own {
       expect joint.probability(Question { event: :named("e{part}_{at}") })
