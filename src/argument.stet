@@ -28,7 +28,7 @@ import ./search { Penalty }
 import ./split { Split }
 import ./statement { Question, Statement }
 
-// A positive multiple uses the statement's lower limit, and a negative one its upper limit.
+// A positive multiple uses the statement's low end, and a negative one its high end.
 pub data Premise { statement: Size, multiple: Integer } where not multiple.is_zero()
 
 // Says that in every world, `scale` times the margin over `limit` is at least the premises' sum.

@@ -2,7 +2,7 @@
 // fixed order, until the answer is known. Events that mean the same get the same node, which lets
 // the search see that two partly chosen worlds have left it with the same problem.
 
-part threshold, proofs/threshold
+part limit, proofs/limit
 
 import big { Integer }
 import ./event { Amount, Comparison, Event, World, compares, happens, total_of }

@@ -5,7 +5,7 @@
 //
 // Nothing here is proved, so the caller checks the answer.
 
-part condition
+part conditional_average
 
 import ./argument { Argument, Premise }
 import ./cluster { Cluster }
@@ -26,8 +26,8 @@ data Piece { items: List<Size>, members: List<Size>, worlds: List<World> }
 // uses, which takes the condition's place in the other pieces.
 pub type Pieces { all: List<Piece>, others: List<Distribution>, stand_in: Text }
 
-// A least average. Its reason has a weight for some statements' positions, which is negative for an
-// upper limit, and its example has a part for each piece.
+// A least average. Its reason has a weight for some statements' positions, which is negative for a
+// high end, and its example has a part for each piece.
 data Least {
   average: Fraction = Fraction(0),
   weights: Map<Size, Fraction> = Map(),

@@ -15,28 +15,28 @@ import ./scout { Feature, Scout }
 import ./split { Split, always_hit }
 import ./statement { Question, Statement }
 
-// What one constraint says. With a sign of 1, a statement's probability is at least the limit, or
-// equal to it if the statement is exact. With -1, it's at most the limit.
-data Limit { statement: Size, question: Question, value: Probability, sign: Int, is_exact: Bool }
+// One end of a statement. With a sign of 1, its probability is at least the value, or equal to it
+// if the statement is exact. With -1, it's at most the value.
+data End { statement: Size, question: Question, value: Probability, sign: Int, is_exact: Bool }
 
-// The tableau has a constraint for each limit, and a last one that makes the amounts add up to
-// `total`. That's a common denominator, so that plain statements have whole targets, and entries of
-// only 0 and ±1, which keeps the determinant small.
+// The tableau has a constraint for each end, and a last one that makes the worlds' weights add up
+// to `denominator`. That's common to the plain statements, so they have whole targets, and entries
+// of only 0 and ±1, which keeps the determinant small.
 pub type Program {
   pub readonly members: List<Size>,
-  limits: List<Limit>,
-  total: Integer,
+  ends: List<End>,
+  denominator: Integer,
   tableau: Tableau<World>,
   quiet: World,
 }
 
 // Makes a program for just the statements at these positions.
 pub fn Program.new(statements: [Statement], members: [Size]) -> Program {
-  var limits = List<Limit>()
+  var ends = List<End>()
   for at in members {
     statement = statements[at]
     is_exact = statement.low == statement.high
-    lower = Limit {
+    lower = End {
       statement: at,
       question: statement.question,
       value: statement.low,
@@ -44,18 +44,18 @@ pub fn Program.new(statements: [Statement], members: [Size]) -> Program {
       is_exact,
     }
 
-    if is_exact or statement.low != Fraction(0) { limits.push(lower) }
+    if is_exact or statement.low != Fraction(0) { ends.push(lower) }
     if not is_exact and statement.high != Fraction(1) {
-      limits.push(Limit { ..lower, value: statement.high, sign: -1 })
+      ends.push(End { ..lower, value: statement.high, sign: -1 })
     }
   }
 
-  plain = limits.filter(limit => not limit.question.is_conditional())
-  total = common_denominator(plain.map(limit => limit.value))
-  var constraints = limits.map(limit => limit.constraint(total))
-  constraints.push(Constraint { target: total, is_exact: true })
+  plain = ends.filter(end => not end.question.is_conditional())
+  denominator = common_denominator(plain.map(end => end.value))
+  var constraints = ends.map(end => end.constraint(denominator))
+  constraints.push(Constraint { target: denominator, is_exact: true })
   quiet = quiet_world(members.map(at => statements[at]))
-  Program { members, limits, total, tableau: Tableau<World>.new(constraints), quiet }
+  Program { members, ends, denominator, tableau: Tableau<World>.new(constraints), quiet }
 }
 
 // Returns a critic for this program's arguments about a goal.
@@ -205,7 +205,7 @@ fn Program.step_down(edit self, edit descent: Descent, critic: Critic, value: Va
 
   // The floor is the least whatever the statements say, so it needs no prices.
   ratio = value.ratio
-  prices = List.filled_by(@limits.size + 1, at => {
+  prices = List.filled_by(@ends.size + 1, at => {
     if ratio == descent.floor { return Integer.from_int(0) }
     value.both.by_constraint[at].mul(ratio.denominator)
       .sub(value.given.by_constraint[at].mul(ratio.numerator))
@@ -215,7 +215,7 @@ fn Program.step_down(edit self, edit descent: Descent, critic: Critic, value: Va
 
   argument = Argument {
     limit: ratio,
-    scale: @tableau.determinant.mul(@total).mul(descent.unit),
+    scale: @tableau.determinant.mul(@denominator).mul(descent.unit),
     premises: @premises(prices),
   }
 
@@ -246,35 +246,35 @@ fn Program.enter(edit self, take world: World, take costs: List<Integer>) {
 }
 
 fn Program.column(self, world: World, take costs: List<Integer>) -> Column {
-  var entries = @limits.map(limit => limit.entry(world))
+  var entries = @ends.map(end => end.entry(world))
   entries.push(Integer.from_int(1))
   Column { entries, costs }
 }
 
-// Turns the constraints' prices into multiples of the statements' margins, all times `total`.
+// Turns the constraints' prices into multiples of the statements' margins, all times `denominator`.
 fn Program.premises(self, prices: [Integer]) -> List<Premise> {
   var premises = List<Premise>()
-  for at, limit in @limits {
+  for at, end in @ends {
     if prices[at].is_zero() { continue }
-    unit = if limit.question.is_conditional() {
-      @total
+    unit = if end.question.is_conditional() {
+      @denominator
     } else {
-      exact_quotient(@total, limit.value.denominator)
+      exact_quotient(@denominator, end.value.denominator)
     }
 
     premises.push(Premise {
-      statement: limit.statement,
-      multiple: prices[at].mul(unit).mul_int(limit.sign),
+      statement: end.statement,
+      multiple: prices[at].mul(unit).mul_int(end.sign),
     })
   }
 
   premises
 }
 
-// The features are the limits, the total and the parts of the critic's goal.
+// The features are the ends, the sum of the weights and the parts of the critic's goal.
 fn Program.scout(self, critic: Critic) -> Scout {
   goal = goal_parts(critic, Fraction(0)).map(part => part.0)
-  splits = @limits.map(limit => critic.splits[limit.statement]) + [always_hit] + goal
+  splits = @ends.map(end => critic.splits[end.statement]) + [always_hit] + goal
   Scout(critic.diagram, splits, goal.size)
 }
 
@@ -286,21 +286,21 @@ fn Program.features(
   ratio: Fraction,
   unit: Integer,
 ) -> List<Feature> {
-  denominator = @tableau.determinant.mul(unit).mul(ratio.denominator)
+  divisor = @tableau.determinant.mul(unit).mul(ratio.denominator)
   var features = List<Feature>()
   for at, price in prices {
     var feature = Feature {
       split: always_hit,
       on_hit: 1.0,
       on_miss: 0.0,
-      price: rough_quotient(price, denominator),
+      price: rough_quotient(price, divisor),
       direction: @tableau.direction(at),
     }
 
-    if @limits.get(at) is some(limit) {
-      feature.split = critic.splits[limit.statement]
-      feature.on_hit = rough_quotient(limit.entry_if(true), Integer.from_int(1))
-      feature.on_miss = rough_quotient(limit.entry_if(false), Integer.from_int(1))
+    if @ends.get(at) is some(end) {
+      feature.split = critic.splits[end.statement]
+      feature.on_hit = rough_quotient(end.entry_if(true), Integer.from_int(1))
+      feature.on_miss = rough_quotient(end.entry_if(false), Integer.from_int(1))
     }
 
     features.push(feature)
@@ -329,23 +329,23 @@ fn goal_parts(critic: Critic, ratio: Fraction) -> List<(Split, F64, F64)> {
 }
 
 // A conditional statement says that its margin averages at least 0.
-fn Limit.constraint(self, total: Integer) -> Constraint {
+fn End.constraint(self, denominator: Integer) -> Constraint {
   target = if @question.is_conditional() {
     Integer.from_int(0)
   } else {
-    exact_quotient(total, @value.denominator).mul(@value.numerator).mul_int(@sign)
+    exact_quotient(denominator, @value.denominator).mul(@value.numerator).mul_int(@sign)
   }
 
   Constraint { target, is_exact: @is_exact }
 }
 
-fn Limit.entry(self, world: World) -> Integer {
+fn End.entry(self, world: World) -> Integer {
   if not @question.given.happens_in(world) { return Integer.from_int(0) }
   @entry_if(@question.event.happens_in(world))
 }
 
 // Returns the entry of a world in which the condition happens.
-fn Limit.entry_if(self, is_hit: Bool) -> Integer {
+fn End.entry_if(self, is_hit: Bool) -> Integer {
   hit = Int(is_hit)
   if not @question.is_conditional() { return Integer.from_int(hit * @sign) }
   @value.denominator.mul_int(hit).sub(@value.numerator).mul_int(@sign)
