@@ -34,10 +34,7 @@ pub fn shown_by(argument: Argument, statements: [Statement]) -> Conflict {
 
   reason = argument.combination(statements)
   conflict = in_whole_numbers(reason)
-  proof {
-    bet_on_never_loses(reason, argument.limit)
-    scaled_conflict_is_shown(reason, conflict, statements)
-  }
+  proof scaled_conflict_is_shown(reason, conflict, statements)
 
   conflict
 }

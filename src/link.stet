@@ -42,14 +42,11 @@ pub fn Links.new(lists: [List<Text>]) -> Links {
 
   var sets = UnionFind(), first_uses = Map<Text, Size>()
   for at, list in lists {
+    // The lists so far are joined wherever they share a name, and only where they're linked.
     invariant every earlier in 0..at { is_joined(sets, first_uses, earlier, lists[earlier]) }
     invariant joins_only_linked(sets, lists)
 
-    for done, name in list {
-      invariant every earlier in 0..at { is_joined(sets, first_uses, earlier, lists[earlier]) }
-      invariant joins_only_linked(sets, lists)
-      invariant is_joined(sets, first_uses, at, list[..done])
-
+    for name in list {
       first = Size(first_uses.get_or_insert(name, at))
       spec before = sets
       _ = sets.union(at, first)

@@ -7,12 +7,6 @@ proof fn never_is_not_certain(other: Distribution, one: Fraction) {
   claim other.excess(Question { event: :any_of([]) }, one) < 0
 }
 
-proof fn bet_on_never_loses(reason: Combination, one: Fraction) {
-  require one.numerator.value() == one.denominator.value()
-  require reason.backs(Question { event: :any_of([]) }, :at_least, one)
-  claim reason.loses(Rational { numerator: 1 })
-}
-
 proof fn scaled_conflict_is_shown(
   reason: Combination,
   conflict: Conflict,

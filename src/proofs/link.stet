@@ -57,17 +57,6 @@ proof fn shared_name_links(
   }
 
   claim joins_only_linked(after, lists)
-
-  prove every names: Names {
-    if keeps_together(names, lists) {
-      every at, list in lists {
-        if joined.has(before.smallest_in_set(at)) { meets(names, list) == names.has(name) }
-      }
-    }
-  } by {
-    prove meets(names, lists[one]) == names.has(name)
-    prove meets(names, lists[other]) == names.has(name)
-  }
 }
 
 spec fn Links.is_in(self, group: Int, name: Text) -> Bool {
@@ -97,10 +86,6 @@ proof fn own_groups_are_linked(
     prove every k, list in links.lists {
       meets(names, list) == has_some(names, statements[k].question)
     }
-
-    prove keeps_together(names, links.lists)
-    prove meets(names, links.lists[links.first_uses[name]])
-    prove meets(names, links.lists[at])
   }
 }
 
@@ -129,7 +114,6 @@ proof fn other_groups_are_not(
     }
   } by {
     if statement.question.has_name(name) {
-      prove links.lists[at].has(name)
       prove links.is_in(links.group_ids[at], name)
       prove links.first_uses.keys().has(name)
     }
