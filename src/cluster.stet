@@ -23,7 +23,8 @@ pub fn Cluster.new(group: GroupId, take program: Program) -> Cluster {
 // event often starts a program at one end of its range.
 pub fn starting_worlds(examples: [Distribution], leanings: Map<Text, Int>) -> List<World> {
   ranked = examples.map(example => {
-    example.ranked_by(world => world.keys().sum(name => leanings.get(name) else 0))
+    example.outcomes()
+      .sorted_by(outcome => outcome.world.keys().sum(name => leanings.get(name) else 0))
   })
 
   Distribution.joint(ranked).shares.map(share => share.world)
@@ -59,5 +60,5 @@ pub fn Focus.new(
 // packed already, and packing two parts isn't needed to keep their worlds few. It would still be
 // right, but would reorder the worlds and pair them differently, and so change callers' examples.
 pub fn Focus.distribution(self) -> Distribution {
-  Distribution.joint([@program.distribution(), @others])
+  Distribution.joint([@program.distribution().outcomes(), @others.outcomes()])
 }

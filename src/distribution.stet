@@ -41,11 +41,6 @@ internal fn Distribution.of(take shares: List<Share>) -> Distribution {
   Distribution { shares, total }
 }
 
-// Returns the same distribution with its worlds in order, lowest rank first.
-internal fn Distribution.ranked_by(self, rank: fn(World) -> Int) -> Distribution {
-  Distribution.of(@shares.sorted_by(share => rank(share.world)))
-}
-
 // Returns the distribution that is each of these with its chance. The chances have to add up to
 // one.
 internal fn Distribution.mixture(parts: [(Fraction, Distribution)]) -> Distribution {

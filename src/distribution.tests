@@ -66,7 +66,7 @@ test "a joint distribution lines its parts' worlds up by rank" {
     Share { world: Set(), weight: Integer.from_int(3) },
   ])
 
-  ranked = [weather(), quake].map(part => part.ranked_by(world => world.size))
+  ranked = [weather(), quake].map(part => part.outcomes().sorted_by(outcome => outcome.world.size))
   expect "{Distribution.joint(ranked)}"
     == "1/10: flood, quake, storm\n3/20: quake, storm\n1/20: storm\n7/10: (nothing)"
   expect "{Distribution.joint([])}" == "1: (nothing)"
@@ -87,7 +87,12 @@ test "a joint or packed distribution agrees with each of its parts, and has few 
     })),
   )
 
-  joint = if is_packed { Distribution.packed(parts) } else { Distribution.joint(parts) }
+  joint = if is_packed {
+    Distribution.packed(parts)
+  } else {
+    Distribution.joint(parts.map(part => part.outcomes()))
+  }
+
   most = 1 + weights.sum(part => part.size - 1)
 
   // A slice that's trimmed off can have as many worlds again.

@@ -14,12 +14,11 @@ const most_untrimmed_bits = 200
 // decimal usually is one already.
 const grid_steps = 1_000_000_000_000_000_000
 
-// Lines the parts up in their own order, from the last world of each to the first. Each part may
+// Lines up the parts' outcomes as they're listed, from the last of each to the first. Each part may
 // bring a long world of its own, so for thousands of parts, use `packed`.
-internal fn Distribution.joint(parts: [Distribution]) -> Distribution {
-  outcomes = parts.map(part => part.outcomes())
-  total = denominator_of_all(outcomes)
-  piles = outcomes.map(part => InOrder { shares: part.map(outcome => outcome.share_of(total)) })
+internal fn Distribution.joint(parts: [List<Outcome>]) -> Distribution {
+  total = denominator_of_all(parts)
+  piles = parts.map(part => InOrder { shares: part.map(outcome => outcome.share_of(total)) })
   Distribution.of(overlaps(piles, total))
 }
 
