@@ -38,10 +38,10 @@
   leave a bound that no distribution reaches.
 - A range whose ends are out of order, or a probability outside 0 to 1, is a `ParseError` and not a
   `Conflict`. In code, building such a `Statement` panics.
-- In text, an event can be nested at most 200 deep, and an exponent can be at most 9,999 either way.
-  That's the exponent as it's written. More would let a short text overflow the stack or fill the
-  memory. A `total(…)` adds one to the depth of the events in its list, and `E(…)`, like `P(…)`, adds
-  none.
+- Towards the limit on nesting, a `total(…)` adds one to the depth of the events in its list, and
+  `E(…)`, like `P(…)`, adds none.
+- An exponent can be at most 9,999 either way, as it's written. More would let a short text fill the
+  memory.
 - Where a number's only fault is its exponent's size, the error names the limit, whether or not the
   number would be from 0 to 1. So it does for `1e10000`, but `1e-10000/0` gets "expected a number".
 - `not`, `and`, `or`, `implies`, `always`, `never`, `at` and `exactly` need quotes to be names, as

@@ -1,11 +1,19 @@
 # odds
 
-A Stet package that finds the lowest and highest probability that an event can have, given partial
-probabilities for related events and no assumption that they're independent. With amounts on the
-events, it does the same for an expected loss, or the chance of passing a limit. Every number is an
-exact fraction, and a range can also be printed in decimals or in percent.
+This Stet package is for when you know the chances of some events, but not how they're related. You
+state what you know, and it finds the lowest and highest probability that any other event can have. It
+never assumes that events are independent. If your statements conflict, it shows you why.
 
-Add it to your project with `stet add PATH/TO/THIS/FOLDER risk/odds`, and then:
+With amounts on the events, it does the same for an expected loss, or the chance of passing a limit.
+Every number is an exact fraction, and a range can also be printed in decimals or in percent.
+
+It's proved that a range leaves out nothing that your statements allow. Reading text and most printing
+are only tested, as [How sure the answers are](#how-sure-the-answers-are) explains. Before you try more
+than a few dozen related events, see [Will my problem be slow?](#will-my-problem-be-slow)
+
+## A first range
+Add the package to your project with `stet add PATH/TO/THIS/FOLDER risk/odds`. Then save this as
+src/main.stet, and run it with `stet run src/main.stet`:
 
 ```stet
 import risk/odds
@@ -30,7 +38,8 @@ That prints the range, a distribution that reaches its low end, and why nothing 
 ```
 
 Each line of a distribution is a *world*, in which the listed things happen and nothing else does.
-[demo/main.stet](demo/main.stet) is a longer example, with conditional statements and a conflict.
+[demo/main.stet](demo/main.stet) is a longer example, with conditional statements and a conflict. To
+try it, run `stet run demo/main.stet` in this folder.
 
 ## Writing statements
 
@@ -58,6 +67,10 @@ printed in code, but that text is refused when it's read. Every other name reads
 widen the range. So a range lists such names in `unknown_names`, and prints them after its ends:
 `[0, 1/10] (no statement mentions flod)`.
 
+**A name that's mistyped in a statement quietly makes a new event,** and no note says so. With
+`P(flood) = 0.1` and `P(flod and fire) = 0.5`, `P(flood and fire)` is `[0, 1/10]`, though the two
+statements would conflict if they were spelled rightly.
+
 **A conditional statement says nothing if its condition has probability 0.** So `P(a | b) = 0.9` and
 `P(a | b) = 0.1` don't conflict, but force `P(b)` to 0. That can make a risk vanish, so a range lists
 such conditions in `ruled_out`, and prints them last: `[0, 0] (the statements rule out b)`. It lists
@@ -65,6 +78,13 @@ only those of statements that are *linked* to the question, which means that the
 directly or through other statements. Each is listed once, in the order of those statements. If you
 didn't mean to rule one out, call `impossible_conditions`, which lists them for the whole model, each
 with a reason that points to the statements at fault.
+
+**Very deep or very wide events have limits.**
+- In text, an event can be nested at most 200 deep. Printing may add parentheses, so an event that's
+  near that limit may print as text that's refused.
+- In code, nesting has no limit but the stack. 100,000 levels of `:opposite` work, and a million panic.
+- Built as Wasm, the package can run out of stack on a very wide event. An `or` of 2,000 names works
+  there, and one of 4,000 doesn't. A native build can take 30,000.
 
 ## Amounts: a register from start to end
 
@@ -179,9 +199,72 @@ pays `w × (1 - p)` if `e` happens and `-w × p` if it doesn't, and is off unles
   never gain where the condition doesn't happen.
 - An impossible condition's bets never gain, and lose at least 1 in each world where it happens.
 
-## How sure the answers are
+## Will my problem be slow?
+The problem is NP-hard, and nothing limits a call's time or memory, so set your own limit if the
+statements come from someone you don't trust.
 
-**Proved,** for every call that returns:
+**Count what's linked, and not the whole register.** Statements are linked by the names that they share.
+`P(…)` also links all that it names. `E(…)` only links the names within one item or within its
+condition, along with the items that share a name.
+
+- Thousands of statements about separate things take seconds, and so does an expected total over them.
+  A hard statement doesn't hold up a question that isn't linked to it.
+- A few dozen linked statements usually take seconds at most, but from about 100 they can take minutes.
+- A limit on unrelated amounts, or an expected total whose items share names, can be slow with only
+  25 or 30 risks.
+
+Find the row that's most like your problem. The times are rough, and are for one core.
+
+| Your problem | What's quick | What's slow |
+|-|-|-|
+| **Separate statements** | | |
+| Probabilities with six decimal places | 8,000 take 0.2 s and 50 MB, and 100,000 take 2 s and 600 MB. | With 17 digits, they take two or three times as much. |
+| Unrelated denominators: 1/2, 1/3, 1/4, … | 3,000 take 0.3 s and 50 MB, and 8,000 take 2 s and 170 MB. | 20,000 take 16 s and 550 MB. |
+| Those, beside much that's certain, such as `P(a or b) = 1` | Ranges with decimal ends avoid the cost. | 3,000 of each take 30 s and 3 GB. |
+| `impossible_conditions` | Thousands of conditions take seconds. | |
+| **Linked statements** | | |
+| A chain of conditional ranges | 100 events take 3 s, if the numbers have 3 digits. | They take 22 s with 19 digits. |
+| A chain or a tree of exact conditionals | | 100 take 25 s. |
+| Conditionals on a common cause | 50 risks take 0.4 s. | 100 take 20 s. |
+| A table of risks by scenarios that exclude each other | | 40 risks by 4 scenarios take 94 s, nearly all in `Model`. |
+| A statement for every pair of events | 15 events take 5 s. | 18 take a minute. |
+| Events that exclude each other | `P(at most 1 of (…)) = 1` takes under a second for 30. | Ruling out each pair of the 30 takes minutes. |
+| Statements such as `P(a implies b) = 1` | | 300 take a minute, and 120 can take two if their names are written with `not`. |
+| Random clauses, two for each event | | 60 events take 10 s, and 80 take over 90 s. |
+| One statement about events that each have their own too | | 200 events can take over 30 s. |
+| Many ranges for the same event | Give only the tightest. | 2,000 take two minutes. |
+| Conditions that `model.example` gives no chance, which each linked question tries for `ruled_out` | A chain of 100 adds 0.3 s. 300 causes of one loss take 3 s. | A chain of 300 adds 10 s. |
+| **The chance of many events** | | |
+| Any of them | 400 take 0.3 s. 1,000 take a few seconds and 80 MB. | 2,000 take a minute and over 900 MB. |
+| At least some number of them | A quarter of 100 takes 3 s. | At least 5 of 200 separate risks takes 39 s, and at least 11 takes over 150 s. |
+| A fault tree, or any of many pairs | A tree of 100 events takes 2 s. 40 pairs across two chains take 1 s. | 100 separate pairs take two minutes. |
+| Parts that share names in many ways, or events that group the same names differently | | The memory can double with every few parts. |
+| An event that's built in code by wrapping it once for each name | Put them all in one `any_of` or `all_of`. | 3,000 names take 30 s. |
+| **A limit on a total** | | |
+| Unrelated amounts, with the limit at half of their sum, which is about the hardest | 24 risks take 1 s, and 28 take 5 s. | 32 take 40 s, and each two more nearly triple the time. |
+| Amounts that are small multiples of one unit | 100 risks of 1 to 20 units take 5 s. | The amounts 1 to 300 take over a minute. |
+| Risks with three levels of severity | 24 risks take 9 s. | 40 take over 150 s. |
+| **An expected total** | | |
+| Separate risks | 3,000 take 0.1 s, and 30,000 take 6 s. | 100,000 take over a minute. |
+| Given an event that isn't linked to them | 300 risks take 0.1 s. | |
+| Given a common cause, with a conditional for each risk | | 100 risks take 33 s. |
+| Given that some risk happens | 100 risks take 2 s. | 200 take 45 s. |
+| Given that the total passes a limit | 20 risks take 0.2 s. | It slows down as the limit does. |
+| Items that share one name, such as `5 if a and storm` | | It's slow above about 150 risks, and 300 can take minutes. |
+| Sites that are each open to two of several hazards | 36 sites and 12 hazards take 3 s. | 45 sites and 15 hazards take 45 s. |
+| An item for every pair of risks | | 24 risks take 25 s, and 28 take over four minutes. |
+
+[bench/main.stet](bench/main.stet) times many of these shapes at any size:
+
+```sh
+stet build bench/main.stet -o tmp/bench
+tmp/bench vote 100
+```
+
+## How sure the answers are
+In this folder, `stet prove` checks the proofs, and `stet test --scripts` runs the tests.
+
+**These are proved,** for every call that returns:
 - No distribution that meets the statements falls outside a probability's range, however its events
   are related.
 - A limit such as `total(…) > 120` happens in just the worlds where the exact total meets it, so each
@@ -212,7 +295,7 @@ The proofs are about your statements and question after they've been read. The o
 they cover is the two ends in decimals or in percent. In them, a distribution has finitely many worlds,
 with fractions for probabilities. They take the claims of Stet's own libraries as given.
 
-**Checked on every call,** by checks that are proved:
+**These are checked on every call,** by checks that are proved:
 - Each example meets every statement, and gives the question exactly the bound's probability, so the
   range is the tightest.
 - At each end of an expected total's range, the reason is made of your statements and holds in every
@@ -228,11 +311,10 @@ with fractions for probabilities. They take the claims of Stet's own libraries a
 
 The code that finds the examples isn't proved: that's the simplex method, the splitting of
 statements into clusters, the joining of their examples, and the solving of an expected total in
-pieces. A bug there could cause a
-panic or a call that never ends, but not a wrong range or a false reason. The gcd that reduces fractions
-isn't proved either.
+pieces. A bug there could cause a panic or a call that never ends, but not a wrong range or a false
+reason. The gcd that reduces fractions isn't proved either.
 
-**Only tested:**
+**These are only tested:**
 - That calls finish without a panic, and that asking again gives the same examples and reasons.
 - Reading text, including percentages, ratios and the limits on exponents and nesting, an error's
   line and column, and that no comment or quote hides anything beyond its own line.
@@ -246,96 +328,11 @@ isn't proved either.
 The tests also judge the examples and reasons for themselves, in every world of small random
 problems, and compare reasons of over 100 terms with ones that are known in closed form.
 
-## How it works, and how far it goes
+## How it works
 The linear program has a variable for each world, but only holds about one world for each
 statement. The simplex method's prices say what a useful world would look like, and a quick climb
 or a full branch-and-bound search finds one, until the search shows that there's none left.
 
-Statements are solved in *clusters*, which are linked by the names that they share, and a question
-only solves the clusters that it mentions. The rest are only checked against its examples. So the time
-depends mostly on how many statements are linked, and thousands about separate things take seconds,
-as does `impossible_conditions` on them.
-
-The problem is NP-hard, and nothing limits a call's time or memory, so set your own limit if the
-statements come from someone you don't trust. These are rough times on one core, from
-[bench/main.stet](bench/main.stet):
-
-| Problem | Named events | Statements | Seconds |
-|-|-:|-:|-:|
-| Any of the events | 400 | 400 | 0.3 |
-| A fault tree | 100 | 100 | 2 |
-| At least a quarter of the events | 100 | 100 | 3 |
-| A chain of conditional ranges | 100 | 199 | 4 |
-| Conditionals on a common cause | 51 | 101 | 0.4 |
-| The same | 101 | 201 | 20 |
-| Every pair of events | 15 | 120 | 5 |
-| The same | 18 | 171 | 60 |
-| Random clauses | 60 | 120 | 10 |
-| The same | 80 | 160 | over 90 |
-| Any of 40 pairs across two chains | 80 | 158 | 1 |
-| Causes of one loss, none of which has to happen | 101 | 200 | 0.1 |
-| The same | 301 | 600 | 3 |
-
-Some problems that look easy are slow too:
-- A chain or a tree of 100 exact conditionals takes about 25 seconds.
-- One statement about 200 events that each have a statement of their own can take over 30 seconds.
-- 300 linked statements such as `P(a implies b) = 1` take about a minute, and 120 can take two if
-  their names are written with `not`.
-- Ruling out each pair of 30 events takes minutes. `P(at most 1 of (…)) = 1` says the same, and
-  takes under a second.
-- 2,000 ranges for the same event take two minutes, so give only the tightest.
-- An event that's built in code by wrapping it once for each of 3,000 names takes half a minute. Put
-  them all in one `any_of` or `all_of`. Nesting in code has no limit but the stack.
-- Each question looks for `ruled_out` afresh, by trying the linked conditions that `model.example`
-  gives no chance. A chain of 100 of those adds 0.3 seconds, and one of 300 adds about 10.
-
-### Memory
-A world lists all that happens in it, so most of a large register's memory goes to its examples. This
-is for a model of separate statements, and one question about two of them:
-
-| Probabilities | Statements | Seconds | MB |
-|-|-:|-:|-:|
-| All different, with six decimal places | 3,000 | 0.1 | 20 |
-| The same | 8,000 | 0.2 | 50 |
-| The same | 100,000 | 2 | 600 |
-| With unrelated denominators: 1/2, 1/3, 1/4 and so on | 3,000 | 0.3 | 50 |
-| The same | 8,000 | 2 | 170 |
-| The same | 20,000 | 16 | 550 |
-
-Decimals of 17 digits take two or three times as much as those of six. These take far more:
-- Unrelated denominators need a world for each statement, so their time and memory grow faster than the
-  register does. If much is also certain to happen, each of those worlds lists it: 3,000 of them beside
-  3,000 statements such as `P(a or b) = 1` take 30 seconds and 3 GB. Ranges with decimal ends avoid that.
-- Linked statements take memory by the square of their number, and `P(…)` links all that it names. The
-  chance of any of 1,000 events takes 80 MB, and that of 2,000 takes over 900 MB and a minute.
-- An event with many parts, such as the `or` of 40 pairs, is cheap if they have no name in common. If
-  they share their names in many ways, or several such events group the same names differently, the
-  memory can double with every few parts.
-
-### Amounts
-An expected total is solved in *pieces*, which are linked by the names that their events and
-statements share, so separate risks are quick even with a condition. A limit links all of its risks,
-and its time grows with the number of different totals that have to be told apart. Here each risk has
-one statement, the amounts are unrelated and to the cent, and each limit is half of their sum, which
-is about the hardest:
-
-| Problem | Risks | Seconds |
-|-|-:|-:|
-| An expected total | 3,000 | 0.1 |
-| The same | 30,000 | 6 |
-| An expected total, given a storm | 300 | 0.1 |
-| An expected total, given that some risk happens | 100 | 2 |
-| The same | 200 | 45 |
-| The chance of passing a limit | 20 | 0.1 |
-| The same | 24 | 1 |
-| The same | 28 | 5 |
-| The same | 32 | 40 |
-| The same, where the amounts are 1 to 20 times one unit | 100 | 5 |
-| An expected total, given that it passes a limit | 20 | 0.2 |
-
-So they get slow in these cases:
-- A limit on more than about 30 unrelated amounts, where each two more nearly triple the time. Amounts
-  that are small multiples of one unit go further, but the amounts 1 to 300 take over a minute.
-- An expected total in which more than about 150 risks are linked: by statements, by a condition that
-  names them all, or by items such as `5 if a and storm` that share a name. 300 can take minutes.
-- An expected total over 100,000 separate risks takes over a minute.
+Linked statements are solved together as a *cluster*, and a question only solves the clusters that it
+mentions. The rest are only checked against its examples. An expected total is solved in *pieces*,
+which are linked by the names that their events and statements share.
