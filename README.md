@@ -31,9 +31,9 @@ That prints the range, a distribution that reaches its low end, and why nothing 
 
 ```text
 [3/10, 3/5]
-2/5: late
-3/10: late, over_budget
 3/10: over_budget
+3/10: late, over_budget
+2/5: late
 1 × [P(late) >= 7/10] + 1 × [P(over_budget) >= 3/5]
 ```
 

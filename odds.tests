@@ -1,6 +1,17 @@
 import sim
 import tasks
-import ./tests/helpers { answer, conflict_of, impossible_conditions_text, model_of }
+import ./tests/helpers { answer, conflict_of, impossible_conditions_text, model_of, range_of }
+
+test "the first range prints what README.md says" {
+  range = range_of("P(late) = 0.7  P(over_budget) = 0.6", "P(late and over_budget)")
+  expect "{range}\n{range.low.example}\n{range.low.reason}" == """
+    [3/10, 3/5]
+    3/10: over_budget
+    3/10: late, over_budget
+    2/5: late
+    1 × [P(late) >= 7/10] + 1 × [P(over_budget) >= 3/5]
+    """
+}
 
 test "two events have Fréchet's bounds, and not the product" {
   known = "P(a) = 0.7  P(b) = 0.6"
