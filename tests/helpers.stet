@@ -5,9 +5,11 @@ import tasks { Limits }
 
 pub fn model_of(statements: Str) -> Model { Model(odds.parse_statements(statements)) }
 
+pub data NoConflict {}
+
 pub fn conflict_of(statements: Str) -> Conflict {
   _ = model_of(statements) catch Conflict(conflict) { return conflict }
-  panic("the statements should conflict")
+  fail NoConflict {}
 }
 
 pub fn range_of(statements: Str, question: Str) -> Range {
