@@ -7,9 +7,10 @@ never assumes that events are independent. If your statements conflict, it shows
 With amounts on the events, it does the same for an expected loss, or the chance of passing a limit.
 Every number is an exact fraction, and a range can also be printed in decimals or in percent.
 
-It's proved that a range leaves out nothing that your statements allow. Reading text and most printing
-are only tested, as [How sure the answers are](#how-sure-the-answers-are) explains. Before you try more
-than a few dozen related events, see [Will my problem be slow?](#will-my-problem-be-slow)
+It's proved that a probability's range leaves out nothing that your statements allow, and for an
+expected total that's checked on every call. Reading text and most printing are only tested, as
+[How sure the answers are](#how-sure-the-answers-are) explains. Before you try more than a few dozen
+related events, see [Will my problem be slow?](#will-my-problem-be-slow)
 
 ## A first range
 Add the package to your project with `stet add PATH/TO/THIS/FOLDER risk/odds`. Then save this as
